@@ -1,0 +1,35 @@
+// One company's results for one month.
+import server/store
+import ./money { Amount, Currency }
+import ./names { Name, Reference }
+import ./refusal
+
+pub const max_lines = 10_000
+
+// Marks a line as one side of a trade with another company of the group.
+pub data Trade { partner: Name, reference: Reference }
+
+// Income is positive, and a cost is negative.
+pub data Line { account: Name, amount: Amount, trade: Trade? = none }
+
+pub type Figures { pub readonly currency: Currency, pub readonly lines: List<Line> }
+pub Figures is store.Row
+
+pub fn Figures.new(company: Name, currency: Currency, take lines: List<Line>) -> Figures {
+  if lines.size > max_lines {
+    fail refusal.invalid("there are more than {max_lines} lines")
+  }
+
+  unit = money.smallest_unit(currency)
+  for index, line in lines {
+    if line.amount % unit != 0 {
+      fail refusal.invalid("lines[{index}]: {currency} has {money.places(currency)} decimal places")
+    }
+
+    if line.trade is some(trade) and trade.partner == company {
+      fail refusal.invalid("lines[{index}]: {company} can't trade with itself")
+    }
+  }
+
+  Figures { currency, lines }
+}

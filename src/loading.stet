@@ -1,0 +1,33 @@
+// The commands that save something. Each one replies only once its data is on disk.
+import error
+import server/rules
+import ./figures { Figures }
+import ./refusal { Refusal }
+import ./replies { Loaded }
+import ./requests { LoadFigures }
+import ./state { database, Stamp, State }
+
+pub fn load_figures(load: LoadFigures) -> Loaded {
+  content = Frozen.of(Figures(load.company, load.currency, load.lines))
+  save((state, stamp) => state.load_figures(load.month, load.company, stamp, content))
+}
+
+fn save(load: pure fn(edit State, Stamp) -> Int uses nothing) -> Loaded {
+  revision = database.change(
+    rules.no_caller(),
+    (state, tx) => load(edit state, tx.new_id()),
+  ) catch e {
+    Log.line("can't save a load: {e}")
+    fail refusal_for(e)
+  }
+
+  Loaded { revision }
+}
+
+fn refusal_for(failure: error.Error) -> Refusal {
+  if failure.had_no_effect() {
+    Refusal { error: :not_saved, message: "the server can't save anything now" }
+  } else {
+    Refusal { error: :maybe_saved, message: "the load may not have been saved, so send it again" }
+  }
+}

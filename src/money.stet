@@ -1,0 +1,17 @@
+// Currencies and amounts.
+import messages
+
+pub type Currency = Text where is_currency(it), "must be three capital letters"
+
+// Four places are enough for every currency in ISO 4217.
+pub type Money = Decimal(4)
+pub type Amount = Money where -100_000_000_000_000 <= it <= 100_000_000_000_000
+
+fn is_currency(text: Str) -> Bool { text.size == 3 and text.bytes.all(byte => byte is 'A'..='Z') }
+
+pub fn places(currency: Currency) -> Int { messages.decimal_places(currency) }
+
+// The smallest amount that the currency has, such as a cent or a yen.
+pub fn smallest_unit(currency: Currency) -> Money {
+  Money.units(10.pow(Money.places - places(currency)))
+}

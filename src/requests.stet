@@ -1,0 +1,27 @@
+// What a caller may send. A request is one line of JSON, with an `id` that its replies repeat.
+import format
+import json { Json }
+import time { YearMonth }
+import ./figures { Line }
+import ./money { Currency }
+import ./names { Name }
+import ./refusal
+
+pub type RequestId = Text where 1 <= it.size <= 64
+
+pub data LoadFigures { month: YearMonth, company: Name, currency: Currency, lines: List<Line> }
+
+pub type Command = figures(LoadFigures)
+pub Command is Json { tag = :member("op") }
+
+data Request is Json { id: RequestId, command: format.Flat<Command> }
+data Envelope is Json { id: RequestId }
+
+// Returns none if the line isn't a request at all.
+pub fn id_of(line: [u8]) -> RequestId? { json.try_decode<Envelope>(try line.utf8())?.id }
+
+// An unknown field is refused, since a misspelled `trade` would count an internal sale.
+pub fn parse(line: [u8]) -> Command {
+  request = json.decode_strict<Request>(line) catch e { fail refusal.invalid("{e}") }
+  request.command.value
+}

@@ -1,0 +1,51 @@
+// The saved data. A load only ever adds a row, so what was known at an earlier moment can always be
+// read again.
+import time { YearMonth }
+import server/saved_state
+import server/store
+import ./figures { Figures }
+import ./names { Name }
+
+// Identifies a load. A later load's stamp sorts after an earlier one's, and no stamp is ever given
+// out twice, even after the data is restored from a backup.
+pub type Stamp = Text
+
+// One load. Its `number` is 1 at first, and goes up with each correction.
+pub data Revision<T: Owned> { number: Int, stamp: Stamp, content: Frozen<T> }
+
+pub type State { figures: store.Table<(YearMonth, Name, Stamp), Revision<Figures>> = store.Table() }
+pub State is store.Tables
+
+pub const database = saved_state.Database<State>.new()
+
+pub State is saved_state.Stored {
+  fn rules(before: State, after: State, edit tx: saved_state.Tx) {
+    figures_are_kept = after.figures.all_old_rows(before.figures, _ => false)
+    tx.guard_rule("figures are never changed or removed", figures_are_kept)
+  }
+}
+
+pub fn State.figures_of(self, month: YearMonth, company: Name) -> Revision<Figures>? {
+  var newest_first = @figures.all().under((month, company)).reversed()
+  newest_first.next()?.value()
+}
+
+// Returns the revision's number.
+pub fn State.load_figures(
+  edit self,
+  month: YearMonth,
+  company: Name,
+  stamp: Stamp,
+  content: Frozen<Figures>,
+) -> Int {
+  revision = revise(@figures_of(month, company), stamp, content)
+  if revision.stamp == stamp { @figures.insert((month, company, stamp), revision) }
+  revision.number
+}
+
+// A load that repeats the latest one isn't a new revision, so a caller can safely send it again.
+fn revise<T: Owned + Equal>(latest: Revision<T>?, stamp: Stamp, content: Frozen<T>) -> Revision<T> {
+  previous = latest else return Revision { number: 1, stamp, content }
+  if previous.content == content { return previous }
+  Revision { number: previous.number + 1, stamp, content }
+}
