@@ -2,14 +2,20 @@
 import error
 import server/rules
 import ./figures { Figures }
+import ./ownership { Tree }
 import ./refusal { Refusal }
 import ./replies { Loaded }
-import ./requests { LoadFigures }
+import ./requests { LoadFigures, LoadTree }
 import ./state { database, Stamp, State }
 
 pub fn load_figures(load: LoadFigures) -> Loaded {
   content = Frozen.of(Figures(load.company, load.currency, load.lines))
   save((state, stamp) => state.load_figures(load.month, load.company, stamp, content))
+}
+
+pub fn load_tree(load: LoadTree) -> Loaded {
+  content = Frozen.of(Tree(load.companies))
+  save((state, stamp) => state.load_tree(load.month, stamp, content))
 }
 
 fn save(load: pure fn(edit State, Stamp) -> Int uses nothing) -> Loaded {

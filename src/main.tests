@@ -37,6 +37,16 @@ fn trade(account: Str, amount: Str, partner: Str, reference: Str) -> Text {
 
 fn sales(company: Str, amount: Str) -> Text { figures(company, "EUR", [line("sales", amount)]) }
 
+// Each subsidiary is given as its name, its parent's name and the parent's share.
+fn ownership(head: Str, subsidiaries: [(Str, Str, Str)]) -> Text {
+  listed = subsidiaries.map(((company, parent, share)) => {
+    ",\{\"company\":\"{company}\",\"parent\":\"{parent}\",\"share\":\"{share}\"}"
+  })
+
+  `"op":"ownership","month":"2026-12",`
+    + "\"companies\":[\{\"company\":\"{head}\"}{listed.join("")}]"
+}
+
 // ## Loading
 
 test "a correction is a new revision, and a repeat isn't" {
@@ -67,6 +77,18 @@ test "figures that make no sense are refused, with the reason" {
     }
 
     expect field(send("a", sales("de", "1")), "revision") == "1"
+  })
+}
+
+test "an ownership tree has revisions too, and a share is over 0 and at most 100" {
+  with_server(() => {
+    for (share, revision) in [("100", "1"), ("100", "1"), ("0.0001", "2")] {
+      expect field(send("a", ownership("hq", [("de", "hq", share)])), "revision") == revision
+    }
+
+    for share in ["0", "-1", "100.0001", "50.00001"] {
+      expect field(send("a", ownership("hq", [("de", "hq", share)])), "error") == "invalid"
+    }
   })
 }
 

@@ -5,13 +5,15 @@ import time { YearMonth }
 import ./figures { Line }
 import ./money { Currency }
 import ./names { Name }
+import ./ownership { Holding }
 import ./refusal
 
 pub type RequestId = Text where 1 <= it.size <= 64
 
 pub data LoadFigures { month: YearMonth, company: Name, currency: Currency, lines: List<Line> }
+pub data LoadTree { month: YearMonth, companies: List<Holding> }
 
-pub type Command = figures(LoadFigures)
+pub type Command = figures(LoadFigures) | ownership(LoadTree)
 pub Command is Json { tag = :member("op") }
 
 data Request is Json { id: RequestId, command: format.Flat<Command> }

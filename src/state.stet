@@ -5,6 +5,7 @@ import server/saved_state
 import server/store
 import ./figures { Figures }
 import ./names { Name }
+import ./ownership { Tree }
 
 // Identifies a load. A later load's stamp sorts after an earlier one's, and no stamp is ever given
 // out twice, even after the data is restored from a backup.
@@ -13,7 +14,11 @@ pub type Stamp = Text
 // One load. Its `number` is 1 at first, and goes up with each correction.
 pub data Revision<T: Owned> { number: Int, stamp: Stamp, content: Frozen<T> }
 
-pub type State { figures: store.Table<(YearMonth, Name, Stamp), Revision<Figures>> = store.Table() }
+pub type State {
+  figures: store.Table<(YearMonth, Name, Stamp), Revision<Figures>> = store.Table(),
+  trees: store.Table<(YearMonth, Stamp), Revision<Tree>> = store.Table(),
+}
+
 pub State is store.Tables
 
 pub const database = saved_state.Database<State>.new()
@@ -22,6 +27,9 @@ pub State is saved_state.Stored {
   fn rules(before: State, after: State, edit tx: saved_state.Tx) {
     figures_are_kept = after.figures.all_old_rows(before.figures, _ => false)
     tx.guard_rule("figures are never changed or removed", figures_are_kept)
+
+    trees_are_kept = after.trees.all_old_rows(before.trees, _ => false)
+    tx.guard_rule("a tree is never changed or removed", trees_are_kept)
   }
 }
 
@@ -30,7 +38,14 @@ pub fn State.figures_of(self, month: YearMonth, company: Name) -> Revision<Figur
   newest_first.next()?.value()
 }
 
-// Returns the revision's number.
+pub fn State.tree_of(self, month: YearMonth) -> Revision<Tree>? {
+  var newest_first = @trees.all().under(month).reversed()
+  newest_first.next()?.value()
+}
+
+// ## Loads
+// Each returns the revision's number.
+
 pub fn State.load_figures(
   edit self,
   month: YearMonth,
@@ -40,6 +55,12 @@ pub fn State.load_figures(
 ) -> Int {
   revision = revise(@figures_of(month, company), stamp, content)
   if revision.stamp == stamp { @figures.insert((month, company, stamp), revision) }
+  revision.number
+}
+
+pub fn State.load_tree(edit self, month: YearMonth, stamp: Stamp, content: Frozen<Tree>) -> Int {
+  revision = revise(@tree_of(month), stamp, content)
+  if revision.stamp == stamp { @trees.insert((month, stamp), revision) }
   revision.number
 }
 

@@ -35,6 +35,7 @@ pub fn handle_connection(edit connection: listener.Connection) {
 fn respond(line: [u8]) -> Reply {
   match requests.parse(line) {
     :figures(load) => :loaded(loading.load_figures(load))
+    :ownership(load) => :loaded(loading.load_tree(load))
   }
 }
 
