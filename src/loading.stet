@@ -3,9 +3,10 @@ import error
 import server/rules
 import ./figures { Figures }
 import ./ownership { Tree }
+import ./rates { Rates }
 import ./refusal { Refusal }
 import ./replies { Loaded }
-import ./requests { LoadFigures, LoadTree }
+import ./requests { LoadFigures, LoadRates, LoadTree }
 import ./state { database, Stamp, State }
 
 pub fn load_figures(load: LoadFigures) -> Loaded {
@@ -16,6 +17,11 @@ pub fn load_figures(load: LoadFigures) -> Loaded {
 pub fn load_tree(load: LoadTree) -> Loaded {
   content = Frozen.of(Tree(load.companies))
   save((state, stamp) => state.load_tree(load.month, stamp, content))
+}
+
+pub fn load_rates(load: LoadRates) -> Loaded {
+  content = Frozen.of(Rates { by_currency: load.rates })
+  save((state, stamp) => state.load_rates(load.month, stamp, content))
 }
 
 fn save(load: pure fn(edit State, Stamp) -> Int uses nothing) -> Loaded {

@@ -47,6 +47,8 @@ fn ownership(head: Str, subsidiaries: [(Str, Str, Str)]) -> Text {
     + "\"companies\":[\{\"company\":\"{head}\"}{listed.join("")}]"
 }
 
+fn rates(entries: Str) -> Text { `"op":"rates","month":"2026-12","rates":{` + entries + "}" }
+
 // ## Loading
 
 test "a correction is a new revision, and a repeat isn't" {
@@ -88,6 +90,18 @@ test "an ownership tree has revisions too, and a share is over 0 and at most 100
 
     for share in ["0", "-1", "100.0001", "50.00001"] {
       expect field(send("a", ownership("hq", [("de", "hq", share)])), "error") == "invalid"
+    }
+  })
+}
+
+test "rates have revisions too, and each currency has one rate, which is positive" {
+  with_server(() => {
+    expect field(send("a", rates(`"EUR":"1","USD":"0.9"`)), "revision") == "1"
+    expect field(send("a", rates(`"USD":0.9,"EUR":1`)), "revision") == "1"
+    expect field(send("a", rates(`"EUR":"1","USD":"0.8"`)), "revision") == "2"
+
+    for entries in [`"USD":"0"`, `"USD":"-1"`, `"USD":"1e-13"`, `"USD":1,"USD":2`, `"usd":1`] {
+      expect field(send("a", rates(entries)), "error") == "invalid"
     }
   })
 }

@@ -6,14 +6,16 @@ import ./figures { Line }
 import ./money { Currency }
 import ./names { Name }
 import ./ownership { Holding }
+import ./rates { Rate }
 import ./refusal
 
 pub type RequestId = Text where 1 <= it.size <= 64
 
 pub data LoadFigures { month: YearMonth, company: Name, currency: Currency, lines: List<Line> }
 pub data LoadTree { month: YearMonth, companies: List<Holding> }
+pub data LoadRates { month: YearMonth, rates: Map<Currency, Rate> }
 
-pub type Command = figures(LoadFigures) | ownership(LoadTree)
+pub type Command = figures(LoadFigures) | ownership(LoadTree) | rates(LoadRates)
 pub Command is Json { tag = :member("op") }
 
 data Request is Json { id: RequestId, command: format.Flat<Command> }

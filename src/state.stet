@@ -6,6 +6,7 @@ import server/store
 import ./figures { Figures }
 import ./names { Name }
 import ./ownership { Tree }
+import ./rates { Rates }
 
 // Identifies a load. A later load's stamp sorts after an earlier one's, and no stamp is ever given
 // out twice, even after the data is restored from a backup.
@@ -17,6 +18,7 @@ pub data Revision<T: Owned> { number: Int, stamp: Stamp, content: Frozen<T> }
 pub type State {
   figures: store.Table<(YearMonth, Name, Stamp), Revision<Figures>> = store.Table(),
   trees: store.Table<(YearMonth, Stamp), Revision<Tree>> = store.Table(),
+  rates: store.Table<(YearMonth, Stamp), Revision<Rates>> = store.Table(),
 }
 
 pub State is store.Tables
@@ -30,6 +32,9 @@ pub State is saved_state.Stored {
 
     trees_are_kept = after.trees.all_old_rows(before.trees, _ => false)
     tx.guard_rule("a tree is never changed or removed", trees_are_kept)
+
+    rates_are_kept = after.rates.all_old_rows(before.rates, _ => false)
+    tx.guard_rule("rates are never changed or removed", rates_are_kept)
   }
 }
 
@@ -40,6 +45,11 @@ pub fn State.figures_of(self, month: YearMonth, company: Name) -> Revision<Figur
 
 pub fn State.tree_of(self, month: YearMonth) -> Revision<Tree>? {
   var newest_first = @trees.all().under(month).reversed()
+  newest_first.next()?.value()
+}
+
+pub fn State.rates_of(self, month: YearMonth) -> Revision<Rates>? {
+  var newest_first = @rates.all().under(month).reversed()
   newest_first.next()?.value()
 }
 
@@ -61,6 +71,12 @@ pub fn State.load_figures(
 pub fn State.load_tree(edit self, month: YearMonth, stamp: Stamp, content: Frozen<Tree>) -> Int {
   revision = revise(@tree_of(month), stamp, content)
   if revision.stamp == stamp { @trees.insert((month, stamp), revision) }
+  revision.number
+}
+
+pub fn State.load_rates(edit self, month: YearMonth, stamp: Stamp, content: Frozen<Rates>) -> Int {
+  revision = revise(@rates_of(month), stamp, content)
+  if revision.stamp == stamp { @rates.insert((month, stamp), revision) }
   revision.number
 }
 

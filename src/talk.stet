@@ -36,6 +36,7 @@ fn respond(line: [u8]) -> Reply {
   match requests.parse(line) {
     :figures(load) => :loaded(loading.load_figures(load))
     :ownership(load) => :loaded(loading.load_tree(load))
+    :rates(load) => :loaded(loading.load_rates(load))
   }
 }
 

@@ -1,0 +1,25 @@
+// These tests break the rules in `State.rules` on purpose, which the loads never do.
+import ./ownership { Holding }
+
+const month = YearMonth { year: 2026, month: 12 }
+
+fn is_allowed(make_edit: fn(edit State)) -> Bool {
+  var before = State {}
+  _ = before.load_figures(month, "hq", "1", Frozen.of(Figures("hq", "EUR", [])))
+  _ = before.load_tree(month, "2", Frozen.of(Tree([Holding { company: "hq" }])))
+  _ = before.load_rates(month, "3", Frozen.of(Rates { by_currency: Map() }))
+
+  var after = copy before, tx = saved_state.fake_tx("", Moment.epoch())
+  make_edit(edit after)
+  saved_state.run_rules(before, after, edit tx)
+  tx.broken_rule is none
+}
+
+test "what was loaded can't be changed or removed" {
+  expect is_allowed(_ => {})
+  expect not is_allowed(state => { state.figures.remove((month, "hq", "1")) })
+  expect not is_allowed(state => { state.trees.remove((month, "2")) })
+  expect not is_allowed(state => {
+    _ = state.rates.update((month, "3"), row => { row.number = 9 })
+  })
+}
