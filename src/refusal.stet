@@ -1,9 +1,12 @@
 // Why a request wasn't carried out.
 
 pub type Code =
-  | invalid      // The request is malformed, or what it loads contradicts itself.
-  | not_saved    // The store couldn't take the load, and nothing changed.
-  | maybe_saved  // The store failed partway. It's safe to send the load again.
+  | invalid          // The request is malformed, or what it loads contradicts itself.
+  | not_saved        // The store couldn't take the load, and nothing changed.
+  | maybe_saved      // The store failed partway. It's safe to send the load again.
+  | no_ownership     // The month has no ownership tree.
+  | unknown_company  // The month's tree doesn't have the company.
+  | missing_rate     // The report has a currency that the month's rates don't.
 
 pub data Refusal { error: Code, message: Text }
 

@@ -38,19 +38,32 @@ pub State is saved_state.Stored {
   }
 }
 
-pub fn State.figures_of(self, month: YearMonth, company: Name) -> Revision<Figures>? {
-  var newest_first = @figures.all().under((month, company)).reversed()
-  newest_first.next()?.value()
+pub fn State.new() -> State { State {} }
+
+// ## Reads
+// Each returns the latest revision that was loaded at or before `as_of`, or the latest of all.
+
+pub fn State.figures_of(
+  self,
+  month: YearMonth,
+  company: Name,
+  as_of: Stamp? = none,
+) -> Revision<Figures>? {
+  var revisions = @figures.all().under((month, company)).reversed()
+  if as_of is some(stamp) { revisions = revisions.through((month, company, stamp)) }
+  revisions.next()?.value()
 }
 
-pub fn State.tree_of(self, month: YearMonth) -> Revision<Tree>? {
-  var newest_first = @trees.all().under(month).reversed()
-  newest_first.next()?.value()
+pub fn State.tree_of(self, month: YearMonth, as_of: Stamp? = none) -> Revision<Tree>? {
+  var revisions = @trees.all().under(month).reversed()
+  if as_of is some(stamp) { revisions = revisions.through((month, stamp)) }
+  revisions.next()?.value()
 }
 
-pub fn State.rates_of(self, month: YearMonth) -> Revision<Rates>? {
-  var newest_first = @rates.all().under(month).reversed()
-  newest_first.next()?.value()
+pub fn State.rates_of(self, month: YearMonth, as_of: Stamp? = none) -> Revision<Rates>? {
+  var revisions = @rates.all().under(month).reversed()
+  if as_of is some(stamp) { revisions = revisions.through((month, stamp)) }
+  revisions.next()?.value()
 }
 
 // ## Loads
