@@ -111,3 +111,46 @@ pub fn Tree.lowest_shared_parent(self, first: Size, second: Size) -> Size {
 
   one
 }
+
+pub fn Tree.has_within(self, top: Size, company: Size) -> Bool {
+  require company < @members.size
+  claim result == @is_within(company, top)
+
+  var at = company
+  while at > top {
+    invariant at < @members.size and @is_within(at, top) == @is_within(company, top)
+
+    at = @members[at].parent
+  }
+
+  at == top
+}
+
+// Returns the direct subsidiary of `top` that leads down to `company`.
+pub fn Tree.branch_toward(self, top: Size, company: Size) -> Size {
+  proved require company < @members.size and company != top and @is_within(company, top)
+  claim 0 < result < @members.size and @members[result].parent == top
+  claim every branch in 1..@members.size {
+    if @members[branch].parent == top { @is_within(company, branch) == (branch == result) }
+  }
+
+  var at = company
+  while @members[at].parent != top {
+    invariant top < at < @members.size and @is_within(at, top)
+    invariant every branch in 1..@members.size {
+      if @members[branch].parent == top { @is_within(company, branch) == @is_within(at, branch) }
+    }
+
+    at = @members[at].parent
+  }
+
+  at
+}
+
+pub proof fn is_within_parent(tree: Tree, company: Int, branch: Int) {
+  require 0 < branch < tree.members.size and tree.is_within(company, branch)
+  decreases max(company, 0)
+  claim tree.is_within(company, tree.members[branch].parent)
+
+  if company != branch { is_within_parent(tree, tree.members[company].parent, branch) }
+}

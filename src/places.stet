@@ -1,0 +1,90 @@
+// Where each amount sits in a group, and how a place opens into smaller ones.
+//
+// Each line of a company's figures is an entry in that company. If it's a trade with another
+// company of the report, there's also an opposite entry in their lowest shared parent, which
+// eliminates it. Every total is the sum of the entries in some place.
+import ./books { Books }
+import ./ownership { Tree }
+
+// `line` is a position in the company's figures. An elimination has `eliminated_at`.
+pub data Entry { company: Size, line: Size, eliminated_at: Size? = none }
+
+// The company whose owners gain or lose by an entry.
+pub fn Entry.bearer(self) -> Size { @eliminated_at else @company }
+
+pub type Place =
+  | group(Size)         // A company and everything under it.
+  | company(Size)       // One company's own figures.
+  | eliminations(Size)  // All that's eliminated at one parent.
+  | eliminations_of(parent: Size, company: Size)
+  | entry(Entry)
+
+// Returns the entry that eliminates a line, if it's internal to this report.
+pub fn elimination(books: Books, company: Size, line: Size) -> Entry? {
+  require company < books.filings.size and line < books.lines(company).size
+
+  spec partner = books.partner_of(books.lines(company)[line])
+
+  claim (result is none) == (partner is none)
+  claim if result is some(entry) { entry.company == company and entry.line == line }
+
+  // **Internal trade.** A group eliminates a line exactly when it holds both of the companies.
+  claim if result is some(entry) and partner is some(other) {
+    entry.eliminated_at is some(parent) and every top: Int {
+      books.tree.is_within(parent, top)
+        == (books.tree.is_within(company, top) and books.tree.is_within(other, top))
+    }
+  }
+
+  other = try books.partner_of(books.lines(company)[line])
+  Entry { company, line, eliminated_at: books.tree.lowest_shared_parent(company, other) }
+}
+
+pub fn Place.has(self, tree: Tree, entry: Entry) -> Bool {
+  require entry.bearer() < tree.members.size
+
+  match self {
+    :group(top) => tree.has_within(top, entry.bearer())
+    :company(company) => entry.company == company and entry.eliminated_at is none
+    :eliminations(parent) => entry.eliminated_at == parent
+    :eliminations_of(parent, company) => entry.company == company and entry.eliminated_at == parent
+    :entry(only) => entry == only
+  }
+}
+
+// Returns the part of this place that an entry is in, or none if the entry isn't in this place. A
+// single entry is its own only part.
+pub fn Place.part_with(self, tree: Tree, entry: Entry) -> Place? {
+  if not @has(tree, entry) { return none }
+  match self {
+    :group(top) if entry.bearer() != top => :group(tree.branch_toward(top, entry.bearer()))
+    :group(top) => if entry.eliminated_at is none { :company(top) } else { :eliminations(top) }
+    :eliminations(parent) => :eliminations_of(parent, entry.company)
+    :company(_) | :eliminations_of(_, _) | :entry(_) => :entry(entry)
+  }
+}
+
+// **Drilling down.** Each entry of a place is counted in one of its parts, and opening that part
+// finds just the entries that were counted in it.
+pub proof fn parts_divide_a_place(place: Place, tree: Tree, entry: Entry, other: Entry) {
+  require entry.bearer() < tree.members.size and other.bearer() < tree.members.size
+
+  claim (place.part_with(tree, entry) is not none) == place.has(tree, entry)
+  claim if place.part_with(tree, entry) is some(part) {
+    part.has(tree, other) == (place.part_with(tree, other) == part)
+  }
+
+  if place.part_with(tree, entry) is some(:group(branch))
+      and tree.is_within(other.bearer(), branch) {
+    ownership.is_within_parent(tree, other.bearer(), branch)
+  }
+}
+
+// Whether any of a company's lines could have an entry in this place, to save reading the others.
+pub fn Place.draws_on(self, tree: Tree, company: Size) -> Bool {
+  match self {
+    :group(top) | :eliminations(top) => tree.has_within(top, company)
+    :company(only) | :eliminations_of(_, only) => company == only
+    :entry(entry) => company == entry.company
+  }
+}
