@@ -7,6 +7,7 @@ pub type Code =
   | no_ownership     // The month has no ownership tree.
   | unknown_company  // The month's tree doesn't have the company.
   | missing_rate     // The report has a currency that the month's rates don't.
+  | unknown_handle   // The handle didn't come from the data that this server has.
 
 pub data Refusal { error: Code, message: Text }
 

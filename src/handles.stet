@@ -1,0 +1,96 @@
+// A handle names a total, along with the latest load that its report used. Loads are never changed,
+// so that's enough to work the total out again, and the server keeps nothing for a handle.
+//
+// Callers keep handles indefinitely. So this format can't change, and nor can the positions that
+// `Tree.headed_by` gives to companies.
+import time { YearMonth }
+import ./books { Books, Query }
+import ./money { Currency }
+import ./names { Name }
+import ./places { Entry, Place }
+import ./refusal { Refusal }
+import ./stakes { Owners }
+import ./state { Stamp, State }
+import ./totals { Total }
+
+pub fn write(books: Books, total: Total) -> Text {
+  Query { month, company, currency } = books.query
+  selection = "{total.owners.name}:{total.account else ""}:{write_place(total.place)}"
+  "{month}:{books.stamp}:{company}:{currency}:{selection}"
+}
+
+fn write_place(place: Place) -> Text {
+  match place {
+    :group(top) => "g.{top}"
+    :company(company) => "c.{company}"
+    :eliminations(parent) => "e.{parent}"
+    :eliminations_of(parent, company) => "e.{parent}.{company}"
+    :entry(Entry { company, line, eliminated_at: some(parent) }) => "e.{parent}.{company}.{line}"
+    :entry(Entry { company, line, eliminated_at: none }) => "c.{company}.{line}"
+  }
+}
+
+// Returns the books that a handle was made from, and the total that it names.
+pub fn open(state: State, handle: Str) -> (Books, Total) {
+  find(state, handle)
+    else fail Refusal { error: :unknown_handle, message: "that isn't one of this server's handles" }
+}
+
+fn find(state: State, handle: Str) -> (Books, Total)? {
+  (query, stamp, total) = try read(handle)
+  gathered = books.gather(state, query, stamp) catch Refusal(_) { return none }
+  :ready(found) = gathered else return none
+
+  // If this store never made that load, as after a restore from a backup, then these are some other
+  // figures, and mustn't be passed off as the handle's.
+  if found.stamp != stamp or not exists(found, total) { return none }
+  (found, total)
+}
+
+fn read(handle: Str) -> (Query, Stamp, Total)? {
+  [month, stamp, company, currency, owners, account, place] =
+    handle.split(':').list() else return none
+  query = Query {
+    month: try YearMonth.parse(month),
+    company: try Name.of(company),
+    currency: try Currency.of(currency),
+  }
+
+  total = Total {
+    place: try read_place(place),
+    account: if account == "" { none } else { try Name.of(account) },
+    owners: try Owners.from_name(owners),
+  }
+
+  (query, stamp, total)
+}
+
+fn read_place(text: Str) -> Place? {
+  (kind, rest) = text.cut('.')
+  var numbers = List<Size>()
+  for digits in (try rest).split('.') { numbers.push(try Size.of(try digits.parse_digits(10))) }
+
+  match (kind, numbers[..]) {
+    ("g", [top]) => :group(top)
+    ("c", [company]) => :company(company)
+    ("c", [company, line]) => :entry(Entry { company, line })
+    ("e", [parent]) => :eliminations(parent)
+    ("e", [parent, company]) => :eliminations_of(parent, company)
+    ("e", [parent, company, line]) => :entry(Entry { company, line, eliminated_at: parent })
+    else => none
+  }
+}
+
+fn exists(books: Books, total: Total) -> Bool {
+  count = books.filings.size
+  match total.place {
+    :group(at) | :company(at) | :eliminations(at) => at < count
+    :eliminations_of(parent, company) => parent < count and company < count
+    :entry(entry) => {
+      if entry.company >= count { return false }
+      line = books.lines(entry.company).get(entry.line) else return false
+      if total.account is some(account) and account != line.account { return false }
+      entry.eliminated_at is none or places.elimination(books, entry.company, entry.line) == entry
+    }
+  }
+}
