@@ -1,7 +1,7 @@
 // These tests run the real main on a simulated network, disk and clock.
 import json
 import tasks
-import server/scenarios { power_loss, set_disk_fault, start, write_bytes }
+import server/scenarios { close, move_clock, power_loss, set_disk_fault, start, write_bytes }
 
 with scenarios
 
@@ -15,10 +15,15 @@ fn send(connection: Str, fields: Str) -> Text {
   write_bytes(connection, "\{\"id\":\"1\",{fields}}\n", 10s).bytes().utf8_lossy().trim_end()
 }
 
-// Returns a field of a reply, as text.
-fn field(reply: Str, name: Str) -> Text {
-  value = json.parse(reply).at(name).json() catch _ { return "no {name} in {reply}" }
-  value.trim_chars("\"")
+// Returns the value at a path such as "parts.0.amount" in a reply, as text.
+fn field(reply: Str, path: Str) -> Text {
+  document = json.parse(reply) catch _ { return "not JSON: {reply}" }
+  var node = document.root()
+  for step in path.split('.') {
+    node = if step.to_int() is some(index) { node.item(index) } else { node.at(step) }
+  }
+
+  node.json().trim_chars("\"")
 }
 
 fn figures(company: Str, currency: Str, lines: [Str]) -> Text {
@@ -48,6 +53,40 @@ fn ownership(head: Str, subsidiaries: [(Str, Str, Str)]) -> Text {
 }
 
 fn rates(entries: Str) -> Text { `"op":"rates","month":"2026-12","rates":{` + entries + "}" }
+
+fn report(company: Str, currency: Str = "EUR") -> Text {
+  `"op":"report","month":"2026-12",` + "\"company\":\"{company}\",\"currency\":\"{currency}\""
+}
+
+// Opens the total at `path` in a reply.
+fn expand(reply: Str, path: Str, options: Str = "") -> Text {
+  send("reader", "\"op\":\"expand\",\"handle\":\"{field(reply, "{path}.handle")}\"{options}")
+}
+
+// Leaves out the handles, whose stamps differ from run to run.
+fn without_handles(reply: Str) -> Text {
+  var pieces = List<Str>()
+  for index, piece in reply.split_text(`,"handle":"`).list() {
+    pieces.push(if index == 0 { piece } else { piece.cut('"').1 else panic("no closing quote") })
+  }
+
+  pieces.join("")
+}
+
+fn load(loads: [Text]) {
+  for request in loads { expect field(send("loader", request), "type") == "loaded" }
+}
+
+// hq owns de and 80% of us, and de has sold something to us.
+fn load_group() {
+  load([
+    figures("hq", "EUR", [line("costs", "-100")]),
+    figures("de", "EUR", [line("sales", "1000"), trade("sales", "90", "us", "inv-1")]),
+    figures("us", "USD", [line("sales", "500.05"), trade("costs", "-100", "de", "inv-1")]),
+    rates(`"EUR":"1","USD":"0.9"`),
+    ownership("hq", [("de", "hq", "100"), ("us", "hq", "80")]),
+  ])
+}
 
 // ## Loading
 
@@ -134,5 +173,111 @@ test "a load that can't be saved is refused, and a confirmed one survives a powe
     power_loss()
     start([])
     expect field(send("b", sales("de", "3")), "revision") == "2"
+  })
+}
+
+// ## Reports and handles
+
+test "a report gives the result by account and by owner, with its rounding" {
+  with_server(() => {
+    load_group()
+    reply = without_handles(send("a", report("hq")))
+    expect field(reply, "total") == `{"kind":"group","company":"hq","amount":"1350.05"}`
+    expect field(reply, "by_account")
+      == `{"parts":[{"kind":"group","company":"hq","account":"costs","amount":"-100.00"},`
+        + `{"kind":"group","company":"hq","account":"sales","amount":"1450.05"}],"rounding":"0.00"}`
+    expect field(reply, "by_owner")
+      == `{"parts":[{"kind":"group","company":"hq","owners":"group","amount":"1278.04"},`
+        + `{"kind":"group","company":"hq","owners":"outside","amount":"72.01"}],"rounding":"0.00"}`
+
+    in_dollars = send("a", report("hq", "USD"))
+    expect field(in_dollars, "total.amount") == "1500.05"
+    expect field(send("a", report("hq", "GBP")), "error") == "missing_rate"
+    expect field(send("a", report("uk")), "error") == "unknown_company"
+  })
+}
+
+test "a total opens all the way down to a line as it was loaded" {
+  with_server(() => {
+    load_group()
+    costs = expand(send("a", report("hq")), "by_account.parts.0")
+    expect field(without_handles(costs), "parts")
+      == `[{"kind":"company","company":"hq","account":"costs","amount":"-100.00"},`
+        + `{"kind":"company","company":"us","account":"costs","amount":"-90.00"},`
+        + `{"kind":"eliminations","at":"hq","account":"costs","amount":"90.00"}]`
+
+    eliminated = expand(expand(expand(costs, "parts.2"), "parts.0"), "parts.0")
+    expect field(without_handles(eliminated), "total")
+      == `{"kind":"elimination","at":"hq","company":"us","line":1,"account":"costs","amount":"90.00"}`
+
+    outside = expand(expand(costs, "parts.1", `,"by":"owner"`), "parts.1")
+    booked = expand(outside, "parts.0")
+    expect field(booked, "total.amount") == "-18.00"
+    expect field(booked, "source")
+      == `{"amount":"-100.00","currency":"USD","trade":{"partner":"de","reference":"inv-1"},`
+        + `"rate":"0.9","report_rate":"1","group_share":"80",`
+        + `"revisions":{"figures":1,"ownership":1,"rates":1}}`
+  })
+}
+
+test "a handle explains the same figures after corrections and a power failure" {
+  with_server(() => {
+    load_group()
+    first = send("a", report("hq"))
+    parts = expand(first, "total")
+    lines = expand(parts, "parts.2")
+
+    load([sales("us", "1"), rates(`"EUR":"1","USD":"2"`), ownership("hq", [("us", "hq", "5")])])
+    expect field(send("a", report("hq")), "total.amount") == "-99.00"
+    expect expand(first, "total") == parts
+
+    power_loss()
+    start([])
+    close("reader")
+    expect expand(first, "total") == parts
+    expect expand(parts, "parts.2") == lines
+  })
+}
+
+test "a correction made after the clock is set back still leaves a handle alone" {
+  with_server(() => {
+    load_group()
+    first = send("a", report("hq"))
+    parts = expand(first, "total")
+
+    power_loss()
+    move_clock(-24h)
+    start([])
+    for connection in ["a", "loader", "reader"] { close(connection) }
+    load([sales("hq", "0")])
+    expect field(send("a", report("hq")), "total.amount") == "1450.05"
+    expect expand(first, "total") == parts
+  })
+}
+
+test "parts come 1,000 at a time" {
+  with_server(() => {
+    load([ownership("hq", []), figures("hq", "EUR", List.filled(1_001, line("sales", "1")))])
+    company = expand(send("a", report("hq")), "total")
+    expect field(expand(company, "parts.0"), "next") == "1000"
+
+    rest = without_handles(expand(company, "parts.0", `,"offset":1000`))
+    expect rest.ends_with(
+      `"parts":[{"kind":"line","company":"hq","line":1000,"account":"sales","amount":"1.00"}],"rounding":"0.00"}`
+    )
+    expect field(expand(company, "parts.0", `,"offset":72057594037927936`), "parts") == "[]"
+  })
+}
+
+// This runs many times, each with a different fault: a crash, a power loss, a full disk or a failed
+// sync, at each write and sync in turn.
+test "whatever fails, a correction is saved whole or not at all, and a confirmed one is kept" {
+  with_server(() => {
+    load([ownership("hq", []), sales("hq", "1")])
+    correction = figures("hq", "EUR", [line("sales", "10"), line("costs", "-3")])
+    reply = simulate(() => send("loader", correction))
+
+    amount = field(send("a", report("hq")), "total.amount")
+    expect amount == "7.00" or (amount == "1.00" and field(reply, "type") != "loaded")
   })
 }

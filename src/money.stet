@@ -9,7 +9,7 @@ pub type Amount = Money where -100_000_000_000_000 <= it <= 100_000_000_000_000
 
 fn is_currency(text: Str) -> Bool { text.size == 3 and text.bytes.all(byte => byte is 'A'..='Z') }
 
-pub fn places(currency: Currency) -> Int { messages.decimal_places(currency) }
+pub fn places(currency: Currency) -> Size { messages.decimal_places(currency) }
 
 // The smallest amount that the currency has, such as a cent or a yen.
 pub fn smallest_unit(currency: Currency) -> Money {

@@ -1,12 +1,59 @@
-// What the server sends. A reply is one line of JSON.
+// What the server sends. A reply is one line of JSON. Amounts are sent as text, so that no
+// caller's JSON reader rounds them.
 import format
 import json { Json }
+import ./figures { Trade }
+import ./money { Currency }
+import ./names { Name }
 import ./refusal { Refusal }
 import ./requests { RequestId }
+import ./stakes { Owners }
 
 pub data Loaded { revision: Int }
 
-pub type Reply = loaded(Loaded) | error(Refusal)
+pub type Kind = group | company | line | eliminations | elimination
+
+// `at` is the parent where something is eliminated.
+pub data ShownTotal {
+  kind: Kind,
+  at: Name?,
+  company: Name?,
+  line: Size?,
+  account: Name?,
+  owners: Owners?,
+  amount: Text,
+  handle: Text,
+}
+
+// One page of a total's parts. `rounding` is for all of the pages together, and `next` is the
+// offset of the following one.
+pub data Parts { parts: List<ShownTotal>, rounding: Text, next: Size? }
+
+pub data Report { currency: Currency, total: ShownTotal, by_account: Parts, by_owner: Parts }
+pub data Expanded { currency: Currency, total: ShownTotal, page: format.Flat<Parts> }
+
+pub data Revisions { figures: Int, ownership: Int, rates: Int? }
+
+// A line as it was loaded, with all that's needed to work out its total by hand.
+pub data Source {
+  amount: Text,
+  currency: Currency,
+  trade: Trade?,
+  rate: Text,
+  report_rate: Text,
+  group_share: Text,
+  revisions: Revisions,
+}
+
+pub data Sourced { currency: Currency, total: ShownTotal, source: Source }
+
+pub type Reply =
+  | loaded(Loaded)
+  | report(Report)
+  | parts(Expanded)
+  | source(Sourced)
+  | error(Refusal)
+
 pub Reply is Json { tag = :member("type") }
 
 data Envelope is Json { id: RequestId?, reply: format.Flat<Reply> }

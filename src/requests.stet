@@ -2,20 +2,29 @@
 import format
 import json { Json }
 import time { YearMonth }
+import ./books { Query }
 import ./figures { Line }
 import ./money { Currency }
 import ./names { Name }
 import ./ownership { Holding }
 import ./rates { Rate }
 import ./refusal
+import ./totals { Split }
 
 pub type RequestId = Text where 1 <= it.size <= 64
 
 pub data LoadFigures { month: YearMonth, company: Name, currency: Currency, lines: List<Line> }
 pub data LoadTree { month: YearMonth, companies: List<Holding> }
 pub data LoadRates { month: YearMonth, rates: Map<Currency, Rate> }
+pub data Expand { handle: Text, by: Split = :company, offset: Size = 0 }
 
-pub type Command = figures(LoadFigures) | ownership(LoadTree) | rates(LoadRates)
+pub type Command =
+  | figures(LoadFigures)
+  | ownership(LoadTree)
+  | rates(LoadRates)
+  | report(Query)
+  | expand(Expand)
+
 pub Command is Json { tag = :member("op") }
 
 data Request is Json { id: RequestId, command: format.Flat<Command> }

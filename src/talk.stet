@@ -1,10 +1,15 @@
 // Handles one connection: it reads each request, carries it out, and sends the reply.
+import cores
 import net
 import server/listener
+import ./books
+import ./handles
 import ./loading
-import ./refusal
+import ./refusal { Refusal }
 import ./replies { Reply }
+import ./reports
 import ./requests
+import ./state { database }
 
 const max_line_size = 4 << 20
 
@@ -27,7 +32,7 @@ pub fn handle_connection(edit connection: listener.Connection) {
       return connection.send(replies.encode(none, :error(problem)))
     }
 
-    reply = respond(line) catch problem { Reply.error(problem) }
+    reply = respond(line) catch Refusal(problem) { Reply.error(problem) }
     connection.send(replies.encode(id, reply))
   }
 }
@@ -37,7 +42,21 @@ fn respond(line: [u8]) -> Reply {
     :figures(load) => :loaded(loading.load_figures(load))
     :ownership(load) => :loaded(loading.load_tree(load))
     :rates(load) => :loaded(loading.load_rates(load))
+    :report(query) => {
+      :ready(gathered) = books.gather(database.state(), query)
+        else fail refusal.invalid("some figures haven't been loaded")
+      compute(() => reports.report(gathered))
+    }
+    :expand(request) => {
+      (gathered, total) = handles.open(database.state(), request.handle)
+      compute(() => reports.expand(gathered, total, request.by, request.offset))
+    }
   }
+}
+
+// Works a reply out on another thread, so that a large group doesn't hold up other connections.
+fn compute(work: pure fn() -> Reply uses nothing) -> Reply {
+  cores.compute(work) else fail listener.EndReason.aborted
 }
 
 pub fn send_goodbye(socket: net.Conn, reason: listener.EndReason) {

@@ -1,0 +1,102 @@
+// Turns a group's books into the replies that callers see.
+import big { Integer }
+import format
+import ./books { Books }
+import ./handles
+import ./money
+import ./names { Name }
+import ./places { Entry }
+import ./replies { Kind, Parts, Reply, Report, Revisions, ShownTotal, Source }
+import ./rounding
+import ./stakes { Stakes }
+import ./totals { Explanation, result_of_group, Split, Total }
+
+const page_size = 1_000
+
+pub fn report(books: Books) -> Reply {
+  by_account = totals.explain(books, result_of_group, :account)
+  :report(Report {
+    currency: books.query.currency,
+    total: show(books, result_of_group, by_account.amounts.total),
+    by_account: page_of_parts(books, by_account, 0),
+    by_owner: page_of_parts(books, totals.explain(books, result_of_group, :owner), 0),
+  })
+}
+
+pub fn expand(books: Books, total: Total, split: Split, offset: Size) -> Reply {
+  explanation = totals.explain(books, total, split)
+  currency = books.query.currency
+  shown = show(books, total, explanation.amounts.total)
+  if total.place is :entry(entry) and split is :company {
+    return :source(replies.Sourced { currency, total: shown, source: source_of(books, entry) })
+  }
+
+  page = page_of_parts(books, explanation, offset)
+  :parts(replies.Expanded { currency, total: shown, page: format.Flat(page) })
+}
+
+fn page_of_parts(books: Books, explanation: Explanation, offset: Size) -> Parts {
+  Explanation { parts, amounts } = explanation
+  var shown = List<ShownTotal>()
+  end = min(offset + page_size, parts.size)
+  for at in offset..end { shown.push(show(books, parts[at], amounts.parts[at])) }
+
+  Parts {
+    parts: shown,
+    rounding: amount_text(books, amounts.rounding),
+    next: if end < parts.size { end } else { none },
+  }
+}
+
+fn show(books: Books, total: Total, amount: Integer) -> ShownTotal {
+  (kind, parent, company, line): (Kind, Size?, Size?, Size?) = match total.place {
+    :group(top) => (:group, none, top, none)
+    :company(only) => (:company, none, only, none)
+    :eliminations(at) => (:eliminations, at, none, none)
+    :eliminations_of(at, only) => (:eliminations, at, only, none)
+    :entry(entry) => {
+      entry_kind: Kind = if entry.eliminated_at is none { :line } else { :elimination }
+      (entry_kind, entry.eliminated_at, entry.company, entry.line)
+    }
+  }
+
+  ShownTotal {
+    kind,
+    at: parent.map(at => books.name(at)),
+    company: company.map(at => books.name(at)),
+    line,
+    account: account_of(books, total),
+    owners: if total.owners is :all { none } else { total.owners },
+    amount: amount_text(books, amount),
+    handle: handles.write(books, total),
+  }
+}
+
+fn account_of(books: Books, total: Total) -> Name? {
+  :entry(entry) = total.place else return total.account
+  books.lines(entry.company)[entry.line].account
+}
+
+fn amount_text(books: Books, amount: Integer) -> Text {
+  rounding.decimal_text(amount, money.places(books.query.currency))
+}
+
+fn source_of(books: Books, entry: Entry) -> Source {
+  filing = books.filings[entry.company]
+  line = filing.figures.lines[entry.line]
+  currency = filing.figures.currency
+  units = Integer.from_int(line.amount.units / money.smallest_unit(currency).units)
+  Source {
+    amount: rounding.decimal_text(units, money.places(currency)),
+    currency,
+    trade: line.trade,
+    rate: filing.rate.text().without_trailing_zeros(),
+    report_rate: books.rate.text().without_trailing_zeros(),
+    group_share: Stakes(books.tree).percent_text(entry.bearer()),
+    revisions: Revisions {
+      figures: filing.revision,
+      ownership: books.tree_revision,
+      rates: books.rates_revision,
+    },
+  }
+}
