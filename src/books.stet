@@ -19,6 +19,7 @@ pub type Books {
   pub readonly query: Query,
   pub readonly stamp: Stamp,  // The latest of the loads that were used.
   pub readonly tree: Tree,
+  pub readonly whole_tree: Frozen<Tree>,  // With the companies outside this report.
   pub readonly filings: List<Filing>,
   pub readonly rate: Rate,  // The rate of the report's currency.
   pub readonly tree_revision: Int,
@@ -62,6 +63,7 @@ pub fn gather(state: State, query: Query, as_of: Stamp? = none) -> Gathered {
     query,
     stamp,
     tree,
+    whole_tree: whole_tree.content,
     filings,
     rate: if needs_rates { rate_of(month_rates, query.currency) } else { 1 },
     tree_revision: whole_tree.number,
@@ -82,8 +84,11 @@ pub fn Books.name(self, company: Size) -> Name { @tree.members[company].name }
 
 pub fn Books.lines(self, company: Size) -> [Line] { @filings[company].figures.lines }
 
+// Returns none if the company isn't in this report.
+pub fn Books.position(self, company: Name) -> Size? { @positions.get(company) }
+
 // Returns the company on the other side of a line, if that's in this report too.
 pub fn Books.partner_of(self, line: Line) -> Size? {
   trade = try line.trade
-  @positions.get(trade.partner)
+  @position(trade.partner)
 }
