@@ -1,4 +1,5 @@
 // Gathers all that one report is made from: a group's tree, its companies' figures and their rates.
+import big { Integer }
 import time { YearMonth }
 import ./figures { Figures, Line }
 import ./money { Currency }
@@ -78,6 +79,14 @@ fn rate_of(month_rates: Revision<Rates>?, currency: Currency) -> Rate {
   }
 
   fail Refusal { error: :missing_rate, message: "the month has no rate for {currency}" }
+}
+
+// Dividing a line's units times its rate by this converts it into the smallest unit of the report's
+// currency.
+pub fn Books.unit_value(self) -> Integer {
+  claim result.value() > 0
+
+  Integer.from_int(@rate.units).mul_int(money.smallest_unit(@query.currency).units)
 }
 
 pub fn Books.name(self, company: Size) -> Name { @tree.members[company].name }

@@ -5,8 +5,9 @@
 // `Tree.headed_by` gives to companies.
 import time { YearMonth }
 import ./books { Books, Query }
+import ./figures { Trade }
 import ./money { Currency }
-import ./names { Name }
+import ./names { Name, Reference }
 import ./places { Entry, Place }
 import ./refusal { Refusal }
 import ./stakes { Owners }
@@ -16,7 +17,12 @@ import ./totals { Total }
 pub fn write(books: Books, total: Total) -> Text {
   Query { month, company, currency } = books.query
   selection = "{total.owners.name}:{total.account else ""}:{write_place(total.place)}"
-  "{month}:{books.stamp}:{company}:{currency}:{selection}"
+  "{month}:{books.stamp}:{company}:{currency}:{selection}{write_trade(total.trade)}"
+}
+
+fn write_trade(trade: Trade?) -> Text {
+  Trade { partner, reference } = trade else return ""
+  ":{partner}:{reference.percent_encode()}"
 }
 
 fn write_place(place: Place) -> Text {
@@ -48,8 +54,8 @@ fn find(state: State, handle: Str) -> (Books, Total)? {
 }
 
 fn read(handle: Str) -> (Query, Stamp, Total)? {
-  [month, stamp, company, currency, owners, account, place] =
-    handle.split(':').list() else return none
+  fields = handle.split(':').list()
+  [month, stamp, company, currency, owners, account, place, ..] = fields else return none
   query = Query {
     month: try YearMonth.parse(month),
     company: try Name.of(company),
@@ -59,10 +65,16 @@ fn read(handle: Str) -> (Query, Stamp, Total)? {
   total = Total {
     place: try read_place(place),
     account: if account == "" { none } else { try Name.of(account) },
+    trade: if fields.size == 7 { none } else { try read_trade(fields[7..]) },
     owners: try Owners.from_name(owners),
   }
 
   (query, stamp, total)
+}
+
+fn read_trade(fields: [Str]) -> Trade? {
+  [partner, encoded] = fields else return none
+  Trade { partner: try Name.of(partner), reference: try Reference.of(try encoded.percent_decode()) }
 }
 
 fn read_place(text: Str) -> Place? {
@@ -89,7 +101,7 @@ fn exists(books: Books, total: Total) -> Bool {
     :entry(entry) => {
       if entry.company >= count { return false }
       line = books.lines(entry.company).get(entry.line) else return false
-      if total.account is some(account) and account != line.account { return false }
+      if not total.selects(line) { return false }
       entry.eliminated_at is none or places.elimination(books, entry.company, entry.line) == entry
     }
   }

@@ -37,6 +37,9 @@ test "a handle that names nothing is refused" {
     "2026-12:000003:hq:EUR:all::e.0.1.0",  // a line that isn't internal
     "2026-12:000003:hq:EUR:all::e.1.1.1",  // a line that's eliminated somewhere else
     "2026-12:000003:hq:EUR:all:sales:c.1.0",
+    "2026-12:000003:hq:EUR:all::c.1:hq",
+    "2026-12:000003:hq:EUR:all::c.1:hq:%ff",
+    "2026-12:000003:hq:EUR:all::c.1.0:hq:inv",
   )
   expect open(office().state, handle) fails Refusal { error: :unknown_handle, .. }
 }

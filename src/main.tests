@@ -281,3 +281,48 @@ test "whatever fails, a correction is saved whole or not at all, and a confirmed
     expect amount == "7.00" or (amount == "1.00" and field(reply, "type") != "loaded")
   })
 }
+
+// ## Flags
+
+test "a trade whose sides disagree is flagged and still removed, until it's corrected" {
+  with_server(() => {
+    load_group()
+    expect field(send("a", report("hq")), "flagged") == `{"count":0,"flags":[]}`
+
+    load([figures("us", "USD", [line("sales", "500.05"), trade("costs", "-110", "de", "inv-1")])])
+    disputed = send("a", report("hq"))
+    expect field(disputed, "total.amount") == "1350.05"
+    expect field(without_handles(disputed), "flagged")
+      == `{"count":1,"flags":[{"reason":"mismatch","difference":"-9.00","sides":[`
+        + `{"booked":"90.00","currency":"EUR","total":{"kind":"company","company":"de",`
+        + `"trade":{"partner":"us","reference":"inv-1"},"amount":"90.00"}},`
+        + `{"booked":"-110.00","currency":"USD","total":{"kind":"company","company":"us",`
+        + `"trade":{"partner":"de","reference":"inv-1"},"amount":"-99.00"}}],"rounding":"0.00"}]}`
+
+    load_group()
+    expect field(send("a", report("hq")), "flagged.count") == "0"
+    expect field(flags_of(disputed, 0), "flags") == field(disputed, "flagged.flags")
+
+    side = expand(disputed, "flagged.flags.0.sides.1.total")
+    expect field(side, "total.amount") == "-99.00"
+    expect field(side, "parts.0.line") == "1"
+  })
+}
+
+fn flags_of(reply: Str, offset: Int) -> Text {
+  handle = field(reply, "total.handle")
+  send("reader", "\"op\":\"flags\",\"handle\":\"{handle}\",\"offset\":{offset}")
+}
+
+test "flags come 1,000 at a time" {
+  with_server(() => {
+    lines = List.filled_by(1_001, at => trade("sales", "1", "nobody", "inv {at}"))
+    load([ownership("hq", []), figures("hq", "EUR", lines)])
+    reply = send("a", report("hq"))
+    expect (field(reply, "flagged.count"), field(reply, "flagged.next")) == ("1001", "1000")
+
+    rest = flags_of(reply, 1_000)
+    expect field(rest, "flags.0.sides.0.total.trade.reference") == "inv 1000"
+    expect not rest.contains(`"next"`)
+  })
+}

@@ -20,6 +20,7 @@ pub data ShownTotal {
   company: Name?,
   line: Size?,
   account: Name?,
+  trade: Trade?,
   owners: Owners?,
   amount: Text,
   handle: Text,
@@ -29,7 +30,25 @@ pub data ShownTotal {
 // offset of the following one.
 pub data Parts { parts: List<ShownTotal>, rounding: Text, next: Size? }
 
-pub data Report { currency: Currency, total: ShownTotal, by_account: Parts, by_owner: Parts }
+pub type Reason = mismatch | one_sided | unknown_partner
+
+// One company's side of a trade: `booked` is in its own currency, and `total` in the report's.
+pub data ShownSide { booked: Text, currency: Currency, total: ShownTotal }
+
+// The sides' totals and the rounding add up to `difference`.
+pub data ShownFlag { reason: Reason, difference: Text, sides: List<ShownSide>, rounding: Text }
+
+// One page of a report's flags. `count` is for all of the pages together.
+pub data Flags { count: Size, flags: List<ShownFlag>, next: Size? }
+
+pub data Report {
+  currency: Currency,
+  total: ShownTotal,
+  by_account: Parts,
+  by_owner: Parts,
+  flagged: Flags,
+}
+
 pub data Expanded { currency: Currency, total: ShownTotal, page: format.Flat<Parts> }
 
 pub data Revisions { figures: Int, ownership: Int, rates: Int? }
@@ -52,6 +71,7 @@ pub type Reply =
   | report(Report)
   | parts(Expanded)
   | source(Sourced)
+  | flags(Flags)
   | error(Refusal)
 
 pub Reply is Json { tag = :member("type") }

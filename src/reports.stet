@@ -6,10 +6,11 @@ import ./handles
 import ./money
 import ./names { Name }
 import ./places { Entry }
-import ./replies { Kind, Parts, Reply, Report, Revisions, ShownTotal, Source }
+import ./replies { Flags, Kind, Parts, Reply, Report, ShownFlag, ShownSide, ShownTotal, Source }
 import ./rounding
 import ./stakes { Stakes }
 import ./totals { Explanation, result_of_group, Split, Total }
+import ./trades { Flag, Side }
 
 const page_size = 1_000
 
@@ -20,6 +21,7 @@ pub fn report(books: Books) -> Reply {
     total: show(books, result_of_group, by_account.amounts.total),
     by_account: page_of_parts(books, by_account, 0),
     by_owner: page_of_parts(books, totals.explain(books, result_of_group, :owner), 0),
+    flagged: page_of_flags(books, 0),
   })
 }
 
@@ -31,20 +33,53 @@ pub fn expand(books: Books, total: Total, split: Split, offset: Size) -> Reply {
     return :source(replies.Sourced { currency, total: shown, source: source_of(books, entry) })
   }
 
-  page = page_of_parts(books, explanation, offset)
-  :parts(replies.Expanded { currency, total: shown, page: format.Flat(page) })
+  parts = page_of_parts(books, explanation, offset)
+  :parts(replies.Expanded { currency, total: shown, page: format.Flat(parts) })
+}
+
+// Shows one page of `count` items, and returns the next page's offset if there is one.
+fn page<T: Owned>(count: Size, offset: Size, show_item: fn(Size) -> T) -> (List<T>, Size?) {
+  end = min(offset + page_size, count)
+  var shown = List<T>()
+  for at in offset..end { shown.push(show_item(at)) }
+
+  (shown, if end < count { end } else { none })
 }
 
 fn page_of_parts(books: Books, explanation: Explanation, offset: Size) -> Parts {
   Explanation { parts, amounts } = explanation
-  var shown = List<ShownTotal>()
-  end = min(offset + page_size, parts.size)
-  for at in offset..end { shown.push(show(books, parts[at], amounts.parts[at])) }
+  (shown, next) = page(parts.size, offset, at => show(books, parts[at], amounts.parts[at]))
+  Parts { parts: shown, rounding: amount_text(books, amounts.rounding), next }
+}
 
-  Parts {
-    parts: shown,
+pub fn page_of_flags(books: Books, offset: Size) -> Flags {
+  flags = trades.flags(books)
+  (shown, next) = page(flags.size, offset, at => show_flag(books, flags[at]))
+  Flags { count: flags.size, flags: shown, next }
+}
+
+fn show_flag(books: Books, flag: Flag) -> ShownFlag {
+  (reason, sides): (replies.Reason, List<Side>) = match flag {
+    :mismatch(one, other) => (:mismatch, [one, other])
+    :one_sided(side) => (:one_sided, [side])
+    :unknown_partner(side) => (:unknown_partner, [side])
+  }
+
+  amounts = rounding.break_down(sides.map(side => side.value()), books.unit_value())
+  ShownFlag {
+    reason,
+    difference: amount_text(books, amounts.total),
+    sides: List.filled_by(sides.size, at => show_side(books, sides[at], amounts.parts[at])),
     rounding: amount_text(books, amounts.rounding),
-    next: if end < parts.size { end } else { none },
+  }
+}
+
+fn show_side(books: Books, side: Side, amount: Integer) -> ShownSide {
+  currency = books.filings[side.company].figures.currency
+  ShownSide {
+    booked: rounding.decimal_text(Integer.from_i128(side.units), money.places(currency)),
+    currency,
+    total: show(books, Total { place: :company(side.company), trade: side.trade }, amount),
   }
 }
 
@@ -66,6 +101,7 @@ fn show(books: Books, total: Total, amount: Integer) -> ShownTotal {
     company: company.map(at => books.name(at)),
     line,
     account: account_of(books, total),
+    trade: total.trade,
     owners: if total.owners is :all { none } else { total.owners },
     amount: amount_text(books, amount),
     handle: handles.write(books, total),
@@ -93,7 +129,7 @@ fn source_of(books: Books, entry: Entry) -> Source {
     rate: filing.rate.text().without_trailing_zeros(),
     report_rate: books.rate.text().without_trailing_zeros(),
     group_share: Stakes(books.tree).percent_text(entry.bearer()),
-    revisions: Revisions {
+    revisions: replies.Revisions {
       figures: filing.revision,
       ownership: books.tree_revision,
       rates: books.rates_revision,

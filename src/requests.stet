@@ -17,6 +17,7 @@ pub data LoadFigures { month: YearMonth, company: Name, currency: Currency, line
 pub data LoadTree { month: YearMonth, companies: List<Holding> }
 pub data LoadRates { month: YearMonth, rates: Map<Currency, Rate> }
 pub data Expand { handle: Text, by: Split = :company, offset: Size = 0 }
+pub data ListFlags { handle: Text, offset: Size = 0 }
 
 pub type Command =
   | figures(LoadFigures)
@@ -24,6 +25,7 @@ pub type Command =
   | rates(LoadRates)
   | report(Query)
   | expand(Expand)
+  | flags(ListFlags)
 
 pub Command is Json { tag = :member("op") }
 

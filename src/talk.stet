@@ -51,6 +51,10 @@ fn respond(line: [u8]) -> Reply {
       (gathered, total) = handles.open(database.state(), request.handle)
       compute(() => reports.expand(gathered, total, request.by, request.offset))
     }
+    :flags(request) => {
+      (gathered, _) = handles.open(database.state(), request.handle)
+      compute(() => :flags(reports.page_of_flags(gathered, request.offset)))
+    }
   }
 }
 

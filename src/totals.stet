@@ -1,14 +1,19 @@
 // Works out a total and the parts behind it.
 import big { Integer }
 import ./books { Books }
-import ./money
+import ./figures { Line, Trade }
 import ./names { Name }
 import ./places { Entry, Place }
 import ./rounding { Breakdown }
 import ./stakes { Owners, Stakes }
 
-// Says which amounts a total adds up. With no `account`, it has them all.
-pub data Total { place: Place, account: Name? = none, owners: Owners = :all }
+// Says which amounts a total adds up. An `account` or a `trade` narrows it to the lines that have
+// that one.
+pub data Total { place: Place, account: Name? = none, trade: Trade? = none, owners: Owners = :all }
+
+pub fn Total.selects(self, line: Line) -> Bool {
+  (@account is none or @account == line.account) and (@trade is none or @trade == line.trade)
+}
 
 pub const result_of_group = Total { place: :group(0) }
 
@@ -27,10 +32,8 @@ pub fn explain(books: Books, total: Total, split: Split) -> Explanation {
     :owner => parts_by_owner(books, group_stakes, total)
   }
 
-  // An exact amount is a product of units, a rate and a weight. This turns one into a count of the
-  // report currency's smallest unit.
-  unit = money.smallest_unit(books.query.currency)
-  divisor = group_stakes.whole().mul_int(books.rate.units).mul_int(unit.units)
+  // An exact amount is a product of a line's units, its rate and a weight.
+  divisor = books.unit_value().mul(group_stakes.whole())
   Explanation {
     parts: parts.map(part => part.total),
     amounts: rounding.break_down(parts.map(part => part.exact), divisor),
@@ -90,7 +93,7 @@ fn sum_by<K: Key + Copy + Owned>(
   for company, filing in books.filings {
     if not total.place.draws_on(books.tree, company) { continue }
     for index, line in filing.figures.lines {
-      if total.account is some(account) and account != line.account { continue }
+      if not total.selects(line) { continue }
       value = i128(line.amount.units) * filing.rate.units
       booked = Entry { company, line: index }
       if total.place.has(books.tree, booked) {
