@@ -1,7 +1,9 @@
 // These tests run the real main on a simulated network, disk and clock.
 import json
 import tasks
-import server/scenarios { close, move_clock, power_loss, set_disk_fault, start, write_bytes }
+import server/scenarios {
+  checkpoint, close, move_clock, power_loss, send_sigterm, set_disk_fault, start, wait, write_bytes,
+}
 
 with scenarios
 
@@ -11,8 +13,12 @@ fn with_server(scenario: fn()) {
 
 // Sends a request, given as its fields other than the id, on a connection that stays open. Returns
 // the reply, which is empty if there wasn't one.
-fn send(connection: Str, fields: Str) -> Text {
-  write_bytes(connection, "\{\"id\":\"1\",{fields}}\n", 10s).bytes().utf8_lossy().trim_end()
+fn send(connection: Str, fields: Str) -> Text { exchange(connection, with_id("1", fields)) }
+
+fn with_id(id: Str, fields: Str) -> Text { "\{\"id\":\"{id}\",{fields}}\n" }
+
+fn exchange(connection: Str, text: Str) -> Text {
+  write_bytes(connection, text, 10s).bytes().utf8_lossy().trim_end()
 }
 
 // Returns the value at a path such as "parts.0.amount" in a reply, as text.
@@ -147,7 +153,7 @@ test "rates have revisions too, and each currency has one rate, which is positiv
 
 test "a line that isn't a request closes the connection, and the lines after it aren't run" {
   with_server(() => {
-    reply = write_bytes("stranger", "HELLO\n\{\"id\":\"1\",{sales("de", "1")}}\n", 1s)
+    reply = write_bytes("stranger", "HELLO\n{with_id("1", sales("de", "1"))}", 1s)
     expect field(reply.bytes().utf8_lossy(), "error") == "invalid"
     expect reply.is_closed()
     expect field(send("a", sales("de", "2")), "revision") == "1"
@@ -324,5 +330,93 @@ test "flags come 1,000 at a time" {
     rest = flags_of(reply, 1_000)
     expect field(rest, "flags.0.sides.0.total.trade.reference") == "inv 1000"
     expect not rest.contains(`"next"`)
+  })
+}
+
+// ## Waiting
+
+// Sends text, and returns the id and the type of each reply that arrives.
+fn outline(connection: Str, text: Str = "") -> List<Text> {
+  exchange(connection, text).lines().map(reply => "{field(reply, "id")} {field(reply, "type")}")
+}
+
+fn load_tree_only() {
+  load([ownership("hq", [("eu", "hq", "100"), ("de", "eu", "100"), ("us", "hq", "100")])])
+}
+
+test "each report waits only for its own companies, and holds up no other" {
+  with_server(() => {
+    load_tree_only()
+    load([sales("de", "1")])
+    asked = ["hq", "eu", "de", "us"].map(company => with_id(company, report(company)))
+    expect outline("a", asked.join("")) == ["hq waiting", "eu waiting", "de report", "us waiting"]
+    expect field(send("b", report("hq")), "missing") == `["hq","eu","us"]`
+
+    load([sales("us", "2")])
+    expect outline("a") == ["us report"]
+    load([sales("us", "3").replace("2026-12", "2027-01"), sales("eu", "4").replace("-12", "-11")])
+    expect outline("a") == []
+    load([sales("eu", "4")])
+    expect outline("a") == ["eu report"]
+
+    // The last figures can come on the waiting connection too.
+    expect outline("a", with_id("last", sales("hq", "8"))) == ["last loaded", "hq report"]
+    expect field(exchange("b", ""), "total.amount") == "15.00"
+    load([sales("hq", "9")])
+    expect outline("a") == []
+  })
+}
+
+test "a waiting report follows the newest tree, and can still be refused" {
+  with_server(() => {
+    load_tree_only()
+    load([sales("hq", "1")])
+    for company in ["hq", "de", "us"] {
+      expect outline(company, with_id("1", report(company))) == ["1 waiting"]
+    }
+
+    load([figures("us", "USD", [])])
+    expect field(exchange("us", ""), "error") == "missing_rate"
+
+    load([ownership("hq", [])])
+    expect field(exchange("hq", ""), "total.amount") == "1.00"
+    expect field(exchange("de", ""), "error") == "unknown_company"
+  })
+}
+
+test "no report is left waiting when its figures arrive at the same moment" {
+  with_server(() => {
+    load_tree_only()
+    simulate(only: [], () => {
+      sent = [report("eu"), sales("eu", "1"), report("eu"), sales("de", "2")]
+      heard = tasks.map_index(4, i => send("caller-{i}", sent[i]))
+      for i in [0, 2] {
+        answers = "{heard[i]}\n{exchange("caller-{i}", "")}".trim().lines()
+        expect answers.count(reply => field(reply, "type") == "report") == 1
+        expect field(answers[answers.size - 1], "total.amount") == "3.00"
+      }
+    })
+  })
+}
+
+test "a report can wait for a day, and its connection stays open afterward" {
+  with_server(() => {
+    load_tree_only()
+    expect outline("a", with_id("1", report("de"))) == ["1 waiting"]
+    wait(24h, jumps: 10)
+    load([sales("de", "1")])
+    expect outline("a") == ["1 report"]
+    expect outline("a", with_id("2", report("de"))) == ["2 report"]
+  })
+}
+
+test "a shutdown doesn't wait for a waiting report" {
+  with_server(() => {
+    load_tree_only()
+    expect outline("a", with_id("1", report("hq"))) == ["1 waiting"]
+    since = checkpoint()
+    send_sigterm()
+    expect since.exit_codes() == [0]
+    expect checkpoint().at - since.at < 1000
   })
 }

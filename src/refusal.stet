@@ -1,13 +1,14 @@
 // Why a request wasn't carried out.
 
 pub type Code =
-  | invalid          // The request is malformed, or what it loads contradicts itself.
-  | not_saved        // The store couldn't take the load, and nothing changed.
-  | maybe_saved      // The store failed partway. It's safe to send the load again.
-  | no_ownership     // The month has no ownership tree.
-  | unknown_company  // The month's tree doesn't have the company.
-  | missing_rate     // The report has a currency that the month's rates don't.
-  | unknown_handle   // The handle didn't come from the data that this server has.
+  | invalid           // The request is malformed, or what it loads contradicts itself.
+  | not_saved         // The store couldn't take the load, and nothing changed.
+  | maybe_saved       // The store failed partway. It's safe to send the load again.
+  | no_ownership      // The month has no ownership tree.
+  | unknown_company   // The month's tree doesn't have the company.
+  | missing_rate      // The report has a currency that the month's rates don't.
+  | unknown_handle    // The handle didn't come from the data that this server has.
+  | too_many_waiting  // The connection has as many waiting reports as it may.
 
 pub data Refusal { error: Code, message: Text }
 

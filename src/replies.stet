@@ -10,6 +10,7 @@ import ./requests { RequestId }
 import ./stakes { Owners }
 
 pub data Loaded { revision: Int }
+pub data Waiting { missing: List<Name> }
 
 pub type Kind = group | company | line | eliminations | elimination
 
@@ -68,6 +69,7 @@ pub data Sourced { currency: Currency, total: ShownTotal, source: Source }
 
 pub type Reply =
   | loaded(Loaded)
+  | waiting(Waiting)
   | report(Report)
   | parts(Expanded)
   | source(Sourced)

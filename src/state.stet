@@ -40,6 +40,9 @@ pub State is saved_state.Stored {
 
 pub fn State.new() -> State { State {} }
 
+// This goes up with each new revision, since no row is ever removed.
+pub fn State.load_count(self) -> Int { @figures.size() + @trees.size() + @rates.size() }
+
 // ## Reads
 // Each returns the latest revision that was loaded at or before `as_of`, or the latest of all.
 

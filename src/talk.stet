@@ -1,20 +1,23 @@
-// Handles one connection: it reads each request, carries it out, and sends the reply.
+// Handles one connection: it reads each request, carries it out, and sends the reply. A report
+// whose figures are missing is put aside, so that it holds up nothing else.
 import cores
 import net
 import server/listener
-import ./books
+import server/store
+import ./books { Query }
 import ./handles
 import ./loading
 import ./refusal { Refusal }
-import ./replies { Reply }
+import ./replies { Reply, Waiting }
 import ./reports
-import ./requests
+import ./requests { RequestId }
 import ./state { database }
+import ./waiting { WaitingRoom }
 
 const max_line_size = 4 << 20
+const max_unread_input = 2 * max_line_size
 
 pub const options: listener.Options = listener.Options {
-  idle_timeout: 5m,
   request_read_timeout: 60s,
   shutdown_timeout: 4s,
   files_per_connection: 0,
@@ -22,31 +25,53 @@ pub const options: listener.Options = listener.Options {
 }
 
 pub fn handle_connection(edit connection: listener.Connection) {
+  // A report may wait for days. TCP keepalive drops a caller that has gone.
+  connection.idle_timeout = forever
+
+  var room = WaitingRoom()
   loop {
+    answer_waiters(edit connection, edit room)
     connection.mark_idle()  // A shutdown doesn't wait for a connection that is between requests.
-    line = connection.read_line(max_line_size)
+    line = connection.read_line_or(
+      max_line_size,
+      store.on_sync,
+      () => room.has_news(database.state()),
+    ) else continue
 
     // The caller may be speaking another protocol, so its later lines mustn't run as requests.
     id = requests.id_of(line) else {
       problem = refusal.invalid("a request is a JSON object with an id of 1 to 64 bytes of text")
-      return connection.send(replies.encode(none, :error(problem)))
+      return send(edit connection, none, :error(problem))
     }
 
-    reply = respond(line) catch Refusal(problem) { Reply.error(problem) }
-    connection.send(replies.encode(id, reply))
+    reply = respond(edit room, id, line) catch Refusal(problem) { Reply.error(problem) }
+    send(edit connection, id, reply)
   }
 }
 
-fn respond(line: [u8]) -> Reply {
+fn answer_waiters(edit connection: listener.Connection, edit room: WaitingRoom) {
+  for waiter in room.take_unblocked(database.state()) {
+    reply = try_report(edit room, waiter.id, waiter.query) catch Refusal(problem) {
+      Reply.error(problem)
+    }
+
+    // The caller was already told that it's waiting.
+    if reply is not :waiting(_) { send(edit connection, waiter.id, reply) }
+  }
+}
+
+// This goes on reading, since a caller may send all of its requests before it reads any reply.
+fn send(edit connection: listener.Connection, id: RequestId?, take reply: Reply) {
+  connection.send_while_reading(replies.encode(id, reply), max_unread_input)
+  connection.mark_idle()
+}
+
+fn respond(edit room: WaitingRoom, id: RequestId, line: [u8]) -> Reply {
   match requests.parse(line) {
     :figures(load) => :loaded(loading.load_figures(load))
     :ownership(load) => :loaded(loading.load_tree(load))
     :rates(load) => :loaded(loading.load_rates(load))
-    :report(query) => {
-      :ready(gathered) = books.gather(database.state(), query)
-        else fail refusal.invalid("some figures haven't been loaded")
-      compute(() => reports.report(gathered))
-    }
+    :report(query) => try_report(edit room, id, query)
     :expand(request) => {
       (gathered, total) = handles.open(database.state(), request.handle)
       compute(() => reports.expand(gathered, total, request.by, request.offset))
@@ -54,6 +79,17 @@ fn respond(line: [u8]) -> Reply {
     :flags(request) => {
       (gathered, _) = handles.open(database.state(), request.handle)
       compute(() => :flags(reports.page_of_flags(gathered, request.offset)))
+    }
+  }
+}
+
+fn try_report(edit room: WaitingRoom, id: RequestId, query: Query) -> Reply {
+  saved = database.state()
+  match books.gather(saved, query) {
+    :ready(gathered) => compute(() => reports.report(gathered))
+    :missing(missing) => {
+      room.add(saved, id, query, missing)
+      :waiting(Waiting { missing })
     }
   }
 }
