@@ -7,9 +7,32 @@ import server/scenarios {
 
 with scenarios
 
+const token = "0123456789abcdef0123456789abcdef"
+const usual_callers = ["a", "b", "loader", "reader"]
+
 fn with_server(scenario: fn()) {
-  scenarios.run(main, settings: ["--listen", "127.0.0.1:8090"], scenario)
+  scenarios.run(main, settings: ["TOKENS=finance:{token}", "--listen", "127.0.0.1:8090"], () => {
+    for connection in usual_callers { connect(connection) }
+    scenario()
+  })
 }
+
+// Cuts the power, moves the clock, and starts the server again.
+fn restart(clock_change: Duration = 0s) {
+  power_loss()
+  move_clock(clock_change)
+  start([])
+  for connection in usual_callers {
+    close(connection)
+    connect(connection)
+  }
+}
+
+fn connect(connection: Str) {
+  expect send(connection, sign_in(token)) == `{"type":"signed_in","id":"1"}`
+}
+
+fn sign_in(secret: Str) -> Text { "\"op\":\"sign_in\",\"token\":\"{secret}\"" }
 
 // Sends a request, given as its fields other than the id, on a connection that stays open. Returns
 // the reply, which is empty if there wasn't one.
@@ -94,6 +117,21 @@ fn load_group() {
   ])
 }
 
+// ## Signing in
+
+test "without a valid token, nothing is done and the connection is closed" {
+  with_server(() => {
+    for first in [with_id("1", sign_in("guess")), with_id("1", sales("de", "1")), "HELLO\n"] {
+      reply = write_bytes("stranger", first + with_id("2", sales("de", "1")), 1s)
+      expect field(reply.bytes().utf8_lossy(), "error") == "denied"
+      expect reply.is_closed()
+      close("stranger")
+    }
+
+    expect field(send("a", sales("de", "2")), "revision") == "1"
+  })
+}
+
 // ## Loading
 
 test "a correction is a new revision, and a repeat isn't" {
@@ -153,7 +191,7 @@ test "rates have revisions too, and each currency has one rate, which is positiv
 
 test "a line that isn't a request closes the connection, and the lines after it aren't run" {
   with_server(() => {
-    reply = write_bytes("stranger", "HELLO\n{with_id("1", sales("de", "1"))}", 1s)
+    reply = write_bytes("b", "HELLO\n{with_id("1", sales("de", "1"))}", 1s)
     expect field(reply.bytes().utf8_lossy(), "error") == "invalid"
     expect reply.is_closed()
     expect field(send("a", sales("de", "2")), "revision") == "1"
@@ -162,6 +200,7 @@ test "a line that isn't a request closes the connection, and the lines after it 
 
 test "corrections that arrive together each get their own revision" {
   with_server(() => {
+    for i in 0..3 { connect("caller-{i}") }
     simulate(only: [], () => {
       answers = tasks.map_index(3, i => send("caller-{i}", sales("de", "{i}")))
       expect answers.map(reply => field(reply, "revision")).sorted() == ["1", "2", "3"]
@@ -176,8 +215,7 @@ test "a load that can't be saved is refused, and a confirmed one survives a powe
     set_disk_fault(:ok)
     expect field(send("a", sales("de", "2")), "revision") == "1"
 
-    power_loss()
-    start([])
+    restart()
     expect field(send("b", sales("de", "3")), "revision") == "2"
   })
 }
@@ -237,9 +275,7 @@ test "a handle explains the same figures after corrections and a power failure" 
     expect field(send("a", report("hq")), "total.amount") == "-99.00"
     expect expand(first, "total") == parts
 
-    power_loss()
-    start([])
-    close("reader")
+    restart()
     expect expand(first, "total") == parts
     expect expand(parts, "parts.2") == lines
   })
@@ -251,10 +287,7 @@ test "a correction made after the clock is set back still leaves a handle alone"
     first = send("a", report("hq"))
     parts = expand(first, "total")
 
-    power_loss()
-    move_clock(-24h)
-    start([])
-    for connection in ["a", "loader", "reader"] { close(connection) }
+    restart(clock_change: -24h)
     load([sales("hq", "0")])
     expect field(send("a", report("hq")), "total.amount") == "1450.05"
     expect expand(first, "total") == parts
@@ -283,7 +316,8 @@ test "whatever fails, a correction is saved whole or not at all, and a confirmed
     correction = figures("hq", "EUR", [line("sales", "10"), line("costs", "-3")])
     reply = simulate(() => send("loader", correction))
 
-    amount = field(send("a", report("hq")), "total.amount")
+    connect("afterward")
+    amount = field(send("afterward", report("hq")), "total.amount")
     expect amount == "7.00" or (amount == "1.00" and field(reply, "type") != "loaded")
   })
 }
@@ -372,6 +406,7 @@ test "a waiting report follows the newest tree, and can still be refused" {
     load_tree_only()
     load([sales("hq", "1")])
     for company in ["hq", "de", "us"] {
+      connect(company)
       expect outline(company, with_id("1", report(company))) == ["1 waiting"]
     }
 
@@ -387,6 +422,7 @@ test "a waiting report follows the newest tree, and can still be refused" {
 test "no report is left waiting when its figures arrive at the same moment" {
   with_server(() => {
     load_tree_only()
+    for i in 0..4 { connect("caller-{i}") }
     simulate(only: [], () => {
       sent = [report("eu"), sales("eu", "1"), report("eu"), sales("de", "2")]
       heard = tasks.map_index(4, i => send("caller-{i}", sent[i]))

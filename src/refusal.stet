@@ -2,6 +2,7 @@
 
 pub type Code =
   | invalid           // The request is malformed, or what it loads contradicts itself.
+  | denied            // The connection didn't begin with a valid token.
   | not_saved         // The store couldn't take the load, and nothing changed.
   | maybe_saved       // The store failed partway. It's safe to send the load again.
   | no_ownership      // The month has no ownership tree.

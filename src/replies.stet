@@ -68,6 +68,7 @@ pub data Source {
 pub data Sourced { currency: Currency, total: ShownTotal, source: Source }
 
 pub type Reply =
+  | signed_in
   | loaded(Loaded)
   | waiting(Waiting)
   | report(Report)

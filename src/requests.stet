@@ -29,11 +29,25 @@ pub type Command =
 
 pub Command is Json { tag = :member("op") }
 
+// A connection's first request.
+data Credentials { token: Text }
+type Greeting = sign_in(Credentials)
+Greeting is Json { tag = :member("op") }
+
+data FirstRequest is Json { id: RequestId, greeting: format.Flat<Greeting> }
 data Request is Json { id: RequestId, command: format.Flat<Command> }
 data Envelope is Json { id: RequestId }
 
 // Returns none if the line isn't a request at all.
 pub fn id_of(line: [u8]) -> RequestId? { json.try_decode<Envelope>(try line.utf8())?.id }
+
+// Returns none if the line isn't a request to sign in.
+pub fn token_of(line: [u8]) -> Text? {
+  request = try json.try_decode<FirstRequest>(try line.utf8())
+  match request.greeting.value {
+    :sign_in(credentials) => credentials.token
+  }
+}
 
 // An unknown field is refused, since a misspelled `trade` would count an internal sale.
 pub fn parse(line: [u8]) -> Command {

@@ -2,6 +2,8 @@
 // whose figures are missing is put aside, so that it holds up nothing else.
 import cores
 import net
+import server/auth_throttle
+import server/config
 import server/listener
 import server/store
 import ./books { Query }
@@ -14,20 +16,39 @@ import ./requests { RequestId }
 import ./state { database }
 import ./waiting { WaitingRoom }
 
+const max_sign_in_size = 1 << 10
 const max_line_size = 4 << 20
 const max_unread_input = 2 * max_line_size
 
 pub const options: listener.Options = listener.Options {
+  idle_timeout: 10s,  // until the caller has signed in
   request_read_timeout: 60s,
   shutdown_timeout: 4s,
   files_per_connection: 0,
   memory_per_connection: 1 << 20,
 }
 
-pub fn handle_connection(edit connection: listener.Connection) {
+pub fn handle_connection(edit connection: listener.Connection, tokens: config.Tokens) {
+  connection.mark_idle()
+  line = connection.read_line(max_sign_in_size)
+  id = requests.id_of(line)
+  token = requests.token_of(line) else return deny(edit connection, id, "sign in first")
+  match auth_throttle.verify_token_text(connection.socket, token, tokens) {
+    :valid(_) => send(edit connection, id, :signed_in)
+    :invalid => return deny(edit connection, id, "that isn't a valid token")
+    :try_later => return deny(edit connection, id, "too many tries, so try again later")
+  }
+
   // A report may wait for days. TCP keepalive drops a caller that has gone.
   connection.idle_timeout = forever
+  serve_requests(edit connection)
+}
 
+fn deny(edit connection: listener.Connection, id: RequestId?, message: Str) {
+  send(edit connection, id, :error(Refusal { error: :denied, message }))
+}
+
+fn serve_requests(edit connection: listener.Connection) {
   var room = WaitingRoom()
   loop {
     answer_waiters(edit connection, edit room)
@@ -102,7 +123,9 @@ fn compute(work: pure fn() -> Reply uses nothing) -> Reply {
 pub fn send_goodbye(socket: net.Conn, reason: listener.EndReason) {
   match reason {
     :too_long => {
-      problem = refusal.invalid("a request may take {max_line_size} bytes at most")
+      problem = refusal.invalid(
+        "a request may take {max_line_size} bytes, and the first {max_sign_in_size}"
+      )
       _ = Net.write(socket, replies.encode(none, :error(problem)))
     }
     :full | :draining | :idle | :stopped(_) | :closed | :aborted => {}
