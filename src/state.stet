@@ -28,13 +28,16 @@ pub const database = saved_state.Database<State>.new()
 pub State is saved_state.Stored {
   fn rules(before: State, after: State, edit tx: saved_state.Tx) {
     figures_are_kept = after.figures.all_old_rows(before.figures, _ => false)
-    tx.guard_rule("figures are never changed or removed", figures_are_kept)
+    figures_rule_holds = tx.keeps_rule("figures are never changed or removed", figures_are_kept)
+    proved require figures_rule_holds
 
     trees_are_kept = after.trees.all_old_rows(before.trees, _ => false)
-    tx.guard_rule("a tree is never changed or removed", trees_are_kept)
+    trees_rule_holds = tx.keeps_rule("a tree is never changed or removed", trees_are_kept)
+    proved require trees_rule_holds
 
     rates_are_kept = after.rates.all_old_rows(before.rates, _ => false)
-    tx.guard_rule("rates are never changed or removed", rates_are_kept)
+    rates_rule_holds = tx.keeps_rule("rates are never changed or removed", rates_are_kept)
+    proved require rates_rule_holds
   }
 }
 
