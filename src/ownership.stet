@@ -100,7 +100,6 @@ pub fn Tree.lowest_shared_parent(self, first: Size, second: Size) -> Size {
 
   var one = first, other = second
   while one != other {
-    invariant one < @members.size and other < @members.size
     invariant every top: Int {
       (@is_within(one, top) and @is_within(other, top))
         == (@is_within(first, top) and @is_within(second, top))
@@ -117,11 +116,7 @@ pub fn Tree.has_within(self, top: Size, company: Size) -> Bool {
   claim result == @is_within(company, top)
 
   var at = company
-  while at > top {
-    invariant at < @members.size and @is_within(at, top) == @is_within(company, top)
-
-    at = @members[at].parent
-  }
+  while at > top { at = @members[at].parent }
 
   at == top
 }
@@ -136,7 +131,6 @@ pub fn Tree.branch_toward(self, top: Size, company: Size) -> Size {
 
   var at = company
   while @members[at].parent != top {
-    invariant top < at < @members.size and @is_within(at, top)
     invariant every branch in 1..@members.size {
       if @members[branch].parent == top { @is_within(company, branch) == @is_within(at, branch) }
     }

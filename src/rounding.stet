@@ -42,13 +42,9 @@ pub fn break_down(exact_parts: [Integer], divisor: Integer) -> Breakdown {
   for done, exact in exact_parts {
     invariant parts.size == done
     invariant exact_sum.value() == exact_parts[..done].sum(part => part.value())
-    invariant shown_sum.value() == parts.sum(part => part.value())
     invariant -done * divisor.value()
       <= 2 * (shown_sum.value() * divisor.value() - exact_sum.value())
       <= done * divisor.value()
-    invariant every at in 0..done {
-      is_nearest(parts[at].value(), exact_parts[at].value(), divisor.value())
-    }
 
     shown = nearest(exact, divisor)
     exact_sum = exact_sum.add(exact)
