@@ -16,3 +16,20 @@ Each has a decision that the program follows until the owner says otherwise.
 5. The group's owners and the outside owners together get the whole result, and no more.
 6. A report waits for every subsidiary that it needs, and for nothing else.
 7. A load that was confirmed is never lost.
+
+## Other rules
+- Each month needs its own tree and rates. Nothing is carried forward.
+- Every company in a report has to send figures, even a holding company with no lines.
+- A report waits only for figures. It's refused if the tree is missing, or if a rate is missing once the figures are in. It needs no rates if everything is in its own currency.
+- A waiting report uses the newest tree, rates and figures at the moment that it's answered, and is told only once that it's waiting.
+- A subsidiary's figures count in full, however small its parent's share. A company has one parent.
+- "Outside" means everyone but the owners of the company that the report is for.
+- A trade with a company outside the report counts as an ordinary line, and isn't checked. One with a partner that isn't in the tree at all counts too, and is flagged.
+- A company's lines with the same partner and reference are one side of one trade, whatever their accounts.
+- Two sides agree if their gap is less than half of each one's smallest unit, added together.
+- Each total is rounded once from its exact value, with ties going away from zero.
+- A currency has the places that ISO 4217 gives it, or two if it isn't listed. An amount with more is refused.
+- Names and references are case-sensitive.
+- A load that repeats the latest one keeps its revision number.
+- An expansion by company or account leaves out those that have no lines in the total.
+- A handle that depends on a load which was lost in a restore from backup is refused.
