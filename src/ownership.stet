@@ -23,6 +23,13 @@ pub type Tree { pub readonly members: List<Member> }
 pub Tree is store.Row
 
 pub fn Tree.new(holdings: [Holding]) -> Tree {
+  // **The tree.** It has just the companies that were listed, each once, with its parent and share.
+  claim if succeeds {
+    result.has_distinct_names()
+      and are_listed(result.members, holdings)
+      and every holding in holdings { result.has(holding.company) }
+  }
+
   if holdings.size > max_companies {
     fail refusal.invalid("there are more than {max_companies} companies")
   }
@@ -31,9 +38,25 @@ pub fn Tree.new(holdings: [Holding]) -> Tree {
   var members: List<Member> = [Member { name: head, parent: 0, share: 100 }]
   var level_start = 0
   for _ in 1..max_levels {
+    invariant level_start <= members.size and is_placed_before(members, holdings, level_start)
+
     level_end = members.size
     for parent in level_start..level_end {
-      for (name, share) in subsidiaries.get(members[parent].name) else [] {
+      invariant level_end <= members.size and is_placed_before(members, holdings, parent)
+
+      spec owner = members[parent].name
+      spec owned = subsidiaries.get(owner) else []
+      for done, (name, share) in subsidiaries.get(members[parent].name) else [] {
+        invariant level_end <= members.size
+          and members[parent].name == owner
+          and is_placed_before(members, holdings, parent + 1)
+        invariant every at in 1..members.size {
+          if members[at].parent == parent {
+            any earlier in 0..done { owned[earlier].0 == members[at].name }
+          }
+        }
+
+        prove every member in members { member.name != name }
         members.push(Member { name, parent, share })
       }
     }
@@ -49,10 +72,55 @@ pub fn Tree.new(holdings: [Holding]) -> Tree {
   Tree { members }
 }
 
+pub spec fn Tree.has_distinct_names(self) -> Bool { @members.all_distinct(member => member.name) }
+
+// Whether a holding says just this about the company.
+pub spec fn is_listed(holdings: [Holding], company: Name, parent: Name?, share: Share?) -> Bool {
+  any holding in holdings {
+    holding.company == company and holding.parent == parent and holding.share == share
+  }
+}
+
+// Whether each member has the parent and the share that a holding gives it.
+pub spec fn are_listed(members: [Member], holdings: [Holding]) -> Bool {
+  members.size >= 1
+    and is_listed(holdings, members[0].name, none, none)
+    and every at in 1..members.size {
+      members[at].parent < at
+        and is_listed(
+          holdings,
+          members[at].name,
+          members[members[at].parent].name,
+          members[at].share,
+        )
+    }
+}
+
+// Describes a tree that's being built, in which only the companies before `end` have subsidiaries.
+spec fn is_placed_before(members: [Member], holdings: [Holding], end: Int) -> Bool {
+  are_listed(members, holdings)
+    and members.all_distinct(member => member.name)
+    and every at in 1..members.size { members[at].parent < end }
+}
+
 // Returns the company at the top, and each parent's subsidiaries with its shares of them.
 fn sort_by_parent(holdings: [Holding]) -> (Name, Map<Name, List<(Name, Share)>>) {
+  claim if succeeds {
+    holdings.all_distinct(holding => holding.company)
+      and is_listed(holdings, result.0, none, none)
+      and are_sorted_from(result.1, holdings)
+  }
+
   var heads = List<Name>(), subsidiaries = Map<Name, List<(Name, Share)>>(), seen = Set<Name>()
-  for Holding { company, parent, share } in holdings {
+  for done, Holding { company, parent, share } in holdings {
+    invariant every holding in holdings[..done] { seen.has(holding.company) }
+    invariant holdings[..done].all_distinct(holding => holding.company)
+    invariant every head in heads { is_listed(holdings, head, none, none) }
+    invariant are_sorted_from(subsidiaries, holdings)
+    invariant every _, owned in subsidiaries {
+      every (name, _) in owned { seen.has(name) }
+    }
+
     if not seen.add(company) { fail refusal.invalid("{company} is listed twice") }
     match (parent, share) {
       (none, none) => heads.push(company)
@@ -65,19 +133,69 @@ fn sort_by_parent(holdings: [Holding]) -> (Name, Map<Name, List<(Name, Share)>>)
   (head, subsidiaries)
 }
 
+spec fn are_sorted_from(subsidiaries: Map<Name, List<(Name, Share)>>, holdings: [Holding]) -> Bool {
+  every owner, owned in subsidiaries {
+    owned.all_distinct(((name, _)) => name)
+      and every (name, share) in owned { is_listed(holdings, name, owner, share) }
+  }
+}
+
 // Returns the part of the tree that `head` leads, or none if there's no such company.
 pub fn Tree.headed_by(self, head: Name) -> Tree? {
+  claim (result is not none) == @has(head)
+  claim if result is some(group) and @has_distinct_names() { group.has_distinct_names() }
+
+  // **Subgroups.** It has just the companies under the head, in their order, and each keeps its
+  // parent and its share.
+  claim if result is some(group)
+      and @members.find_where(member => member.name == head) is some(top) {
+    @is_copied_to(group.members, @positions_within(top, @members.size))
+  }
+
   start = try @members.find_where(member => member.name == head)
   var members: List<Member> = [Member { name: head, parent: 0, share: 100 }]
   var new_positions = Map<Int, Size>()
   new_positions[start] = 0
   for at in start + 1..@members.size {
+    spec kept = @positions_within(start, at)
+
+    invariant kept.size >= 1 and kept[0] == start
+    invariant @is_copied_to(members, kept)
+    invariant every earlier: Int {
+      new_positions.has(earlier) == (earlier < at and @is_within(earlier, start))
+    }
+
+    invariant every earlier, position in new_positions {
+      position < kept.size and kept[position] == earlier
+    }
+
     parent = new_positions.get(@members[at].parent) else continue
     new_positions[at] = members.size
     members.push(Member { ..@members[at], parent })
   }
 
   Tree { members }
+}
+
+pub spec fn Tree.has(self, company: Name) -> Bool {
+  any member in @members { member.name == company }
+}
+
+// The positions before `end` of `top` and all that's under it.
+pub spec fn Tree.positions_within(self, top: Int, end: Int) -> [Int] {
+  range_list(0, end).filter(at => @is_within(at, top))
+}
+
+// Whether `copies` are the companies at the positions `kept`, with the same parents and shares.
+pub spec fn Tree.is_copied_to(self, copies: [Member], kept: [Int]) -> Bool {
+  copies.size == kept.size and every at, copied in copies {
+    @members.get(kept[at]) is some(original)
+      and copied.name == original.name
+      and (at == 0
+        or (copied.share == original.share
+          and copied.parent < at
+          and kept[copied.parent] == original.parent))
+  }
 }
 
 // Whether `company` is `top`, or is owned by it through any chain of parents.
