@@ -15,7 +15,18 @@ pub data Line { account: Name, amount: Amount, trade: Trade? = none }
 pub type Figures { pub readonly currency: Currency, pub readonly lines: List<Line> }
 pub Figures is store.Row
 
+// A company doesn't trade with itself, and books only whole units of its currency.
+pub spec fn Figures.are_valid_for(self, company: Name) -> Bool {
+  every line in @lines {
+    line.trade?.partner != company and line.amount.units % money.smallest_unit(@currency).units == 0
+  }
+}
+
 pub fn Figures.new(company: Name, currency: Currency, take lines: List<Line>) -> Figures {
+  claim if succeeds {
+    result.currency == currency and result.lines == old lines and result.are_valid_for(company)
+  }
+
   if lines.size > max_lines {
     fail refusal.invalid("there are more than {max_lines} lines")
   }
@@ -32,4 +43,16 @@ pub fn Figures.new(company: Name, currency: Currency, take lines: List<Line>) ->
   }
 
   Figures { currency, lines }
+}
+
+// Figures on their way to being saved, with the company that they were checked for.
+pub type CheckedFigures { pub readonly company: Name, pub readonly figures: Frozen<Figures> }
+  claim @figures.are_valid_for(@company)
+
+pub fn CheckedFigures.new(
+  company: Name,
+  currency: Currency,
+  take lines: List<Line>,
+) -> CheckedFigures {
+  CheckedFigures { company, figures: Frozen.of(Figures(company, currency, lines)) }
 }

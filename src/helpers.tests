@@ -1,10 +1,10 @@
 // Builds a month's data for the tests that need no server.
 import time { YearMonth }
 import ./books { Books, Query }
-import ./figures { Figures, Line, Trade }
+import ./figures { CheckedFigures, Line, Trade }
 import ./money { Amount, Currency }
 import ./names { Name, Reference }
-import ./ownership { Holding, Share, Tree }
+import ./ownership { CheckedTree, Holding, Share }
 import ./rates { Rate, Rates }
 import ./state { Stamp, State }
 
@@ -19,9 +19,9 @@ pub fn Office.last_stamp(self) -> Stamp { @loads.zero_pad(6) }
 // The head is always "hq". Each subsidiary is given as its name, its parent and the parent's share.
 pub fn Office.own(edit self, subsidiaries: [(Name, Name, Share)]) {
   holdings = subsidiaries.map(((company, parent, share)) => Holding { company, parent, share })
-  tree = Tree([Holding { company: "hq" }] + holdings)
+  tree = CheckedTree([Holding { company: "hq" }] + holdings)
   @loads += 1
-  _ = @state.load_tree(month, @last_stamp(), Frozen.of(tree))
+  _ = @state.load_tree(month, @last_stamp(), tree)
 }
 
 pub fn Office.set_rates(edit self, entries: [(Currency, Rate)]) {
@@ -34,9 +34,9 @@ pub fn Office.set_rates(edit self, entries: [(Currency, Rate)]) {
 }
 
 pub fn Office.file(edit self, company: Name, currency: Currency, take lines: List<Line>) {
-  content = Frozen.of(Figures(company, currency, lines))
+  checked = CheckedFigures(company, currency, lines)
   @loads += 1
-  _ = @state.load_figures(month, company, @last_stamp(), content)
+  _ = @state.load_figures(month, @last_stamp(), checked)
 }
 
 pub fn Office.books(self, company: Name, currency: Currency = "EUR") -> Books {

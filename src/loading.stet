@@ -1,8 +1,8 @@
 // The commands that save something. Each one replies only once its data is on disk.
 import error
 import server/rules
-import ./figures { Figures }
-import ./ownership { Tree }
+import ./figures { CheckedFigures }
+import ./ownership { CheckedTree }
 import ./rates { Rates }
 import ./refusal { Refusal }
 import ./replies { Loaded }
@@ -10,13 +10,13 @@ import ./requests { LoadFigures, LoadRates, LoadTree }
 import ./state { database, Stamp, State }
 
 pub fn load_figures(load: LoadFigures) -> Loaded {
-  content = Frozen.of(Figures(load.company, load.currency, load.lines))
-  save((state, stamp) => state.load_figures(load.month, load.company, stamp, content))
+  checked = CheckedFigures(load.company, load.currency, load.lines)
+  save((state, stamp) => state.load_figures(load.month, stamp, checked))
 }
 
 pub fn load_tree(load: LoadTree) -> Loaded {
-  content = Frozen.of(Tree(load.companies))
-  save((state, stamp) => state.load_tree(load.month, stamp, content))
+  checked = CheckedTree(load.companies)
+  save((state, stamp) => state.load_tree(load.month, stamp, checked))
 }
 
 pub fn load_rates(load: LoadRates) -> Loaded {

@@ -74,6 +74,15 @@ pub fn Tree.new(holdings: [Holding]) -> Tree {
 
 pub spec fn Tree.has_distinct_names(self) -> Bool { @members.all_distinct(member => member.name) }
 
+// A tree on its way to being saved. The claim isn't on Tree itself, since the store would then
+// compare every pair of names each time that it read one.
+pub type CheckedTree { pub readonly tree: Frozen<Tree> }
+  claim @tree.has_distinct_names()
+
+pub fn CheckedTree.new(holdings: [Holding]) -> CheckedTree {
+  CheckedTree { tree: Frozen.of(Tree(holdings)) }
+}
+
 // Whether a holding says just this about the company.
 pub spec fn is_listed(holdings: [Holding], company: Name, parent: Name?, share: Share?) -> Bool {
   any holding in holdings {

@@ -3,9 +3,9 @@
 import time { YearMonth }
 import server/saved_state
 import server/store
-import ./figures { Figures }
+import ./figures { CheckedFigures, Figures }
 import ./names { Name }
-import ./ownership { Tree }
+import ./ownership { CheckedTree, Tree }
 import ./rates { Rates }
 
 // Identifies a load. A later load's stamp sorts after an earlier one's, and no stamp is ever given
@@ -38,16 +38,58 @@ pub State is saved_state.Stored {
     rates_are_kept = after.rates.all_old_rows(before.rates, _ => false)
     rates_rule_holds = tx.keeps_rule("rates are never changed or removed", rates_are_kept)
     proved require rates_rule_holds
+
+    proved require if before.is_valid() { after.is_valid() }
   }
 }
 
-pub fn State.new() -> State { State {} }
+pub fn State.new() -> State {
+  claim result.is_valid()
+
+  State {}
+}
+
+// What the proofs rely on in the saved rows. Every change is proved to keep it true.
+pub spec fn State.is_valid(self) -> Bool {
+  (every key: (YearMonth, Name, Stamp) {
+    if @figures.row(key) is some(row) { row.stamp == key.2 and row.content.are_valid_for(key.1) }
+  })
+    and (every key: (YearMonth, Stamp) {
+      if @trees.row(key) is some(row) { row.stamp == key.1 and row.content.has_distinct_names() }
+    })
+    and (every key: (YearMonth, Stamp) {
+      if @rates.row(key) is some(row) { row.stamp == key.1 }
+    })
+}
 
 // This goes up with each new revision, since no row is ever removed.
 pub fn State.load_count(self) -> Int { @figures.size() + @trees.size() + @rates.size() }
 
 // ## Reads
-// Each returns the latest revision that was loaded at or before `as_of`, or the latest of all.
+// Each returns the latest revision that was loaded at or before `as_of`, or the latest of all. It
+// steps back over the later corrections, since a proof can't follow `through` on a key with a
+// month.
+
+fn is_by(stamp: Stamp, as_of: Stamp?) -> Bool {
+  limit = as_of else return true
+  stamp <= limit
+}
+
+// Whether `found` is the row with the last stamp up to `as_of`, or none if there's no such row.
+spec fn is_latest<T: Owned>(
+  found: Revision<T>?,
+  as_of: Stamp?,
+  row_at: fn(Stamp) -> Revision<T>?,
+) -> Bool {
+  (if found is some(revision) {
+    is_by(revision.stamp, as_of) and identical(row_at(revision.stamp), found)
+  })
+    and every stamp: Stamp {
+      if is_by(stamp, as_of) and row_at(stamp) is not none {
+        found is some(revision) and stamp <= revision.stamp
+      }
+    }
+}
 
 pub fn State.figures_of(
   self,
@@ -55,40 +97,52 @@ pub fn State.figures_of(
   company: Name,
   as_of: Stamp? = none,
 ) -> Revision<Figures>? {
-  var revisions = @figures.all().under((month, company)).reversed()
-  if as_of is some(stamp) { revisions = revisions.through((month, company, stamp)) }
-  revisions.next()?.value()
+  claim if @is_valid() {
+    is_latest(result, as_of, stamp => @figures.row((month, company, stamp)))
+  }
+
+  for row in @figures.all().under((month, company)).reversed() {
+    if row.read(revision => is_by(revision.stamp, as_of)) { return row.value() }
+  }
+
+  none
 }
 
 pub fn State.tree_of(self, month: YearMonth, as_of: Stamp? = none) -> Revision<Tree>? {
-  var revisions = @trees.all().under(month).reversed()
-  if as_of is some(stamp) { revisions = revisions.through((month, stamp)) }
-  revisions.next()?.value()
+  claim if @is_valid() {
+    is_latest(result, as_of, stamp => @trees.row((month, stamp)))
+  }
+
+  for row in @trees.all().under(month).reversed() {
+    if row.read(revision => is_by(revision.stamp, as_of)) { return row.value() }
+  }
+
+  none
 }
 
 pub fn State.rates_of(self, month: YearMonth, as_of: Stamp? = none) -> Revision<Rates>? {
-  var revisions = @rates.all().under(month).reversed()
-  if as_of is some(stamp) { revisions = revisions.through((month, stamp)) }
-  revisions.next()?.value()
+  claim if @is_valid() {
+    is_latest(result, as_of, stamp => @rates.row((month, stamp)))
+  }
+
+  for row in @rates.all().under(month).reversed() {
+    if row.read(revision => is_by(revision.stamp, as_of)) { return row.value() }
+  }
+
+  none
 }
 
 // ## Loads
 // Each returns the revision's number.
 
-pub fn State.load_figures(
-  edit self,
-  month: YearMonth,
-  company: Name,
-  stamp: Stamp,
-  content: Frozen<Figures>,
-) -> Int {
-  revision = revise(@figures_of(month, company), stamp, content)
-  if revision.stamp == stamp { @figures.insert((month, company, stamp), revision) }
+pub fn State.load_figures(edit self, month: YearMonth, stamp: Stamp, load: CheckedFigures) -> Int {
+  revision = revise(@figures_of(month, load.company), stamp, load.figures)
+  if revision.stamp == stamp { @figures.insert((month, load.company, stamp), revision) }
   revision.number
 }
 
-pub fn State.load_tree(edit self, month: YearMonth, stamp: Stamp, content: Frozen<Tree>) -> Int {
-  revision = revise(@tree_of(month), stamp, content)
+pub fn State.load_tree(edit self, month: YearMonth, stamp: Stamp, load: CheckedTree) -> Int {
+  revision = revise(@tree_of(month), stamp, load.tree)
   if revision.stamp == stamp { @trees.insert((month, stamp), revision) }
   revision.number
 }

@@ -5,8 +5,8 @@ const month = YearMonth { year: 2026, month: 12 }
 
 fn is_allowed(make_edit: fn(edit State)) -> Bool {
   var before = State {}
-  _ = before.load_figures(month, "hq", "1", Frozen.of(Figures("hq", "EUR", [])))
-  _ = before.load_tree(month, "2", Frozen.of(Tree([Holding { company: "hq" }])))
+  _ = before.load_figures(month, "1", CheckedFigures("hq", "EUR", []))
+  _ = before.load_tree(month, "2", CheckedTree([Holding { company: "hq" }]))
   _ = before.load_rates(month, "3", Frozen.of(Rates { by_currency: Map() }))
 
   var after = copy before, tx = saved_state.fake_tx("", Moment.epoch())
