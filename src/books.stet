@@ -27,11 +27,34 @@ pub type Books {
   pub readonly rates_revision: Int?,  // None if there was nothing to convert.
   positions: Map<Name, Size>,
 } where filings.size == tree.members.size
+  claim are_positions_in(@positions, @tree)
 
 pub type Gathered = ready(Books) | missing(List<Name>)
 
 // Uses the loads up to and including `as_of`, or all of them if that's none.
 pub fn gather(state: State, query: Query, as_of: Stamp? = none) -> Gathered {
+  spec group = group_for(state, query, as_of)
+
+  // **Waiting.** It names just the group's companies that have no figures, if there are any.
+  claim if group is some(tree) and missing_from(state, query.month, tree, as_of).size > 0 {
+    succeeds
+      and result is :missing(names)
+      and names == missing_from(state, query.month, tree, as_of)
+  } else {
+    fails or result is :ready(_)
+  }
+
+  // Otherwise it's only refused for lack of a tree or a rate.
+  claim if group is none { fails }
+  claim if group is some(tree) and has_rates(state, query, tree, as_of) { succeeds }
+
+  // **Sources.** The books hold the right loads, and their stamp is that of the latest of them.
+  claim if succeeds and result is :ready(books) {
+    books.query == query and books.are_from(state, as_of) and books.has_stamp_from(state, as_of)
+  }
+
+  claim if succeeds and result is :ready(books) and state.is_valid() { books.is_valid() }
+
   whole_tree = state.tree_of(query.month, as_of)
     else fail Refusal { error: :no_ownership, message: "{query.month} has no ownership tree" }
   tree = whole_tree.content.headed_by(query.company) else fail Refusal {
@@ -39,9 +62,17 @@ pub fn gather(state: State, query: Query, as_of: Stamp? = none) -> Gathered {
     message: "{query.company} isn't in the month's tree",
   }
 
-  var found = List<Revision<Figures>>(), missing = List<Name>(), positions = Map<Name, Size>()
-  for at, member in tree.members {
-    positions[member.name] = at
+  var found = List<Revision<Figures>>(), missing = List<Name>()
+  for done, member in tree.members {
+    invariant missing == tree.members[..done]
+      .map(each => each.name)
+      .filter(name => state.figures_of(query.month, name, as_of) is none)
+    invariant if missing.is_empty() {
+      found.size == done and every at in 0..done {
+        identical(state.figures_of(query.month, tree.members[at].name, as_of), some(found[at]))
+      }
+    }
+
     match state.figures_of(query.month, member.name, as_of) {
       some(revision) => found.push(revision)
       none => missing.push(member.name)
@@ -54,7 +85,19 @@ pub fn gather(state: State, query: Query, as_of: Stamp? = none) -> Gathered {
   month_rates = if needs_rates { state.rates_of(query.month, as_of) } else { none }
   var stamp = copy whole_tree.stamp, filings = List<Filing>()
   if month_rates is some(used) and used.stamp > stamp { stamp = used.stamp }
-  for revision in found {
+  for done, revision in found {
+    invariant filings.size == done
+    invariant stamp >= whole_tree.stamp and if month_rates is some(used) { stamp >= used.stamp }
+    invariant stamp == whole_tree.stamp
+      or month_rates?.stamp == stamp
+      or any at in 0..done { found[at].stamp == stamp }
+    invariant every at in 0..done {
+      found[at].stamp <= stamp
+        and filings[at].revision == found[at].number
+        and identical(filings[at].figures, found[at].content)
+        and is_rate(filings[at].rate, needs_rates, month_rates, found[at].content.currency)
+    }
+
     if revision.stamp > stamp { stamp = revision.stamp }
     rate: Rate = if needs_rates { rate_of(month_rates, revision.content.currency) } else { 1 }
     filings.push(Filing { revision: revision.number, figures: revision.content, rate })
@@ -69,8 +112,17 @@ pub fn gather(state: State, query: Query, as_of: Stamp? = none) -> Gathered {
     rate: if needs_rates { rate_of(month_rates, query.currency) } else { 1 },
     tree_revision: whole_tree.number,
     rates_revision: month_rates?.number,
-    positions,
+    positions: positions_in(tree),
   })
+}
+
+fn positions_in(tree: Tree) -> Map<Name, Size> {
+  claim are_positions_in(result, tree)
+
+  var positions = Map<Name, Size>()
+  for at, member in tree.members { positions[member.name] = at }
+
+  positions
 }
 
 fn rate_of(month_rates: Revision<Rates>?, currency: Currency) -> Rate {
@@ -100,4 +152,100 @@ pub fn Books.position(self, company: Name) -> Size? { @positions.get(company) }
 pub fn Books.partner_of(self, line: Line) -> Size? {
   trade = try line.trade
   @position(trade.partner)
+}
+
+// ## Terms for claims
+
+spec fn are_positions_in(positions: Map<Name, Size>, tree: Tree) -> Bool {
+  (every member in tree.members { positions.has(member.name) })
+    and every name, at in positions { at < tree.members.size and tree.members[at].name == name }
+}
+
+// What was checked as the tree and the figures were loaded.
+pub spec fn Books.is_valid(self) -> Bool {
+  @tree.has_distinct_names()
+    and every at, filing in @filings { filing.figures.are_valid_for(@tree.members[at].name) }
+}
+
+// The companies that a report covers.
+pub spec fn group_for(state: State, query: Query, as_of: Stamp?) -> Tree? {
+  whole_tree = try state.tree_of(query.month, as_of)
+  whole_tree.content.headed_by(query.company)
+}
+
+pub spec fn missing_from(state: State, month: YearMonth, group: Tree, as_of: Stamp?) -> [Name] {
+  group.members
+    .map(member => member.name)
+    .filter(name => state.figures_of(month, name, as_of) is none)
+}
+
+// Whether the month has each rate that it takes to show the group's figures in the query's
+// currency.
+pub spec fn has_rates(state: State, query: Query, group: Tree, as_of: Stamp?) -> Bool {
+  month_rates = state.rates_of(query.month, as_of)
+  (every member in group.members {
+    if state.figures_of(query.month, member.name, as_of) is some(loaded) {
+      loaded.content.currency == query.currency
+    }
+  })
+    or (month_rates is some(rates)
+      and rates.content.by_currency.has(query.currency)
+      and every member in group.members {
+        if state.figures_of(query.month, member.name, as_of) is some(loaded) {
+          rates.content.by_currency.has(loaded.content.currency)
+        }
+      })
+}
+
+pub spec fn is_rate(
+  rate: Rate,
+  converts: Bool,
+  month_rates: Revision<Rates>?,
+  currency: Currency,
+) -> Bool {
+  if converts {
+    month_rates is some(loaded) and loaded.content.by_currency.get(currency) == rate
+  } else {
+    rate == 1
+  }
+}
+
+pub spec fn Books.converts(self) -> Bool {
+  any filing in @filings { filing.figures.currency != @query.currency }
+}
+
+pub spec fn Books.rates_used(self, state: State, as_of: Stamp?) -> Revision<Rates>? {
+  if @converts() { state.rates_of(@query.month, as_of) } else { none }
+}
+
+// Whether the tree, each company's figures and each rate are the latest up to `as_of`.
+pub spec fn Books.are_from(self, state: State, as_of: Stamp?) -> Bool {
+  month_rates = @rates_used(state, as_of)
+  state.tree_of(@query.month, as_of) is some(whole_tree)
+    and identical(@whole_tree, whole_tree.content)
+    and @tree_revision == whole_tree.number
+    and identical(group_for(state, @query, as_of), some(@tree))
+    and identical(@positions, positions_in(@tree))
+    and @rates_revision == month_rates?.number
+    and is_rate(@rate, @converts(), month_rates, @query.currency)
+    and every at, filing in @filings {
+      state.figures_of(@query.month, @tree.members[at].name, as_of) is some(loaded)
+        and identical(filing.figures, loaded.content)
+        and filing.revision == loaded.number
+        and is_rate(filing.rate, @converts(), month_rates, loaded.content.currency)
+    }
+}
+
+// Whether no load that was used comes after the books' stamp, and one of them has it.
+pub spec fn Books.has_stamp_from(self, state: State, as_of: Stamp?) -> Bool {
+  tree_stamp = state.tree_of(@query.month, as_of)?.stamp
+  rates_stamp = @rates_used(state, as_of)?.stamp
+  (if tree_stamp is some(used) { used <= @stamp })
+    and (if rates_stamp is some(used) { used <= @stamp })
+    and (every member in @tree.members {
+      if state.figures_of(@query.month, member.name, as_of) is some(used) { used.stamp <= @stamp }
+    })
+    and (tree_stamp == @stamp or rates_stamp == @stamp or any member in @tree.members {
+      state.figures_of(@query.month, member.name, as_of)?.stamp == @stamp
+    })
 }
