@@ -66,10 +66,10 @@ pub fn gather(state: State, query: Query, as_of: Stamp? = none) -> Gathered {
   for done, member in tree.members {
     invariant missing == tree.members[..done]
       .map(each => each.name)
-      .filter(name => state.figures_of(query.month, name, as_of) is none)
+      .filter(name => state.latest_figures(query.month, name, as_of) is none)
     invariant if missing.is_empty() {
       found.size == done and every at in 0..done {
-        identical(state.figures_of(query.month, tree.members[at].name, as_of), some(found[at]))
+        identical(state.latest_figures(query.month, tree.members[at].name, as_of), some(found[at]))
       }
     }
 
@@ -154,6 +154,51 @@ pub fn Books.partner_of(self, line: Line) -> Size? {
   @position(trade.partner)
 }
 
+// Gathering as of a report's stamp gives that report's books, whatever has been loaded since.
+pub proof fn books_repeat(before: State, after: State, query: Query, made: Books) {
+  require before.is_valid() and after.is_valid() and after.agrees_through(before, made.stamp)
+  require gather(before, query) returns :ready(first) and identical(first, made)
+
+  claim gather(after, query, made.stamp) is :ready(again) and identical(again, made)
+
+  state.reads_repeat(before, after, query.month, made.stamp)
+  prove made.are_from(before, none) and made.has_stamp_from(before, none)
+  prove identical(after.latest_tree(query.month, made.stamp), before.latest_tree(query.month, none))
+  prove every member in made.tree.members {
+    identical(
+      after.latest_figures(query.month, member.name, made.stamp),
+      before.latest_figures(query.month, member.name, none),
+    )
+  }
+
+  prove identical(made.rates_used(after, made.stamp), made.rates_used(before, none))
+  prove made.are_from(after, made.stamp)
+  prove made.has_stamp_from(after, made.stamp)
+  prove missing_from(after, query.month, made.tree, made.stamp).size == 0
+  prove has_rates(after, query, made.tree, made.stamp)
+  if gather(after, query, made.stamp) is :ready(again) {
+    same_loads_give_same_books(after, made.stamp, again, made)
+  }
+}
+
+proof fn same_loads_give_same_books(state: State, as_of: Stamp, one: Books, other: Books) {
+  require one.query == other.query
+  require one.are_from(state, as_of) and one.has_stamp_from(state, as_of)
+  require other.are_from(state, as_of) and other.has_stamp_from(state, as_of)
+
+  claim identical(one, other)
+
+  prove identical(one.tree, other.tree)
+  prove every at in 0..one.filings.size {
+    identical(one.filings[at].figures, other.filings[at].figures)
+  }
+
+  prove one.converts() == other.converts()
+  prove every at in 0..one.filings.size { identical(one.filings[at], other.filings[at]) }
+  prove identical(one.filings, other.filings)
+  prove one.stamp <= other.stamp and other.stamp <= one.stamp
+}
+
 // ## Terms for claims
 
 spec fn are_positions_in(positions: Map<Name, Size>, tree: Tree) -> Bool {
@@ -169,29 +214,29 @@ pub spec fn Books.is_valid(self) -> Bool {
 
 // The companies that a report covers.
 pub spec fn group_for(state: State, query: Query, as_of: Stamp?) -> Tree? {
-  whole_tree = try state.tree_of(query.month, as_of)
+  whole_tree = try state.latest_tree(query.month, as_of)
   whole_tree.content.headed_by(query.company)
 }
 
 pub spec fn missing_from(state: State, month: YearMonth, group: Tree, as_of: Stamp?) -> [Name] {
   group.members
     .map(member => member.name)
-    .filter(name => state.figures_of(month, name, as_of) is none)
+    .filter(name => state.latest_figures(month, name, as_of) is none)
 }
 
 // Whether the month has each rate that it takes to show the group's figures in the query's
 // currency.
 pub spec fn has_rates(state: State, query: Query, group: Tree, as_of: Stamp?) -> Bool {
-  month_rates = state.rates_of(query.month, as_of)
+  month_rates = state.latest_rates(query.month, as_of)
   (every member in group.members {
-    if state.figures_of(query.month, member.name, as_of) is some(loaded) {
+    if state.latest_figures(query.month, member.name, as_of) is some(loaded) {
       loaded.content.currency == query.currency
     }
   })
     or (month_rates is some(rates)
       and rates.content.by_currency.has(query.currency)
       and every member in group.members {
-        if state.figures_of(query.month, member.name, as_of) is some(loaded) {
+        if state.latest_figures(query.month, member.name, as_of) is some(loaded) {
           rates.content.by_currency.has(loaded.content.currency)
         }
       })
@@ -215,21 +260,22 @@ pub spec fn Books.converts(self) -> Bool {
 }
 
 pub spec fn Books.rates_used(self, state: State, as_of: Stamp?) -> Revision<Rates>? {
-  if @converts() { state.rates_of(@query.month, as_of) } else { none }
+  if @converts() { state.latest_rates(@query.month, as_of) } else { none }
 }
 
 // Whether the tree, each company's figures and each rate are the latest up to `as_of`.
 pub spec fn Books.are_from(self, state: State, as_of: Stamp?) -> Bool {
   month_rates = @rates_used(state, as_of)
-  state.tree_of(@query.month, as_of) is some(whole_tree)
+  state.latest_tree(@query.month, as_of) is some(whole_tree)
     and identical(@whole_tree, whole_tree.content)
     and @tree_revision == whole_tree.number
     and identical(group_for(state, @query, as_of), some(@tree))
+    and positions_in(@tree) returns _
     and identical(@positions, positions_in(@tree))
     and @rates_revision == month_rates?.number
     and is_rate(@rate, @converts(), month_rates, @query.currency)
     and every at, filing in @filings {
-      state.figures_of(@query.month, @tree.members[at].name, as_of) is some(loaded)
+      state.latest_figures(@query.month, @tree.members[at].name, as_of) is some(loaded)
         and identical(filing.figures, loaded.content)
         and filing.revision == loaded.number
         and is_rate(filing.rate, @converts(), month_rates, loaded.content.currency)
@@ -238,14 +284,16 @@ pub spec fn Books.are_from(self, state: State, as_of: Stamp?) -> Bool {
 
 // Whether no load that was used comes after the books' stamp, and one of them has it.
 pub spec fn Books.has_stamp_from(self, state: State, as_of: Stamp?) -> Bool {
-  tree_stamp = state.tree_of(@query.month, as_of)?.stamp
+  tree_stamp = state.latest_tree(@query.month, as_of)?.stamp
   rates_stamp = @rates_used(state, as_of)?.stamp
   (if tree_stamp is some(used) { used <= @stamp })
     and (if rates_stamp is some(used) { used <= @stamp })
     and (every member in @tree.members {
-      if state.figures_of(@query.month, member.name, as_of) is some(used) { used.stamp <= @stamp }
+      if state.latest_figures(@query.month, member.name, as_of) is some(used) {
+        used.stamp <= @stamp
+      }
     })
     and (tree_stamp == @stamp or rates_stamp == @stamp or any member in @tree.members {
-      state.figures_of(@query.month, member.name, as_of)?.stamp == @stamp
+      state.latest_figures(@query.month, member.name, as_of)?.stamp == @stamp
     })
 }

@@ -44,13 +44,29 @@ pub fn open(state: State, handle: Str) -> (Books, Total) {
 
 fn find(state: State, handle: Str) -> (Books, Total)? {
   (query, stamp, total) = try read(handle)
+  found = try books_at(state, query, stamp)
+  if not exists(found, total) { return none }
+  (found, total)
+}
+
+// **Handles.** The query and the stamp in a report's handles lead back to just the books that it
+// was made from, after any number of later loads.
+pub proof fn a_handle_keeps_its_books(before: State, after: State, query: Query, made: Books) {
+  require before.is_valid() and after.is_valid() and after.agrees_through(before, made.stamp)
+  require books.gather(before, query) returns :ready(first) and identical(first, made)
+
+  claim identical(books_at(after, made.query, made.stamp), some(made))
+
+  books.books_repeat(before, after, query, made)
+}
+
+fn books_at(state: State, query: Query, stamp: Stamp) -> Books? {
   gathered = books.gather(state, query, stamp) catch Refusal(_) { return none }
   :ready(found) = gathered else return none
 
   // If this store never made that load, as after a restore from a backup, then these are some other
   // figures, and mustn't be passed off as the handle's.
-  if found.stamp != stamp or not exists(found, total) { return none }
-  (found, total)
+  if found.stamp == stamp { found } else { none }
 }
 
 fn read(handle: Str) -> (Query, Stamp, Total)? {

@@ -91,15 +91,56 @@ spec fn is_latest<T: Owned>(
     }
 }
 
+pub spec fn State.latest_figures(
+  self,
+  month: YearMonth,
+  company: Name,
+  as_of: Stamp?,
+) -> Revision<Figures>? {
+  opaque
+
+  claim if @is_valid() {
+    is_latest(result, as_of, stamp => @figures.row((month, company, stamp)))
+  }
+
+  entries = @figures.entries()
+  at = try entries.find_last_where(
+    ((key, row)) => key.0 == month and key.1 == company and is_by(row.stamp, as_of)
+  )
+  entries[at].1
+}
+
+pub spec fn State.latest_tree(self, month: YearMonth, as_of: Stamp?) -> Revision<Tree>? {
+  opaque
+
+  claim if @is_valid() {
+    is_latest(result, as_of, stamp => @trees.row((month, stamp)))
+  }
+
+  entries = @trees.entries()
+  at = try entries.find_last_where(((key, row)) => key.0 == month and is_by(row.stamp, as_of))
+  entries[at].1
+}
+
+pub spec fn State.latest_rates(self, month: YearMonth, as_of: Stamp?) -> Revision<Rates>? {
+  opaque
+
+  claim if @is_valid() {
+    is_latest(result, as_of, stamp => @rates.row((month, stamp)))
+  }
+
+  entries = @rates.entries()
+  at = try entries.find_last_where(((key, row)) => key.0 == month and is_by(row.stamp, as_of))
+  entries[at].1
+}
+
 pub fn State.figures_of(
   self,
   month: YearMonth,
   company: Name,
   as_of: Stamp? = none,
 ) -> Revision<Figures>? {
-  claim if @is_valid() {
-    is_latest(result, as_of, stamp => @figures.row((month, company, stamp)))
-  }
+  claim identical(result, @latest_figures(month, company, as_of))
 
   for row in @figures.all().under((month, company)).reversed() {
     if row.read(revision => is_by(revision.stamp, as_of)) { return row.value() }
@@ -109,9 +150,7 @@ pub fn State.figures_of(
 }
 
 pub fn State.tree_of(self, month: YearMonth, as_of: Stamp? = none) -> Revision<Tree>? {
-  claim if @is_valid() {
-    is_latest(result, as_of, stamp => @trees.row((month, stamp)))
-  }
+  claim identical(result, @latest_tree(month, as_of))
 
   for row in @trees.all().under(month).reversed() {
     if row.read(revision => is_by(revision.stamp, as_of)) { return row.value() }
@@ -121,9 +160,7 @@ pub fn State.tree_of(self, month: YearMonth, as_of: Stamp? = none) -> Revision<T
 }
 
 pub fn State.rates_of(self, month: YearMonth, as_of: Stamp? = none) -> Revision<Rates>? {
-  claim if @is_valid() {
-    is_latest(result, as_of, stamp => @rates.row((month, stamp)))
-  }
+  claim identical(result, @latest_rates(month, as_of))
 
   for row in @rates.all().under(month).reversed() {
     if row.read(revision => is_by(revision.stamp, as_of)) { return row.value() }
@@ -135,19 +172,64 @@ pub fn State.rates_of(self, month: YearMonth, as_of: Stamp? = none) -> Revision<
 // ## Loads
 // Each returns the revision's number.
 
+// Whether two states have just the same loads up to and including `limit`.
+pub spec fn State.agrees_through(self, other: State, limit: Stamp) -> Bool {
+  (every key: (YearMonth, Name, Stamp) {
+    key.2 > limit or identical(@figures.row(key), other.figures.row(key))
+  })
+    and (every key: (YearMonth, Stamp) {
+      key.1 > limit or identical(@trees.row(key), other.trees.row(key))
+    })
+    and (every key: (YearMonth, Stamp) {
+      key.1 > limit or identical(@rates.row(key), other.rates.row(key))
+    })
+}
+
+// **Loads.** A load leaves all that comes before its own stamp as it was.
+pub spec fn State.only_adds_at(self, before: State, stamp: Stamp) -> Bool {
+  every limit: Stamp {
+    if limit < stamp { @agrees_through(before, limit) }
+  }
+}
+
+// A read that found a load up to `limit` finds it again, whatever has been loaded since.
+pub proof fn reads_repeat(before: State, after: State, month: YearMonth, limit: Stamp) {
+  require before.is_valid() and after.is_valid() and after.agrees_through(before, limit)
+
+  claim every company: Name {
+    if before.latest_figures(month, company, none) is some(found) and found.stamp <= limit {
+      identical(after.latest_figures(month, company, limit), some(found))
+    }
+  }
+
+  claim if before.latest_tree(month, none) is some(found) and found.stamp <= limit {
+    identical(after.latest_tree(month, limit), some(found))
+  }
+
+  claim if before.latest_rates(month, none) is some(found) and found.stamp <= limit {
+    identical(after.latest_rates(month, limit), some(found))
+  }
+}
+
 pub fn State.load_figures(edit self, month: YearMonth, stamp: Stamp, load: CheckedFigures) -> Int {
+  claim @only_adds_at(old self, stamp)
+
   revision = revise(@figures_of(month, load.company), stamp, load.figures)
   if revision.stamp == stamp { @figures.insert((month, load.company, stamp), revision) }
   revision.number
 }
 
 pub fn State.load_tree(edit self, month: YearMonth, stamp: Stamp, load: CheckedTree) -> Int {
+  claim @only_adds_at(old self, stamp)
+
   revision = revise(@tree_of(month), stamp, load.tree)
   if revision.stamp == stamp { @trees.insert((month, stamp), revision) }
   revision.number
 }
 
 pub fn State.load_rates(edit self, month: YearMonth, stamp: Stamp, content: Frozen<Rates>) -> Int {
+  claim @only_adds_at(old self, stamp)
+
   revision = revise(@rates_of(month), stamp, content)
   if revision.stamp == stamp { @rates.insert((month, stamp), revision) }
   revision.number
