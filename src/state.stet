@@ -192,6 +192,11 @@ pub spec fn State.only_adds_at(self, before: State, stamp: Stamp) -> Bool {
   }
 }
 
+// Waiting reports are only looked at when the count changes.
+pub spec fn State.counts_any_change(self, before: State) -> Bool {
+  identical(self, before) or @load_count() > before.load_count()
+}
+
 // A read that found a load up to `limit` finds it again, whatever has been loaded since.
 pub proof fn reads_repeat(before: State, after: State, month: YearMonth, limit: Stamp) {
   require before.is_valid() and after.is_valid() and after.agrees_through(before, limit)
@@ -212,7 +217,7 @@ pub proof fn reads_repeat(before: State, after: State, month: YearMonth, limit: 
 }
 
 pub fn State.load_figures(edit self, month: YearMonth, stamp: Stamp, load: CheckedFigures) -> Int {
-  claim @only_adds_at(old self, stamp)
+  claim @only_adds_at(old self, stamp) and @counts_any_change(old self)
 
   revision = revise(@figures_of(month, load.company), stamp, load.figures)
   if revision.stamp == stamp { @figures.insert((month, load.company, stamp), revision) }
@@ -220,7 +225,7 @@ pub fn State.load_figures(edit self, month: YearMonth, stamp: Stamp, load: Check
 }
 
 pub fn State.load_tree(edit self, month: YearMonth, stamp: Stamp, load: CheckedTree) -> Int {
-  claim @only_adds_at(old self, stamp)
+  claim @only_adds_at(old self, stamp) and @counts_any_change(old self)
 
   revision = revise(@tree_of(month), stamp, load.tree)
   if revision.stamp == stamp { @trees.insert((month, stamp), revision) }
@@ -228,7 +233,7 @@ pub fn State.load_tree(edit self, month: YearMonth, stamp: Stamp, load: CheckedT
 }
 
 pub fn State.load_rates(edit self, month: YearMonth, stamp: Stamp, content: Frozen<Rates>) -> Int {
-  claim @only_adds_at(old self, stamp)
+  claim @only_adds_at(old self, stamp) and @counts_any_change(old self)
 
   revision = revise(@rates_of(month), stamp, content)
   if revision.stamp == stamp { @rates.insert((month, stamp), revision) }
