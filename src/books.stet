@@ -146,7 +146,14 @@ pub fn Books.name(self, company: Size) -> Name { @tree.members[company].name }
 pub fn Books.lines(self, company: Size) -> [Line] { @filings[company].figures.lines }
 
 // Returns none if the company isn't in this report.
-pub fn Books.position(self, company: Name) -> Size? { @positions.get(company) }
+pub fn Books.position(self, company: Name) -> Size? {
+  claim (result is not none) == @tree.has(company)
+  claim if result is some(at) {
+    at < @tree.members.size and @tree.members[at].name == company
+  }
+
+  @positions.get(company)
+}
 
 // Returns the company on the other side of a line, if that's in this report too.
 pub fn Books.partner_of(self, line: Line) -> Size? {

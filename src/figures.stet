@@ -18,7 +18,7 @@ pub Figures is store.Row
 // A company doesn't trade with itself, and books only whole units of its currency.
 pub spec fn Figures.are_valid_for(self, company: Name) -> Bool {
   every line in @lines {
-    line.trade?.partner != company and line.amount.units % money.smallest_unit(@currency).units == 0
+    line.trade?.partner != company and line.amount.units % money.unit_size(@currency) == 0
   }
 }
 

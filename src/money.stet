@@ -13,5 +13,16 @@ pub fn places(currency: Currency) -> Size { messages.decimal_places(currency) }
 
 // The smallest amount that the currency has, such as a cent or a yen.
 pub fn smallest_unit(currency: Currency) -> Money {
+  claim result.units == unit_size(currency)
+
   Money.units(10.pow(Money.places - places(currency)))
+}
+
+// The smallest unit in ten-thousandths, for claims.
+pub spec fn unit_size(currency: Currency) -> Int {
+  opaque
+
+  claim result > 0
+
+  10.power(max(4 - places(currency), 0))
 }

@@ -8,6 +8,7 @@ import ./names { Name }
 import ./refusal { Refusal }
 import ./requests { RequestId }
 import ./stakes { Owners }
+import ./trades { Reason }
 
 pub data Loaded { revision: Int }
 pub data Waiting { missing: List<Name> }
@@ -30,8 +31,6 @@ pub data ShownTotal {
 // One page of a total's parts. `rounding` is for all of the pages together, and `next` is the
 // offset of the following one.
 pub data Parts { parts: List<ShownTotal>, rounding: Text, next: Size? }
-
-pub type Reason = mismatch | one_sided | unknown_partner
 
 // One company's side of a trade: `booked` is in its own currency, and `total` in the report's.
 pub data ShownSide { booked: Text, currency: Currency, total: ShownTotal }

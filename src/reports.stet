@@ -59,7 +59,7 @@ pub fn page_of_flags(books: Books, offset: Size) -> Flags {
 }
 
 fn show_flag(books: Books, flag: Flag) -> ShownFlag {
-  (reason, sides): (replies.Reason, List<Side>) = match flag {
+  (reason, sides): (trades.Reason, List<Side>) = match flag {
     :mismatch(one, other) => (:mismatch, [one, other])
     :one_sided(side) => (:one_sided, [side])
     :unknown_partner(side) => (:unknown_partner, [side])

@@ -1,8 +1,9 @@
 // Finds the internal trades whose two sides disagree.
 import big { Integer }
-import ./books { Books }
-import ./figures { Trade }
+import ./books { Books, Filing }
+import ./figures { Line, Trade }
 import ./money
+import ./names { Name }
 
 // All of one company's lines that name the same partner and reference. `units` counts the smallest
 // unit of its currency, and `unit_value` is what one of those is worth at the month's rate.
@@ -13,6 +14,8 @@ pub type Flag =
   | one_sided(Side)        // The partner has no line for it.
   | unknown_partner(Side)  // The partner isn't in the month's tree, so nothing was eliminated.
 
+pub type Reason = mismatch | one_sided | unknown_partner
+
 pub fn Side.value(self) -> Integer {
   Integer.from_i128(@units).mul(Integer.from_i128(@unit_value))
 }
@@ -22,13 +25,24 @@ fn sides_agree(one: Side, other: Side) -> Bool {
   spec net = one.units * one.unit_value + other.units * other.unit_value
   spec gap = max(net, -net)
 
-  // **Flags.** In one currency, the sides have to cancel exactly.
+  // **Agreeing.** The gap is less than half of each side's smallest unit, added together.
+  claim result == (2 * gap < one.unit_value + other.unit_value)
+
+  // In one currency, the sides have to cancel exactly.
   claim if one.unit_value == other.unit_value { result == (one.units + other.units == 0) }
 
   // In two, a side that was converted from the other and rounded is accepted, and a gap of a whole
   // unit of the coarser currency never is.
   claim if 2 * gap <= max(one.unit_value, other.unit_value) { result }
   claim if gap >= max(one.unit_value, other.unit_value) { not result }
+
+  // Nobody is flagged for rounding alone, even if both sides rounded the trade's true worth.
+  claim every worth: i128 {
+    if -one.unit_value < 2 * (one.units * one.unit_value - worth) < one.unit_value
+        and -other.unit_value < 2 * (other.units * other.unit_value + worth) < other.unit_value {
+      result
+    }
+  }
 
   allowance = Integer.from_i128(one.unit_value).add(Integer.from_i128(other.unit_value))
   one.value().add(other.value()).abs().mul_int(2).compare(allowance) < 0
@@ -37,37 +51,123 @@ fn sides_agree(one: Side, other: Side) -> Bool {
 // A trade with a company of the tree that's outside this report isn't internal to it, and isn't
 // looked at.
 pub fn flags(books: Books) -> List<Flag> {
+  // **Flags.** Each side of a disputed trade is in just one flag, and no other side is in any.
+  claim if books.is_valid() {
+    every company in 0..books.filings.size {
+      every trade: Trade {
+        result.count(flag => flag.shows(company, trade))
+          == if is_disputed(books, company, trade) { 1 } else { 0 }
+      }
+    }
+  }
+
+  // Each flag has the right reason, and what each company booked.
+  claim if books.is_valid() {
+    every flag in result { flag.is_true_of(books) }
+  }
+
   sides = List.filled_by(books.filings.size, company => units_by_trade(books, company))
   in_tree = Set.of(books.whole_tree.members.map(member => member.name))
   var found = List<Flag>()
   for company, own_sides in sides {
+    invariant if books.is_valid() {
+      every flag in found { flag.is_true_of(books) }
+    }
+
+    invariant if books.is_valid() {
+      every c in 0..books.filings.size {
+        every t: Trade {
+          found.count(flag => flag.shows(c, t))
+            == if is_disputed(books, c, t) and first_side(books, c, t).0 < company { 1 } else { 0 }
+        }
+      }
+    }
+
     for trade, units in own_sides {
+      invariant if books.is_valid() {
+        every flag in found { flag.is_true_of(books) }
+      }
+
+      invariant if books.is_valid() {
+        every c in 0..books.filings.size {
+          every t: Trade {
+            found.count(flag => flag.shows(c, t))
+              == if is_disputed(books, c, t)
+                  and (first_side(books, c, t).0 < company
+                    or (first_side(books, c, t).0 == company
+                      and not _rest.has(first_side(books, c, t).1))) {
+                        1
+                      } else {
+                        0
+                      }
+          }
+        }
+      }
+
       side = side_of(books, company, trade, units)
-      partner = books.position(trade.partner) else {
-        if not in_tree.has(trade.partner) { found.push(:unknown_partner(side)) }
-        continue
-      }
-
-      reverse_trade = Trade { partner: books.name(company), reference: trade.reference }
-      partner_units = sides[partner].get(reverse_trade) else {
-        found.push(:one_sided(side))
-        continue
-      }
-
-      if partner < company { continue }  // It was compared from the partner's side.
-      other = side_of(books, partner, reverse_trade, partner_units)
-      if not sides_agree(side, other) { found.push(:mismatch(side, other)) }
+      if flag_from(books, sides, in_tree, side) is some(flag) { found.push(flag) }
     }
   }
 
   found
 }
 
+// Returns the flag for one side's trade, unless the two sides agree or the other one comes first.
+fn flag_from(books: Books, sides: [Map<Trade, i128>], in_tree: Set<Name>, side: Side) -> Flag? {
+  proved require side.company < books.filings.size and sides.size == books.filings.size
+  proved require every name: Name { in_tree.has(name) == books.whole_tree.has(name) }
+  proved require if books.is_valid() {
+    side.is_in(books) and every company, sums in sides { are_sides_of(sums, books, company) }
+  }
+
+  claim if books.is_valid() and result is some(flag) { flag.is_true_of(books) }
+  claim if books.is_valid() {
+    every company in 0..books.filings.size {
+      every trade: Trade {
+        (result is some(flag) and flag.shows(company, trade))
+          == (is_disputed(books, company, trade)
+            and first_side(books, company, trade) == (side.company, side.trade))
+      }
+    }
+  }
+
+  partner = books.position(side.trade.partner) else {
+    return if in_tree.has(side.trade.partner) { none } else { :unknown_partner(side) }
+  }
+
+  reverse_trade = Trade { partner: books.name(side.company), reference: side.trade.reference }
+  partner_units = sides[partner].get(reverse_trade) else return :one_sided(side)
+  if partner < side.company { return none }  // It was compared from the partner's side.
+  other = side_of(books, partner, reverse_trade, partner_units)
+  proof if books.is_valid() { agreeing_sides_cancel(books, side, other) }
+  prove if books.is_valid() {
+    other_side(books, partner, other.trade) == (side.company, side.trade)
+  }
+
+  prove if books.is_valid() {
+    dispute(books, partner, other.trade) == dispute(books, side.company, side.trade)
+  }
+
+  if sides_agree(side, other) { none } else { :mismatch(side, other) }
+}
+
 fn units_by_trade(books: Books, company: Size) -> Map<Trade, i128> {
+  claim if books.is_valid() { are_sides_of(result, books, company) }
+
   figures = books.filings[company].figures
   unit = money.smallest_unit(figures.currency)
   var sums = Map<Trade, i128>()
-  for line in figures.lines {
+  for done, line in figures.lines {
+    invariant every trade: Trade {
+      sums.has(trade) == any earlier in figures.lines[..done] { earlier.trade == trade }
+    }
+
+    invariant if books.is_valid() {
+      every trade: Trade {
+        (sums.get(trade) else 0) * unit.units == booked(figures.lines[..done], trade)
+      }
+    }
+
     if line.trade is some(trade) {
       sums.get_or_insert(trade, 0) += line.amount.units / unit.units
     }
@@ -80,4 +180,118 @@ fn side_of(books: Books, company: Size, take trade: Trade, units: i128) -> Side 
   filing = books.filings[company]
   unit = money.smallest_unit(filing.figures.currency)
   Side { company, trade, units, unit_value: i128(unit.units) * filing.rate.units }
+}
+
+proof fn agreeing_sides_cancel(books: Books, one: Side, other: Side) {
+  require one.is_in(books) and other.is_in(books)
+
+  claim sides_agree(one, other)
+    == cancel(books.filings[one.company], one.trade, books.filings[other.company], other.trade)
+  claim sides_agree(one, other)
+    == cancel(books.filings[other.company], other.trade, books.filings[one.company], one.trade)
+
+  prove one.units * one.unit_value
+    == booked(books.filings[one.company].figures.lines, one.trade)
+      * books.filings[one.company].rate.units
+  prove other.units * other.unit_value
+    == booked(books.filings[other.company].figures.lines, other.trade)
+      * books.filings[other.company].rate.units
+}
+
+// ## Terms for claims
+
+// Whether a company has any line for a trade.
+pub spec fn has_side(books: Books, company: Int, trade: Trade) -> Bool {
+  books.filings.get(company) is some(filing)
+    and any line in filing.figures.lines { line.trade == trade }
+}
+
+// What some lines come to for one trade, in ten-thousandths.
+pub spec fn booked(lines: [Line], trade: Trade) -> Int {
+  lines.sum(line => if line.trade == trade { line.amount.units } else { 0 })
+}
+
+// The other company of a trade and what that calls it, if it's in this report.
+pub spec fn other_side(books: Books, company: Int, trade: Trade) -> (Int, Trade)? {
+  member = try books.tree.members.get(company)
+  partner = try books.position(trade.partner)
+  (partner, Trade { partner: member.name, reference: trade.reference })
+}
+
+// Whether a trade's two sides cancel at the month's rates, to within half of each one's unit.
+pub spec fn cancel(one: Filing, trade: Trade, other: Filing, reverse_trade: Trade) -> Bool {
+  net = booked(one.figures.lines, trade) * one.rate.units
+    + booked(other.figures.lines, reverse_trade) * other.rate.units
+  2 * max(net, -net)
+    < money.unit_size(one.figures.currency) * one.rate.units
+      + money.unit_size(other.figures.currency) * other.rate.units
+}
+
+// Why a company's side of a trade should be flagged, if it should.
+pub spec fn dispute(books: Books, company: Int, trade: Trade) -> Reason? {
+  opaque
+  if not has_side(books, company, trade) { return none }
+  (partner, reverse_trade) = other_side(books, company, trade) else {
+    return if books.whole_tree.has(trade.partner) { none } else { :unknown_partner }
+  }
+
+  if not has_side(books, partner, reverse_trade) { return :one_sided }
+  if cancel(books.filings[company], trade, books.filings[partner], reverse_trade) {
+    none
+  } else {
+    :mismatch
+  }
+}
+
+pub spec fn is_disputed(books: Books, company: Int, trade: Trade) -> Bool {
+  dispute(books, company, trade) is not none
+}
+
+// The side that a trade's flag is made from.
+spec fn first_side(books: Books, company: Int, trade: Trade) -> (Int, Trade) {
+  claim if has_side(books, company, trade) { has_side(books, result.0, result.1) }
+
+  if other_side(books, company, trade) is some(other)
+      and other.0 < company
+      and has_side(books, other.0, other.1) {
+    other
+  } else {
+    (company, trade)
+  }
+}
+
+pub spec fn Flag.shows(self, company: Int, trade: Trade) -> Bool {
+  match self {
+    :mismatch(one, other) => (one.company == company and one.trade == trade)
+      or (other.company == company and other.trade == trade)
+    :one_sided(side) | :unknown_partner(side) => side.company == company and side.trade == trade
+  }
+}
+
+pub spec fn Flag.is_true_of(self, books: Books) -> Bool {
+  match self {
+    :mismatch(one, other) => one.is_in(books)
+      and other.is_in(books)
+      and dispute(books, one.company, one.trade) == :mismatch
+      and other_side(books, one.company, one.trade) == (other.company, other.trade)
+    :one_sided(side) => side.is_in(books) and dispute(books, side.company, side.trade) == :one_sided
+    :unknown_partner(side) =>
+      side.is_in(books) and dispute(books, side.company, side.trade) == :unknown_partner
+  }
+}
+
+// Whether a side has the sum of its company's lines, and that company's rate.
+pub spec fn Side.is_in(self, books: Books) -> Bool {
+  has_side(books, @company, @trade)
+    and books.filings.get(@company) is some(filing)
+    and @units * money.unit_size(filing.figures.currency) == booked(filing.figures.lines, @trade)
+    and @unit_value == money.unit_size(filing.figures.currency) * filing.rate.units
+}
+
+spec fn are_sides_of(sums: Map<Trade, i128>, books: Books, company: Int) -> Bool {
+  books.filings.get(company) is some(filing) and every trade: Trade {
+    sums.has(trade) == has_side(books, company, trade)
+      and (sums.get(trade) else 0) * money.unit_size(filing.figures.currency)
+        == booked(filing.figures.lines, trade)
+  }
 }
