@@ -216,6 +216,24 @@ pub spec fn Tree.is_within(self, company: Int, top: Int) -> Bool {
   0 < company < @members.size and @is_within(@members[company].parent, top)
 }
 
+// What `lowest_shared_parent` returns, for claims about sums.
+pub spec fn Tree.meeting_point(self, first: Size, second: Size) -> Size {
+  decreases first + second
+  claim result <= min(first, second)
+  claim if first < @members.size and second < @members.size {
+    every top: Int {
+      @is_within(result, top) == (@is_within(first, top) and @is_within(second, top))
+    }
+  }
+
+  if first == second or max(first, second) >= @members.size { return min(first, second) }
+  if first > second {
+    @meeting_point(@members[first].parent, second)
+  } else {
+    @meeting_point(first, @members[second].parent)
+  }
+}
+
 // One of the two is the answer if it owns the other.
 pub fn Tree.lowest_shared_parent(self, first: Size, second: Size) -> Size {
   require first < @members.size and second < @members.size
@@ -225,8 +243,11 @@ pub fn Tree.lowest_shared_parent(self, first: Size, second: Size) -> Size {
     @is_within(result, top) == (@is_within(first, top) and @is_within(second, top))
   }
 
+  claim result == @meeting_point(first, second)
+
   var one = first, other = second
   while one != other {
+    invariant @meeting_point(one, other) == @meeting_point(first, second)
     invariant every top: Int {
       (@is_within(one, top) and @is_within(other, top))
         == (@is_within(first, top) and @is_within(second, top))
@@ -274,4 +295,25 @@ pub proof fn is_within_parent(tree: Tree, company: Int, branch: Int) {
   claim tree.is_within(company, tree.members[branch].parent)
 
   if company != branch { is_within_parent(tree, tree.members[company].parent, branch) }
+}
+
+pub proof fn is_within_chain(tree: Tree, company: Int, top: Int) {
+  decreases max(company, 0)
+  claim every middle: Int {
+    if tree.is_within(company, middle) and tree.is_within(middle, top) {
+      tree.is_within(company, top)
+    }
+  }
+
+  if 0 < company < tree.members.size { is_within_chain(tree, tree.members[company].parent, top) }
+}
+
+pub proof fn nothing_is_under_a_leaf(tree: Tree, company: Int, leaf: Int) {
+  require every member in tree.members { member.parent != leaf }
+  decreases max(company, 0)
+  claim tree.is_within(company, leaf) == (company == leaf)
+
+  if 0 < company < tree.members.size {
+    nothing_is_under_a_leaf(tree, tree.members[company].parent, leaf)
+  }
 }

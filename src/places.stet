@@ -4,6 +4,7 @@
 // company of the report, there's also an opposite entry in their lowest shared parent, which
 // eliminates it. Every total is the sum of the entries in some place.
 import ./books { Books }
+import ./figures { Line }
 import ./ownership { Tree }
 
 // `line` is a position in the company's figures. An elimination has `eliminated_at`.
@@ -36,12 +37,15 @@ pub fn elimination(books: Books, company: Size, line: Size) -> Entry? {
     }
   }
 
+  claim result == opposite_entry(books, company, line)
+
   other = try books.partner_of(books.lines(company)[line])
   Entry { company, line, eliminated_at: books.tree.lowest_shared_parent(company, other) }
 }
 
 pub fn Place.has(self, tree: Tree, entry: Entry) -> Bool {
   require entry.bearer() < tree.members.size
+  claim result == @holds(tree, entry)
 
   match self {
     :group(top) => tree.has_within(top, entry.bearer())
@@ -82,9 +86,66 @@ pub proof fn parts_divide_a_place(place: Place, tree: Tree, entry: Entry, other:
 
 // Whether any of a company's lines could have an entry in this place, to save reading the others.
 pub fn Place.draws_on(self, tree: Tree, company: Size) -> Bool {
+  // No company is skipped that has an entry here.
+  claim every entry: Entry {
+    if entry.company == company
+        and tree.is_within(company, entry.bearer())
+        and @holds(tree, entry) {
+      result
+    }
+  } by {
+    if self is :group(top) { ownership.is_within_chain(tree, company, top) }
+  }
+
   match self {
     :group(top) | :eliminations(top) => tree.has_within(top, company)
     :company(only) | :eliminations_of(_, only) => company == only
     :entry(entry) => company == entry.company
   }
+}
+
+// **Leaves.** A company with no subsidiaries has just the entries of its own group.
+pub proof fn a_leaf_is_its_group(books: Books, leaf: Size, entry: Entry) {
+  require books.is_valid() and is_entry(books, entry)
+  require every member in books.tree.members { member.parent != leaf }
+
+  claim Place.group(leaf).holds(books.tree, entry) == Place.company(leaf).holds(books.tree, entry)
+
+  ownership.nothing_is_under_a_leaf(books.tree, entry.bearer(), leaf)
+  ownership.nothing_is_under_a_leaf(books.tree, entry.company, leaf)
+  if line_of(books, entry) is some(line) and books.partner_of(line) is some(partner) {
+    ownership.nothing_is_under_a_leaf(books.tree, partner, leaf)
+  }
+}
+
+// ## Terms for claims
+
+pub spec fn Place.holds(self, tree: Tree, entry: Entry) -> Bool {
+  match self {
+    :group(top) => tree.is_within(entry.bearer(), top)
+    :company(company) => entry.company == company and entry.eliminated_at is none
+    :eliminations(parent) => entry.eliminated_at == parent
+    :eliminations_of(parent, company) => entry.company == company and entry.eliminated_at == parent
+    :entry(only) => entry == only
+  }
+}
+
+pub spec fn line_of(books: Books, entry: Entry) -> Line? {
+  filing = try books.filings.get(entry.company)
+  filing.figures.lines.get(entry.line)
+}
+
+pub spec fn opposite_entry(books: Books, company: Size, line: Size) -> Entry? {
+  partner = try books.partner_of(try line_of(books, Entry { company, line }))
+  Entry { company, line, eliminated_at: books.tree.meeting_point(company, partner) }
+}
+
+// Whether this is a line of the books, or a line's elimination.
+pub spec fn is_entry(books: Books, entry: Entry) -> Bool {
+  claim if result {
+    entry.bearer() < books.filings.size and books.tree.is_within(entry.company, entry.bearer())
+  }
+
+  line_of(books, entry) is not none
+    and (entry.eliminated_at is none or opposite_entry(books, entry.company, entry.line) == entry)
 }

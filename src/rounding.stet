@@ -16,10 +16,22 @@ spec fn is_nearest(shown: Int, exact: Int, divisor: Int) -> Bool {
   -divisor <= 2 * (shown * divisor - exact) <= divisor
 }
 
+// `exact / divisor` as a whole number, with a tie going away from zero.
+pub spec fn rounded(exact: Int, divisor: Int) -> Int {
+  opaque
+  if divisor <= 0 { return 0 }
+  if exact < 0 {
+    -((divisor - 2 * exact) / (2 * divisor))
+  } else {
+    (divisor + 2 * exact) / (2 * divisor)
+  }
+}
+
 // Ties go away from zero, so that an amount and its opposite still cancel.
 pub fn nearest(exact: Integer, divisor: Integer) -> Integer {
   proved require divisor.value() > 0
   claim is_nearest(result.value(), exact.value(), divisor.value())
+  claim result.value() == rounded(exact.value(), divisor.value())
 
   exact.div_rounded(divisor, :half_up) else panic("the divisor is positive")
 }
@@ -33,6 +45,12 @@ pub fn break_down(exact_parts: [Integer], divisor: Integer) -> Breakdown {
   claim result.parts.size == exact_parts.size
   claim every at in 0..exact_parts.size {
     is_nearest(result.parts[at].value(), exact_parts[at].value(), divisor.value())
+  }
+
+  // The same exact amount is always shown in the same way, as a part or as a total.
+  claim result.total.value() == rounded(exact_parts.sum(part => part.value()), divisor.value())
+  claim every at in 0..exact_parts.size {
+    result.parts[at].value() == rounded(exact_parts[at].value(), divisor.value())
   }
 
   // Rounding can't hide a real amount: it's at most half a unit for the total and for each part.
