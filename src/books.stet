@@ -137,6 +137,7 @@ fn rate_of(month_rates: Revision<Rates>?, currency: Currency) -> Rate {
 // currency.
 pub fn Books.unit_value(self) -> Integer {
   claim result.value() > 0
+  claim result.value() == @rate.units * money.unit_size(@query.currency)
 
   Integer.from_int(@rate.units).mul_int(money.smallest_unit(@query.currency).units)
 }

@@ -262,6 +262,8 @@ pub fn Tree.lowest_shared_parent(self, first: Size, second: Size) -> Size {
 pub fn Tree.has_within(self, top: Size, company: Size) -> Bool {
   require company < @members.size
   claim result == @is_within(company, top)
+  claim terminates
+  claim never panics
 
   var at = company
   while at > top { at = @members[at].parent }
@@ -272,6 +274,8 @@ pub fn Tree.has_within(self, top: Size, company: Size) -> Bool {
 // Returns the direct subsidiary of `top` that leads down to `company`.
 pub fn Tree.branch_toward(self, top: Size, company: Size) -> Size {
   proved require company < @members.size and company != top and @is_within(company, top)
+  claim terminates
+  claim never panics
   claim 0 < result < @members.size and @members[result].parent == top
   claim every branch in 1..@members.size {
     if @members[branch].parent == top { @is_within(company, branch) == (branch == result) }

@@ -59,7 +59,11 @@ pub fn Place.has(self, tree: Tree, entry: Entry) -> Bool {
 // Returns the part of this place that an entry is in, or none if the entry isn't in this place. A
 // single entry is its own only part.
 pub fn Place.part_with(self, tree: Tree, entry: Entry) -> Place? {
-  if not @has(tree, entry) { return none }
+  claim (result is not none) == (entry.bearer() < tree.members.size and @holds(tree, entry))
+  claim terminates
+  claim never panics
+
+  if entry.bearer() >= tree.members.size or not @has(tree, entry) { return none }
   match self {
     :group(top) if entry.bearer() != top => :group(tree.branch_toward(top, entry.bearer()))
     :group(top) => if entry.eliminated_at is none { :company(top) } else { :eliminations(top) }
@@ -139,6 +143,38 @@ pub spec fn opposite_entry(books: Books, company: Size, line: Size) -> Entry? {
   partner = try books.partner_of(try line_of(books, Entry { company, line }))
   Entry { company, line, eliminated_at: books.tree.meeting_point(company, partner) }
 }
+
+// A line's entry, and the one that eliminates it if it's internal.
+pub spec fn entries_of_line(books: Books, company: Size, line: Size) -> [Entry] {
+  booked = Entry { company, line }
+  if opposite_entry(books, company, line) is some(opposite) { [booked, opposite] } else { [booked] }
+}
+
+// The entries for a company's lines before `end`.
+pub spec fn entries_of_lines(books: Books, company: Size, end: Size) -> [Entry] {
+  claim every entry in result {
+    entry.company == company
+      and if books.filings.get(company) is some(filing) and end <= filing.figures.lines.size {
+        is_entry(books, entry)
+      }
+  }
+
+  if end == 0 {
+    []
+  } else {
+    entries_of_lines(books, company, end - 1) + entries_of_line(books, company, end - 1)
+  }
+}
+
+// The entries for the lines of the companies before `end`.
+pub spec fn entries_of_companies(books: Books, end: Size) -> [Entry] {
+  claim every entry in result { is_entry(books, entry) }
+
+  filing = books.filings.get(end - 1) else return []
+  entries_of_companies(books, end - 1) + entries_of_lines(books, end - 1, filing.figures.lines.size)
+}
+
+pub spec fn all_entries(books: Books) -> [Entry] { entries_of_companies(books, books.filings.size) }
 
 // Whether this is a line of the books, or a line's elimination.
 pub spec fn is_entry(books: Books, entry: Entry) -> Bool {

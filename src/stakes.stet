@@ -61,11 +61,22 @@ pub fn Stakes.weight(self, company: Size, owners: Owners) -> Integer {
   require company < @owned.size
   claim 0 <= result.value() <= @owned[0].value()
   claim if owners is :group { result.value() == @owned[company].value() }
+  claim result.value() == @held_by(company, owners)
 
   match owners {
     :all => @whole()
     :group => @owned[company]
     :outside => @whole().sub(@owned[company])
+  }
+}
+
+// The same, for claims about sums.
+pub spec fn Stakes.held_by(self, company: Int, owners: Owners) -> Int {
+  stake = @owned.get(company) else return 0
+  match owners {
+    :all => @owned[0].value()
+    :group => stake.value()
+    :outside => @owned[0].value() - stake.value()
   }
 }
 
