@@ -39,6 +39,10 @@ pub fn expand(books: Books, total: Total, split: Split, offset: Size) -> Reply {
 
 // Shows one page of `count` items, and returns the next page's offset if there is one.
 fn page<T: Owned>(count: Size, offset: Size, show_item: fn(Size) -> T) -> (List<T>, Size?) {
+  // **Pages.** Following `next` skips no item, repeats none, and stops at the last.
+  claim result.0.size == max(min(count - offset, 1_000), 0)
+  claim result.1 == if offset + 1_000 < count { some(offset + result.0.size) } else { none }
+
   end = min(offset + page_size, count)
   var shown = List<T>()
   for at in offset..end { shown.push(show_item(at)) }
@@ -47,6 +51,15 @@ fn page<T: Owned>(count: Size, offset: Size, show_item: fn(Size) -> T) -> (List<
 }
 
 fn page_of_parts(books: Books, explanation: Explanation, offset: Size) -> Parts {
+  // Each part is sent with its own amount and its own handle.
+  claim every at, shown in result.parts {
+    offset + at < explanation.parts.size
+      and shown.amount == amount_text(books, explanation.amounts.parts[offset + at])
+      and shown.handle == handles.write(books, explanation.parts[offset + at])
+  }
+
+  claim result.rounding == amount_text(books, explanation.amounts.rounding)
+
   Explanation { parts, amounts } = explanation
   (shown, next) = page(parts.size, offset, at => show(books, parts[at], amounts.parts[at]))
   Parts { parts: shown, rounding: amount_text(books, amounts.rounding), next }

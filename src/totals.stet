@@ -203,6 +203,49 @@ fn add_to<K: Key + Copy + Owned>(edit sums: Map<K, Integer>, key: K, value: i128
   sum = sum.add(Integer.from_i128(value).mul(weight))
 }
 
+// **Drilling down.** Opening a part, in any way, gives just the amount that was shown for it.
+pub proof fn a_part_opens_to_its_amount(
+  books: Books,
+  total: Total,
+  split: Split,
+  at: Size,
+  next_split: Split,
+) {
+  require books.is_valid() and Stakes(books.tree) returns _
+
+  claim if explain(books, total, split) returns first
+      and at < first.parts.size
+      and explain(books, first.parts[at], next_split) returns opened {
+    opened.amounts.total.value() == first.amounts.parts[at].value()
+  }
+}
+
+// **Internal trade.** A line adds its whole worth to each group that holds its company, unless
+// that group holds its partner too. Then it adds nothing.
+pub proof fn only_outside_dealings_count(
+  books: Books,
+  group_stakes: Stakes,
+  top: Size,
+  company: Size,
+  index: Size,
+) {
+  require company < books.filings.size and index < books.lines(company).size
+  require group_stakes.owned.size == books.filings.size and books.is_valid()
+
+  spec line = books.lines(company)[index]
+  spec is_internal = any at, member in books.tree.members {
+    line.trade?.partner == member.name and books.tree.is_within(at, top)
+  }
+
+  claim places.entries_of_line(books, company, index)
+      .sum(entry => Total { place: :group(top) }.takes(books, group_stakes, entry))
+    == if books.tree.is_within(company, top) and not is_internal {
+      line.amount.units * books.filings[company].rate.units * group_stakes.owned[0].value()
+    } else {
+      0
+    }
+}
+
 // **Owners.** The group's owners and the outside owners together get the whole of any total.
 pub proof fn owners_share_each_total(books: Books, group_stakes: Stakes, total: Total) {
   claim exact_sum(books, group_stakes, Total { ..total, owners: :group })
