@@ -10,7 +10,7 @@ import ./state { Stamp, State }
 
 pub const month = YearMonth { year: 2026, month: 12 }
 
-pub type Office { pub state: State = State(), loads: Int = 0 }
+pub type Office { pub state: State = State(), pub last_revision: Int = 0, loads: Int = 0 }
 
 pub fn Office.new() -> Office { Office {} }
 
@@ -21,22 +21,19 @@ pub fn Office.own(edit self, subsidiaries: [(Name, Name, Share)]) {
   holdings = subsidiaries.map(((company, parent, share)) => Holding { company, parent, share })
   tree = CheckedTree([Holding { company: "hq" }] + holdings)
   @loads += 1
-  _ = @state.load_tree(month, @last_stamp(), tree)
+  @last_revision = @state.load_tree(month, @last_stamp(), tree)
 }
 
 pub fn Office.set_rates(edit self, entries: [(Currency, Rate)]) {
   @loads += 1
-  _ = @state.load_rates(
-    month,
-    @last_stamp(),
-    Frozen.of(Rates { by_currency: Map.of_pairs(entries) }),
-  )
+  @last_revision =
+    @state.load_rates(month, @last_stamp(), Frozen.of(Rates { by_currency: Map.of_pairs(entries) }))
 }
 
 pub fn Office.file(edit self, company: Name, currency: Currency, take lines: List<Line>) {
   checked = CheckedFigures(company, currency, lines)
   @loads += 1
-  _ = @state.load_figures(month, @last_stamp(), checked)
+  @last_revision = @state.load_figures(month, @last_stamp(), checked)
 }
 
 pub fn Office.books(self, company: Name, currency: Currency = "EUR") -> Books {

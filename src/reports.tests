@@ -8,8 +8,8 @@ import ./ownership { Percent, Share }
 import ./rates { Price, Rate }
 import ./stakes { Owners }
 
-// `unit` is the smallest amount, in ten-thousandths, and `rate` is in millionths.
-table Coin | code: Str | unit: Int | rate: Int {
+// `unit` is the smallest amount, in ten-thousandths, and `usual_rate` is in millionths.
+table Coin | code: Str | unit: Int | usual_rate: Int {
   euro     | "EUR"     | 100       | 1_000_000
   dollar   | "USD"     | 100       | 917_431
   yen      | "JPY"     | 10_000    | 6_173
@@ -18,10 +18,15 @@ table Coin | code: Str | unit: Int | rate: Int {
 
 // `share` is in hundredths of a percent.
 data Firm { parent: Text?, share: Int, coin: Coin, lines: List<Line> = [] }
-data Model { firms: Map<Text, Firm>, head: Text, coin: Coin }
+data Model { firms: Map<Text, Firm>, rates: List<Int>, head: Text, coin: Coin }
+
+// The revision that each load was given.
+data Receipts { figures: Map<Text, Int> = Map(), ownership: Int = 0, rates: Int = 0 }
 
 const max_firms = 5
 const whole: i128 = 10_000_000_000_000_000  // 100%, with room for four shares to be multiplied
+
+fn Model.rate(self, coin: Coin) -> Int { @rates[Int(coin)] }
 
 fn Model.owns(self, top: Str, company: Str) -> Bool {
   top == company or (@firms.get(company)?.parent is some(parent) and @owns(top, parent))
@@ -56,7 +61,7 @@ fn Model.sum(self, total: ShownTotal, bearer: Str, counts: fn(Str, Line) -> Bool
       is_selected = (total.account is none or total.account == line.account)
         and (total.trade is none or total.trade == line.trade)
         and (total.line is none or total.line == index)
-      if is_selected and counts(name, line) { sum += i128(line.amount.units) * firm.coin.rate }
+      if is_selected and counts(name, line) { sum += i128(line.amount.units) * @rate(firm.coin) }
     }
   }
 
@@ -92,7 +97,7 @@ fn Model.exact(self, total: ShownTotal) -> i128 {
 
 // In ten-thousandths, with a tie going away from zero.
 fn Model.rounded(self, exact: i128) -> i128 {
-  divisor = whole * @coin.rate * @coin.unit
+  divisor = whole * @rate(@coin) * @coin.unit
   (2 * exact.abs() + divisor) / (2 * divisor) * exact.sign() * @coin.unit
 }
 
@@ -108,7 +113,17 @@ fn Model.is_disputed(self, company: Str, trade: Trade) -> Bool {
   ours = @side(company, trade) else panic("the company has this trade")
   theirs = @side(trade.partner, Trade { ..trade, partner: company }) else return true
   (one, other) = (@firms[company].coin, @firms[trade.partner].coin)
-  2 * (ours * one.rate + theirs * other.rate).abs() >= one.unit * one.rate + other.unit * other.rate
+  2 * (ours * @rate(one) + theirs * @rate(other)).abs()
+    >= one.unit * @rate(one) + other.unit * @rate(other)
+}
+
+fn Model.reason(self, company: Str, trade: Trade) -> trades.Reason {
+  if not @firms.has(trade.partner) { return :unknown_partner }
+  if @side(trade.partner, Trade { ..trade, partner: company }) is none {
+    :one_sided
+  } else {
+    :mismatch
+  }
 }
 
 fn Model.disputed_sides(self) -> Set<(Text, Trade)> {
@@ -133,13 +148,15 @@ fn random_model(edit rng: random.Rng) -> Model {
     }
   }
 
-  for _ in 0..rng.below(8) { add_dealing(edit firms, edit rng) }
+  // Round rates make ties, and gaps that are just at the limit.
+  rates = Coin.all.map(coin => [coin.usual_rate, 500_000, 1 + rng.below(3_000_000)][rng.below(3)])
+  for _ in 0..rng.below(8) { add_dealing(edit firms, rates, edit rng) }
 
-  Model { firms, head: names[rng.below(names.size) / 2], coin: Coin.all[rng.below(4)] }
+  Model { firms, rates, head: names[rng.below(names.size) / 2], coin: Coin.all[rng.below(4)] }
 }
 
 // Adds an outside sale or an internal one, whose other side may be right, nearly right or missing.
-fn add_dealing(edit firms: Map<Text, Firm>, edit rng: random.Rng) {
+fn add_dealing(edit firms: Map<Text, Firm>, rates: [Int], edit rng: random.Rng) {
   names = firms.keys()
   (seller, buyer) =
     (names[rng.below(names.size)], (names + ["stranger"])[rng.below(names.size + 1)])
@@ -151,7 +168,8 @@ fn add_dealing(edit firms: Map<Text, Firm>, edit rng: random.Rng) {
   if trade is none or rng.below(5) == 0 { return }
 
   edit other = firms.get(buyer) else return
-  count = units * coin.rate / other.coin.rate / other.coin.unit + [0, 0, 1, -1][rng.below(4)]
+  count = units * rates[Int(coin)] / rates[Int(other.coin)] / other.coin.unit
+    + [0, 0, 1, -1][rng.below(4)]
   other.lines.push(Line {
     account: "costs",
     amount: Money.units(-count * other.coin.unit),
@@ -159,17 +177,42 @@ fn add_dealing(edit firms: Map<Text, Firm>, edit rng: random.Rng) {
   })
 }
 
-fn Office.load(edit self, model: Model) {
-  @set_rates(Coin.all.map(coin => (Currency(coin.code), Rate(Price.units(coin.rate * 1_000_000)))))
-  var subsidiaries = List<(Name, Name, Share)>()
-  for name, firm in model.firms {
-    @file(name, firm.coin.code, firm.lines)
-    if firm.parent is some(parent) {
-      subsidiaries.push((name, parent, Percent.units(firm.share * 100)))
+type Load = tree | rates | figures(Text)
+
+// The loads come in any order, so that any of them may be the one whose stamp a handle has.
+fn Office.load(edit self, model: Model, edit rng: random.Rng) -> Receipts {
+  var loads = model.firms.keys().map(name => Load.figures(name)) + [:tree, :rates]
+  rng.shuffle(edit loads)
+
+  var receipts = Receipts {}
+  for load in loads {
+    match load {
+      :tree => {
+        @own(model.holdings())
+        receipts.ownership = @last_revision
+      }
+      :rates => {
+        @set_rates(
+          Coin.all.map(
+            coin => (Currency(coin.code), Rate(Price.units(model.rate(coin) * 1_000_000)))
+          )
+        )
+        receipts.rates = @last_revision
+      }
+      :figures(name) => {
+        @file(name, model.firms[name].coin.code, model.firms[name].lines)
+        receipts.figures[name] = @last_revision
+      }
     }
   }
 
-  @own(subsidiaries)
+  receipts
+}
+
+fn Model.holdings(self) -> List<(Name, Name, Share)> {
+  @firms.filter_map(
+    (name, firm) => (Name(name), Name(try firm.parent), Share(Percent.units(firm.share * 100)))
+  )
 }
 
 fn units_of(amount: Str) -> i128 { (Money.read(amount) else panic("not an amount")).units }
@@ -184,6 +227,31 @@ fn check_parts(model: Model, total: ShownTotal, listing: Parts) -> List<ShownTot
   listing.parts
 }
 
+fn check_source(model: Model, receipts: Receipts, total: ShownTotal, source: Source) {
+  company = total.company else panic("a line has a company")
+  firm = model.firms[company]
+  line = firm.lines[total.line else panic("a line has a number")]
+  expect (total.account, source.trade) == (some(line.account), line.trade)
+  expect units_of(source.amount) == line.amount.units and source.currency == firm.coin.code
+  expect source.revisions.figures == receipts.figures[company]
+  expect source.revisions.ownership == receipts.ownership
+  expect scaled(source.group_share, 14) == model.stake(total.at else company)
+
+  if model.firms.any((name, each) => model.owns(model.head, name) and each.coin != model.coin) {
+    expect scaled(source.rate, 6) == model.rate(firm.coin)
+    expect scaled(source.report_rate, 6) == model.rate(model.coin)
+    expect source.revisions.rates == receipts.rates
+  } else {
+    expect source.rate == "1" and source.report_rate == "1" and source.revisions.rates is none
+  }
+}
+
+// A decimal number, times ten to the power of `places`.
+fn scaled(number: Str, places: Size) -> i128 {
+  (before, after) = number.cut('.')
+  ("{before}{(after else "").pad_end(places, '0')}").to_int() else panic("not a number")
+}
+
 fn check_flags(model: Model, flagged: Flags) {
   var sides = List<(Text, Trade)>()
   for flag in flagged.flags {
@@ -195,6 +263,8 @@ fn check_flags(model: Model, flagged: Flags) {
       company = side.total.company else panic("a side has a company")
       trade = side.total.trade else panic("a side has a trade")
       expect units_of(side.booked) == i128(model.side(company, trade) else panic("no such side"))
+      expect side.currency == model.firms[company].coin.code
+      expect flag.reason == model.reason(company, trade)
       sides.push((company, trade))
     }
   }
@@ -207,10 +277,11 @@ test "every total in reach of a report matches the model, after all of its data 
 ) {
   var rng = random.new(seed), office = Office()
   model = random_model(edit rng)
-  office.load(random_model(edit rng))
-  office.load(model)
+  for _ in 0..rng.below(4) { _ = office.load(random_model(edit rng), edit rng) }
+
+  receipts = office.load(model, edit rng)
   :report(first) = report(office.books(model.head, model.coin.code)) else panic("not a report")
-  office.load(random_model(edit rng))
+  _ = office.load(random_model(edit rng), edit rng)
 
   check_flags(model, first.flagged)
   var unopened: List<ShownTotal> = [first.total], seen = Set<Text>()
@@ -228,7 +299,10 @@ test "every total in reach of a report matches the model, after all of its data 
           expect opened.total == total
           unopened.append(check_parts(model, total, opened.page.value))
         }
-        :source(opened) => expect opened.total == total
+        :source(opened) => {
+          expect opened.total == total
+          check_source(model, receipts, total, opened.source)
+        }
         else => panic("not an expansion")
       }
     }
