@@ -23,7 +23,11 @@ data Model { firms: Map<Text, Firm>, rates: List<Int>, head: Text, coin: Coin }
 // The revision that each load was given.
 data Receipts { figures: Map<Text, Int> = Map(), ownership: Int = 0, rates: Int = 0 }
 
-const max_firms = 5
+// The most companies and dealings that a random group may have.
+data Scale { firms: Int, dealings: Int }
+
+const small = Scale { firms: 5, dealings: 7 }
+const large = Scale { firms: 40, dealings: 150 }
 const whole: i128 = 10_000_000_000_000_000  // 100%, with room for four shares to be multiplied
 
 fn Model.rate(self, coin: Coin) -> Int { @rates[Int(coin)] }
@@ -137,22 +141,32 @@ fn Model.disputed_sides(self) -> Set<(Text, Trade)> {
   sides
 }
 
-fn random_model(edit rng: random.Rng) -> Model {
-  names = List.filled_by(1 + rng.below(max_firms), at => if at == 0 { "hq" } else { "c{at}" })
+fn random_model(scale: Scale, edit rng: random.Rng) -> Model {
+  names = List.filled_by(1 + rng.below(scale.firms), at => if at == 0 { "hq" } else { "c{at}" })
   var firms = Map<Text, Firm>()
+  reach = [2, 6, names.size][rng.below(3)]  // A parent is this near, so some trees are deep.
   for at, name in names {
+    parent: Text? = if at == 0 { none } else { names[at - 1 - rng.below(min(at, reach))] }
+    may_be_part_owned = part_owned_links(firms, parent) < 4
     firms[name] = Firm {
-      parent: if at == 0 { none } else { names[rng.below(at)] },
-      share: [10_000, 5_000, 3_333, 1][rng.below(4)],
+      parent,
+      share: if may_be_part_owned { [10_000, 5_000, 3_333, 1][rng.below(4)] } else { 10_000 },
       coin: Coin.all[rng.below(4)],
     }
   }
 
   // Round rates make ties, and gaps that are just at the limit.
   rates = Coin.all.map(coin => [coin.usual_rate, 500_000, 1 + rng.below(3_000_000)][rng.below(3)])
-  for _ in 0..rng.below(8) { add_dealing(edit firms, rates, edit rng) }
+  for _ in 0..rng.below(scale.dealings + 1) { add_dealing(edit firms, rates, edit rng) }
 
   Model { firms, rates, head: names[rng.below(names.size) / 2], coin: Coin.all[rng.below(4)] }
+}
+
+// How many of the shares from the top down to a company are under 100%.
+fn part_owned_links(firms: Map<Text, Firm>, company: Text?) -> Int {
+  firm = firms[company else return 0]
+  if firm.parent is none { return 0 }
+  part_owned_links(firms, firm.parent) + if firm.share < 10_000 { 1 } else { 0 }
 }
 
 // Adds an outside sale or an internal one, whose other side may be right, nearly right or missing.
@@ -272,39 +286,71 @@ fn check_flags(model: Model, flagged: Flags) {
   expect Set.of(sides) == model.disputed_sides() and sides.size == model.disputed_sides().size
 }
 
+// A report on a random group, whose data replaced other groups' and has itself been replaced since.
+data Trial { office: Office, model: Model, receipts: Receipts, report: Report }
+
+fn random_trial(scale: Scale, edit rng: random.Rng) -> Trial {
+  var office = Office()
+  for _ in 0..rng.below(4) { _ = office.load(random_model(small, edit rng), edit rng) }
+
+  model = random_model(scale, edit rng)
+  receipts = office.load(model, edit rng)
+  :report(first) = report(office.books(model.head, model.coin.code)) else panic("not a report")
+  _ = office.load(random_model(scale, edit rng), edit rng)
+  Trial { office, model, receipts, report: first }
+}
+
+// Checks the report itself, and returns the totals that it shows.
+fn Trial.check_report(self) -> List<ShownTotal> {
+  check_flags(@model, @report.flagged)
+  [@report.total]
+    + check_parts(@model, @report.total, @report.by_account)
+    + check_parts(@model, @report.total, @report.by_owner)
+    + @report.flagged.flags.flat_map(flag => flag.sides.map(side => side.total))
+}
+
+fn Trial.check_amount(self, total: ShownTotal) {
+  expect units_of(total.amount) == @model.rounded(@model.exact(total))
+}
+
+// Checks one way to open a total, and returns its parts.
+fn Trial.check_expansion(self, total: ShownTotal, split: Split) -> List<ShownTotal> {
+  (gathered, selection) = handles.open(@office.state, total.handle)
+  match expand(gathered, selection, split, 0) {
+    :parts(opened) => {
+      expect opened.total == total
+      check_parts(@model, total, opened.page.value)
+    }
+    :source(opened) => {
+      expect opened.total == total
+      check_source(@model, @receipts, total, opened.source)
+      []
+    }
+    else => panic("not an expansion")
+  }
+}
+
 test "every total in reach of a report matches the model, after all of its data is replaced" (
   seed: u64,
 ) {
-  var rng = random.new(seed), office = Office()
-  model = random_model(edit rng)
-  for _ in 0..rng.below(4) { _ = office.load(random_model(edit rng), edit rng) }
-
-  receipts = office.load(model, edit rng)
-  :report(first) = report(office.books(model.head, model.coin.code)) else panic("not a report")
-  _ = office.load(random_model(edit rng), edit rng)
-
-  check_flags(model, first.flagged)
-  var unopened: List<ShownTotal> = [first.total], seen = Set<Text>()
-  unopened.append(check_parts(model, first.total, first.by_account))
-  unopened.append(check_parts(model, first.total, first.by_owner))
-  unopened.append(first.flagged.flags.flat_map(flag => flag.sides.map(side => side.total)))
+  var rng = random.new(seed)
+  trial = random_trial(small, edit rng)
+  var unopened = trial.check_report(), seen = Set<Text>()
   while unopened.pop() is some(total) {
-    expect units_of(total.amount) == model.rounded(model.exact(total))
+    trial.check_amount(total)
     if not seen.add(total.handle) { continue }
+    for split in Split.all { unopened.append(trial.check_expansion(total, split)) }
+  }
+}
 
-    (gathered, selection) = handles.open(office.state, total.handle)
-    for split in Split.all {
-      match expand(gathered, selection, split, 0) {
-        :parts(opened) => {
-          expect opened.total == total
-          unopened.append(check_parts(model, total, opened.page.value))
-        }
-        :source(opened) => {
-          expect opened.total == total
-          check_source(model, receipts, total, opened.source)
-        }
-        else => panic("not an expansion")
-      }
-    }
+test "in a large group, so does each total on a random way down to a line" (seed: u64) {
+  set_time_limit(120s)
+  var rng = random.new(seed)
+  trial = random_trial(large, edit rng)
+  var parts = trial.check_report().filter(total => total.trade is none)
+  while rng.choice(parts) is some(total) {
+    trial.check_amount(total)
+    split: Split = if rng.below(5) == 0 { Split.all[rng.below(3)] } else { :company }
+    parts = trial.check_expansion(copy total, split)
   }
 }
