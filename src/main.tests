@@ -1,5 +1,6 @@
 // These tests run the real main on a simulated network, disk and clock.
 import json
+import random
 import tasks
 import server/scenarios {
   checkpoint, close, move_clock, power_loss, send_sigterm, set_disk_fault, start, wait, write_bytes,
@@ -454,5 +455,190 @@ test "a shutdown doesn't wait for a waiting report" {
     send_sigterm()
     expect since.exit_codes() == [0]
     expect checkpoint().at - since.at < 1000
+  })
+}
+
+// ## Any order of requests
+// A plain model says what each connection should hear after each step. It tries every waiting
+// report again after every load, and keeps a copy of what each handle first opened to.
+
+type Firm = hq | eu | de | us
+type Caller = a | b
+
+// Each company is listed after its parent.
+table Shape | links: List<(Firm, Firm)> {
+  regional  | [(:eu, :hq), (:us, :hq), (:de, :eu)]
+  moved     | [(:eu, :hq), (:us, :hq), (:de, :us)]
+  sold      | [(:eu, :hq), (:de, :eu)]
+  alone     | []
+}
+
+// What a dollar is worth in euros, if the rates say.
+table Market | dollar: Int? {
+  low        | 2
+  high       | 3
+  euros_only | none
+}
+
+data Sales { amount: Int, is_in_dollars: Bool }
+
+type Step =
+  | own(Shape)
+  | set_rates(Market)
+  | file(Firm, Sales)
+  | file_next_month(Firm)
+  | ask(Caller, Firm)
+  | hang_up(Caller)
+  | lose_power
+
+// Most steps are figures and reports, so that most runs get to answer some that had to wait.
+fn random_step(edit rng: random.Rng) -> Step {
+  (firm, caller) = (Firm.all[rng.below(4)], Caller.all[rng.below(2)])
+  match rng.below(24) {
+    0..=3 => :own(Shape.all[rng.below(4)])
+    4..=6 => :set_rates(Market.all[rng.below(3)])
+    7..=12 => :file(firm, Sales { amount: 1 + rng.below(3), is_in_dollars: rng.below(3) == 0 })
+    13 => :file_next_month(firm)
+    14 => :hang_up(caller)
+    15 => :lose_power
+    else => :ask(caller, firm)
+  }
+}
+
+data Question { id: Int, caller: Caller, firm: Firm }
+
+// `revisions` is keyed by "tree", "rates" or a company's name.
+data Ledger {
+  shape: Shape? = none,
+  market: Market? = none,
+  filed: Map<Firm, Sales> = Map(),
+  revisions: Map<Text, Int> = Map(),
+  waiting: List<Question> = [],
+}
+
+// What a report would be told now, in the form of `gist`.
+fn Ledger.answer(self, head: Firm) -> Text {
+  shape = @shape else return "error no_ownership"
+  if head != :hq and not shape.links.any(link => link.0 == head) { return "error unknown_company" }
+  var group: List<Firm> = [head]
+  for (company, parent) in shape.links {
+    if group.has(parent) { group.push(company) }
+  }
+
+  missing = group.filter(firm => not @filed.has(firm)).map(firm => "\"{firm.name}\"")
+  if not missing.is_empty() { return "waiting [{missing.join(",")}]" }
+
+  var euros = 0
+  for firm in group {
+    rate = (if @filed[firm].is_in_dollars { @market?.dollar } else { 1 })
+      else return "error missing_rate"
+    euros += @filed[firm].amount * weight(firm) * rate
+  }
+
+  "report {euros}.00"
+}
+
+// Each company's sales show in a digit of their own.
+fn weight(firm: Firm) -> Int { 10.pow(Int(firm)) }
+
+fn gist(reply: Str) -> Text {
+  kind = field(reply, "type")
+  detail = match kind {
+    "report" => "total.amount"
+    "waiting" => "missing"
+    else => "error"
+  }
+
+  "{field(reply, "id")} {kind} {field(reply, detail)}"
+}
+
+fn Ledger.load(edit self, name: Str, is_new: Bool, request: Str) {
+  if is_new { @revisions.increment(name) }
+  expect field(send("loader", request), "revision") == "{@revisions[name]}"
+}
+
+// Takes any step but a question, on the server and in the model.
+fn Ledger.take_step(edit self, step: Step) {
+  match step {
+    :own(shape) => {
+      links = shape.links.map(link => (link.0.name, link.1.name, "60"))
+      @load("tree", @shape != shape, ownership("hq", links))
+      @shape = shape
+    }
+    :set_rates(market) => {
+      entries = if market.dollar is some(rate) { "\"EUR\":1,\"USD\":{rate}" } else { `"EUR":1` }
+      @load("rates", @market != market, rates(entries))
+      @market = market
+    }
+    :file(firm, filed) => {
+      currency = if filed.is_in_dollars { "USD" } else { "EUR" }
+      request = figures(firm.name, currency, [line("sales", "{filed.amount * weight(firm)}")])
+      @load(firm.name, @filed.get(firm) != filed, request)
+      @filed[firm] = filed
+    }
+    :file_next_month(firm) => load([sales(firm.name, "7").replace("2026-12", "2027-01")])
+    :ask(_, _) => {}
+    :hang_up(caller) => {
+      close(caller.name)
+      connect(caller.name)
+      @waiting.retain(question => question.caller != caller)
+    }
+    :lose_power => {
+      restart(clock_change: -1h)
+      @waiting.clear()
+    }
+  }
+}
+
+// Returns what the model says that a caller should hear now, in any order.
+fn Ledger.take_answers(edit self, caller: Caller) -> List<Text> {
+  answered = @waiting.filter(
+    question => question.caller == caller and not @answer(question.firm).starts_with("waiting")
+  )
+  @waiting.retain(question => not answered.has(question))
+  answered.map(question => "{question.id} {@answer(question.firm)}")
+}
+
+// A report's parts by company, and the source of the first line under them.
+fn drill_down(reply: Str) -> List<Text> {
+  companies = expand(reply, "total")
+  expect field(companies, "total") == field(reply, "total")
+  source = expand(expand(companies, "parts.0"), "parts.0")
+  expect field(source, "type") == "source"
+  [companies, source]
+}
+
+test "in any order of loads, corrections and reports, each is answered once, as soon as it can be" (
+  seed: u64,
+) {
+  set_time_limit(120s)
+  with_server(() => {
+    var rng = random.new(seed), ledger = Ledger {}, opened = List<(Text, List<Text>)>()
+    for id in 0..40 {
+      step = if id == 1 { Step.own(:regional) } else { random_step(edit rng) }
+      ledger.take_step(step)
+      for caller in Caller.all {
+        var request = "", expected = ledger.take_answers(caller)
+        if step is :ask(asker, firm) and asker == caller {
+          request = with_id("{id}", report(firm.name))
+          expected.push("{id} {ledger.answer(firm)}")
+          if ledger.answer(firm).starts_with("waiting") {
+            ledger.waiting.push(Question { id, caller, firm })
+          }
+        }
+
+        heard = write_bytes(caller.name, request, 1s)
+          .bytes()
+          .utf8_lossy()
+          .lines()
+          .map(reply => Text(reply))
+        expect heard.map(reply => gist(reply)).sorted() == expected.sorted()
+        for reply in heard {
+          if field(reply, "type") == "report" { opened.push((reply, drill_down(reply))) }
+        }
+      }
+    }
+
+    for (reply, parts) in opened { expect drill_down(reply) == parts }
   })
 }
