@@ -323,6 +323,49 @@ test "whatever fails, a correction is saved whole or not at all, and a confirmed
   })
 }
 
+test "the same goes for a new tree and for new rates, and an earlier handle still opens" {
+  (correction, corrected) = each((ownership("hq", []), "1.00"), (rates(`"EUR":1,"USD":3`), "31.00"))
+  with_server(() => {
+    load([ownership("hq", [("us", "hq", "80")]), rates(`"EUR":1,"USD":2`)])
+    load([sales("hq", "1"), figures("us", "USD", [line("sales", "10")])])
+    first = send("a", report("hq"))
+    parts = expand(first, "total")
+    reply = simulate(() => send("loader", correction))
+
+    restart()
+    amount = field(send("a", report("hq")), "total.amount")
+    expect amount == corrected or (amount == "21.00" and field(reply, "type") != "loaded")
+    expect expand(first, "total") == parts
+  })
+}
+
+test "a report that races with corrections has handles that explain just what it showed" {
+  with_server(() => {
+    load([ownership("hq", [("us", "hq", "80")]), rates(`"EUR":1,"USD":2`)])
+    load([sales("hq", "100"), figures("us", "USD", [line("sales", "10")])])
+    for i in 0..5 { connect("caller-{i}") }
+    sent = [
+      sales("hq", "200"),
+      report("hq"),
+      rates(`"EUR":1,"USD":3`),
+      report("hq"),
+      ownership("hq", [("us", "hq", "50")]),
+    ]
+    heard = simulate(only: [], () => tasks.map_index(5, i => send("caller-{i}", sent[i])))
+
+    for i in [0, 2, 4] { expect field(heard[i], "revision") == "2" }
+
+    for reply in [heard[1], heard[3]] {
+      expect field(reply, "total.amount") is "120.00" | "130.00" | "220.00" | "230.00"
+      by_owner = expand(reply, "total", `,"by":"owner"`)
+      expect field(by_owner, "total") == field(reply, "total")
+      expect field(by_owner, "parts") == field(reply, "by_owner.parts")
+    }
+
+    expect field(send("a", report("hq")), "by_owner.parts.1.amount") == "15.00"
+  })
+}
+
 // ## Flags
 
 test "a trade whose sides disagree is flagged and still removed, until it's corrected" {

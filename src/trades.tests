@@ -37,6 +37,13 @@ test "in two currencies, only rounding is forgiven" {
   }
 }
 
+test "a gap is forgiven until it's half of both units together, which is 0.8 cents here" {
+  sale: List<Line> = [trade("sales", 0.02, "sub")]  // That's 3.33 yen, and a yen is 0.6 cents.
+  expect flagged(sale, "JPY", [trade("costs", -2, "hq")]) == "mismatch"  // 0.8 cents short
+  expect flagged(sale, "JPY", [trade("costs", -4, "hq")]) == ""
+  expect flagged([trade("sales", 0.03, "sub")], "JPY", [trade("costs", -4, "hq")]) == ""  // 0.6
+}
+
 test "errors in two trades don't cancel each other" {
   sales: List<Line> = [trade("sales", 1, "sub", "a"), trade("sales", 2, "sub", "b")]
   costs: List<Line> = [trade("costs", -2, "hq", "a"), trade("costs", -1, "hq", "b")]
