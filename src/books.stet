@@ -170,18 +170,9 @@ pub proof fn books_repeat(before: State, after: State, query: Query, made: Books
   claim gather(after, query, made.stamp) is :ready(again) and identical(again, made)
 
   state.reads_repeat(before, after, query.month, made.stamp)
-  prove made.are_from(before, none) and made.has_stamp_from(before, none)
-  prove identical(after.latest_tree(query.month, made.stamp), before.latest_tree(query.month, none))
-  prove every member in made.tree.members {
-    identical(
-      after.latest_figures(query.month, member.name, made.stamp),
-      before.latest_figures(query.month, member.name, none),
-    )
-  }
 
   prove identical(made.rates_used(after, made.stamp), made.rates_used(before, none))
   prove made.are_from(after, made.stamp)
-  prove made.has_stamp_from(after, made.stamp)
   prove missing_from(after, query.month, made.tree, made.stamp).size == 0
   prove has_rates(after, query, made.tree, made.stamp)
   if gather(after, query, made.stamp) is :ready(again) {
@@ -196,15 +187,9 @@ proof fn same_loads_give_same_books(state: State, as_of: Stamp, one: Books, othe
 
   claim identical(one, other)
 
-  prove identical(one.tree, other.tree)
   prove every at in 0..one.filings.size {
     identical(one.filings[at].figures, other.filings[at].figures)
   }
-
-  prove one.converts() == other.converts()
-  prove every at in 0..one.filings.size { identical(one.filings[at], other.filings[at]) }
-  prove identical(one.filings, other.filings)
-  prove one.stamp <= other.stamp and other.stamp <= one.stamp
 }
 
 // ## Terms for claims

@@ -124,7 +124,6 @@ fn sort_by_parent(holdings: [Holding]) -> (Name, Map<Name, List<(Name, Share)>>)
   for done, Holding { company, parent, share } in holdings {
     invariant every holding in holdings[..done] { seen.has(holding.company) }
     invariant holdings[..done].all_distinct(holding => holding.company)
-    invariant every head in heads { is_listed(holdings, head, none, none) }
     invariant are_sorted_from(subsidiaries, holdings)
     invariant every _, owned in subsidiaries {
       every (name, _) in owned { seen.has(name) }

@@ -115,7 +115,6 @@ pub proof fn a_leaf_is_its_group(books: Books, leaf: Size, entry: Entry) {
 
   claim Place.group(leaf).holds(books.tree, entry) == Place.company(leaf).holds(books.tree, entry)
 
-  ownership.nothing_is_under_a_leaf(books.tree, entry.bearer(), leaf)
   ownership.nothing_is_under_a_leaf(books.tree, entry.company, leaf)
   if line_of(books, entry) is some(line) and books.partner_of(line) is some(partner) {
     ownership.nothing_is_under_a_leaf(books.tree, partner, leaf)

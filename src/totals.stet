@@ -102,9 +102,6 @@ fn parts_by_account(books: Books, group_stakes: Stakes, total: Total) -> List<Pa
   claim are_parts_of(result, books, group_stakes, total)
 
   sums = sum_by(books, group_stakes, total, (_, account) => copy account)
-  prove every account, sum in sums {
-    sum.value() == exact_sum(books, group_stakes, Total { ..total, account })
-  }
 
   prove sums.keys().sum(account => sum_at(sums, account)) == sums.values().sum(sum => sum.value())
   prove sums.keys().sorted().sum(account => sum_at(sums, account))
