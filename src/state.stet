@@ -170,7 +170,7 @@ pub fn State.rates_of(self, month: YearMonth, as_of: Stamp? = none) -> Revision<
 }
 
 // ## Loads
-// Each returns the revision's number.
+// Each makes its content the latest, and returns the revision's number.
 
 // Whether two states have just the same loads up to and including `limit`.
 pub spec fn State.agrees_through(self, other: State, limit: Stamp) -> Bool {
@@ -190,6 +190,10 @@ pub spec fn State.only_adds_at(self, before: State, stamp: Stamp) -> Bool {
   every limit: Stamp {
     if limit < stamp { @agrees_through(before, limit) }
   }
+}
+
+spec fn comes_before<T: Owned>(latest: Revision<T>?, stamp: Stamp) -> Bool {
+  if latest is some(revision) { revision.stamp < stamp } else { true }
 }
 
 // Waiting reports are only looked at when the count changes.
@@ -218,6 +222,12 @@ pub proof fn reads_repeat(before: State, after: State, month: YearMonth, limit: 
 
 pub fn State.load_figures(edit self, month: YearMonth, stamp: Stamp, load: CheckedFigures) -> Int {
   claim @only_adds_at(old self, stamp) and @counts_any_change(old self)
+  claim if (old self).is_valid()
+      and comes_before((old self).latest_figures(month, load.company, none), stamp) {
+    @latest_figures(month, load.company, none) is some(latest)
+      and latest.content == load.figures
+      and latest.number == result
+  }
 
   revision = revise(@figures_of(month, load.company), stamp, load.figures)
   if revision.stamp == stamp { @figures.insert((month, load.company, stamp), revision) }
@@ -226,6 +236,11 @@ pub fn State.load_figures(edit self, month: YearMonth, stamp: Stamp, load: Check
 
 pub fn State.load_tree(edit self, month: YearMonth, stamp: Stamp, load: CheckedTree) -> Int {
   claim @only_adds_at(old self, stamp) and @counts_any_change(old self)
+  claim if (old self).is_valid() and comes_before((old self).latest_tree(month, none), stamp) {
+    @latest_tree(month, none) is some(latest)
+      and latest.content == load.tree
+      and latest.number == result
+  }
 
   revision = revise(@tree_of(month), stamp, load.tree)
   if revision.stamp == stamp { @trees.insert((month, stamp), revision) }
@@ -234,6 +249,11 @@ pub fn State.load_tree(edit self, month: YearMonth, stamp: Stamp, load: CheckedT
 
 pub fn State.load_rates(edit self, month: YearMonth, stamp: Stamp, content: Frozen<Rates>) -> Int {
   claim @only_adds_at(old self, stamp) and @counts_any_change(old self)
+  claim if (old self).is_valid() and comes_before((old self).latest_rates(month, none), stamp) {
+    @latest_rates(month, none) is some(latest)
+      and latest.content == content
+      and latest.number == result
+  }
 
   revision = revise(@rates_of(month), stamp, content)
   if revision.stamp == stamp { @rates.insert((month, stamp), revision) }
