@@ -58,6 +58,9 @@ fn page_of_parts(books: Books, explanation: Explanation, offset: Size) -> Parts 
       and shown.handle == handles.write(books, explanation.parts[offset + at])
   }
 
+  claim result.parts.size == max(min(explanation.parts.size - offset, 1_000), 0)
+  claim result.next
+    == if offset + 1_000 < explanation.parts.size { some(offset + 1_000) } else { none }
   claim result.rounding == amount_text(books, explanation.amounts.rounding)
 
   Explanation { parts, amounts } = explanation
