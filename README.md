@@ -65,17 +65,42 @@ Each request and each reply is one line of JSON over TCP. A request has an `op`,
 Every revision is kept for good, in memory as well as on disk, and loads get `not_saved` once either is nearly full. A report on a million lines took 0.4 s. On 20 million it took 6 s and the server used 3 GB, or 18 s and 9 GB with ten million different accounts.
 
 ## What's proved
-- Parts and rounding add up to their total exactly. Given the parts' exact amounts, each part and the total are within half a unit of the truth, so rounding is at most half a unit for each of them. (rounding.stet)
-- Each amount behind a total belongs to just one part by company, and that part stands for exactly the amounts that belong to it. (places.stet)
-- Once a line's partner has been found in the report, the line's elimination is placed in exactly the groups that hold both companies. (places.stet, ownership.stet)
-- The group's stake in a company is its stake in the parent times the parent's share. Its owners and the outside owners together hold the whole company, and neither's stake is negative. (stakes.stet)
-- Two sides in one currency agree only if they cancel exactly. In two currencies, a side that was converted from the other and rounded agrees, and a gap of a whole unit of the coarser one doesn't. (trades.stet)
-- No load changes or removes an earlier one, assuming that the store's library works. That's also checked at each save. (state.stet)
+The proofs are about the calls that return, so they don't rule out a panic, which would close one connection. They take the store's library and the big numbers at their word. They rely on saved trees having no repeated name, and saved figures having whole units and no trade with their own company. Every change is proved to keep that true, but it isn't checked when data is read back from disk.
+
+**Parts add up** (totals.stet, places.stet, rounding.stet, reports.stet)
+- A total is the sum of the lines and eliminations that it covers, each at its company's rate and its owners' stake, rounded once with ties going away from zero. So is each of its parts, by company, account or owner, and opening a part in any way gives the amount that was shown for it.
+- Before rounding, the parts make up the whole total. After it, the parts and the rounding do, and the rounding is at most half a unit for the total and for each part.
+- The pages of an expansion have every part once, each with its own amount and handle.
+- This stops at the amounts as numbers. Writing them as text, labeling them, the order of the parts and putting a reply together are only tested.
+
+**Internal trade** (totals.stet, places.stet, ownership.stet)
+- A line adds nothing to the result of a group that holds both of its companies, and its whole worth to any other group that holds its own. Its elimination is in exactly the groups that hold both.
+
+**Owners** (ownership.stet, stakes.stet, totals.stet)
+- A tree that's accepted has just the companies that were listed, each once, with their parents and shares. That a good tree is accepted is only tested.
+- The group's stake in a company is its stake in the parent times the parent's share, and nobody's stake is negative. Before rounding, the group's owners and the outside owners together get the whole of any total.
+
+**Flags** (trades.stet)
+- Two sides agree exactly when their gap is less than half of each one's smallest unit, added together. So in one currency they have to cancel, rounding alone is never flagged, and a whole unit of the coarser currency always is.
+- Each side of a disputed trade is in just one flag, with the right reason and the sum of its lines, and no other side is in any. Showing the flags, with their differences, is only tested.
+
+**Handles** (state.stet, books.stet, handles.stet)
+- No load changes or removes an earlier one. That's also checked at each save.
+- A report is made from the latest tree, figures and rates, and its stamp is that of the last of those loads.
+- That stamp leads back to just the same figures, rates and tree after any number of later loads. This needs each load's stamp to sort after all earlier ones, which is the store's promise for its ids. That the loads use those ids is only tested, with the clock set back.
+- Writing a handle as text, reading it back, and accepting each total that was given out are only tested.
+
+**Waiting** (ownership.stet, books.stet, waiting.stet)
+- A report covers just the companies under its head, with their parents and shares. It's missing exactly those that have no figures. With none missing it's ready, unless the month lacks a rate that it needs.
+- A load that changes anything changes the count that waiting reports watch. When they're looked at, each either stays or is handed back once to be tried again, and one that stays couldn't have been answered.
+- That a connection wakes up, looks at them and sends the answers is only tested.
 
 ## What's only tested
-- Converting and adding up the lines, finding partners, pairing a trade's sides, and that a handle finds its original loads. Every total that can be reached from a report is compared with a plain model on random groups, after their data has been replaced.
-- Waiting, signing in, the wire format, and that confirmed loads and handles survive crashes and power failures. These run on a simulated network and disk.
-- The largest tree, figures and number of waiting reports, which test/month_end.py sends to the built server.
+- **Replies, from end to end.** Totals, flags and sources are compared with a plain model on random groups, whose trees, figures and rates are loaded in any order and later replaced. That covers every total in reach for up to 5 companies, and one random way down for up to 40.
+- **Orders of requests.** Random runs of loads, corrections, reports, hang-ups and power failures are compared with a model of who should hear what, and when. Other tests have callers act at the same moment.
+- **That a confirmed load is never lost,** and that handles survive crashes and power failures. These run on a simulated network and disk, as do signing in and the wire format.
+- **Each currency's number of places,** which comes from the library.
+- **The largest tree, figures and number of waiting reports,** which test/month_end.py sends to the built server.
 
 ## The code
-main.stet starts the server, and talk.stet runs each connection, with requests.stet, replies.stet and waiting.stet. loading.stet saves figures, rates and trees in state.stet. books.stet gathers what a report needs, totals.stet adds it up, and reports.stet shows it, with handles from handles.stet.
+main.stet starts the server, and talk.stet runs each connection, with requests.stet, replies.stet and waiting.stet. loading.stet saves figures, rates and trees in state.stet. books.stet gathers what a report needs, totals.stet adds it up, and reports.stet shows it, with handles from handles.stet. src/proofs/ has the steps behind the proof of the sums, and proofs/found/ has the proofs that took a long search.
