@@ -65,7 +65,7 @@ Each request and each reply is one line of JSON over TCP. A request has an `op`,
 Every revision is kept for good, in memory as well as on disk, and loads get `not_saved` once either is nearly full. A report on a million lines took 0.4 s. On 20 million it took 6 s and the server used 3 GB, or 18 s and 9 GB with ten million different accounts.
 
 ## What's proved
-The proofs are about the calls that return, so they don't rule out a panic, which would close one connection. They take the store's library and the big numbers at their word. They rely on saved trees having no repeated name, and saved figures having whole units and no trade with their own company. Every change is proved to keep that true, but it isn't checked when data is read back from disk.
+The proofs are about the calls that return, so they don't rule out a panic, which would close one connection. Reading a request and handing it to the proved functions is only tested. The proofs take the store's library and the big numbers at their word. They rely on saved trees having no repeated name, and saved figures having whole units and no trade with their own company. Every change is proved to keep that true, but it isn't checked when data is read back from disk.
 
 **Parts add up** (totals.stet, places.stet, rounding.stet, reports.stet)
 - A total is the sum of the lines and eliminations that it covers, each at its company's rate and its owners' stake, rounded once with ties going away from zero. So is each of its parts, by company, account or owner, and opening a part in any way gives the amount that was shown for it.
