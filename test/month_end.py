@@ -4,50 +4,15 @@
 The tree has as many companies and levels as it may, a connection has as many waiting reports as it
 may, and one company has as many lines as it may. The others have LINES_EACH, or 20 by default.
 """
-import json
 import os
-import socket
-import subprocess
 import time
 from fractions import Fraction
 
+from harness import MONTH, Caller, start_server
+
 COMPANIES, LEVELS, MAX_LINES, MAX_WAITING = 2_000, 50, 10_000, 5_000
 LINES = int(os.environ.get("LINES_EACH", 20))
-PORT = int(os.environ["PORT"])
-TOKEN = os.urandom(16).hex()
-MONTH = "2026-12"
 RATES = {"EUR": "1", "USD": "0.917431192661", "JPY": "0.006172839506"}
-
-
-def start_server():
-    server = subprocess.Popen(
-        [os.environ["PROGRAM"], "--listen", f"127.0.0.1:{PORT}", "--data", "data"],
-        env={**os.environ, "TOKENS": f"finance:{TOKEN}"},
-        stdout=subprocess.PIPE,
-    )
-    assert server.stdout.readline().startswith(b"listening")
-    return server
-
-
-class Caller:
-    def __init__(self):
-        self.socket = socket.create_connection(("127.0.0.1", PORT), timeout=300)
-        self.replies = self.socket.makefile("rb")
-        assert self.ask(op="sign_in", token=TOKEN)["type"] == "signed_in"
-
-    def send(self, *requests):
-        self.socket.sendall("".join(json.dumps({"id": "1", **r}) + "\n" for r in requests).encode())
-
-    def receive(self):
-        return json.loads(self.replies.readline())
-
-    def ask(self, **request):
-        self.send(request)
-        return self.receive()
-
-    def load(self, **request):
-        reply = self.ask(month=MONTH, **request)
-        assert reply["type"] == "loaded", reply
 
 
 def parent_of(company):
