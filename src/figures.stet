@@ -15,6 +15,19 @@ pub data Line { account: Name, amount: Amount, trade: Trade? = none }
 pub type Figures { pub readonly currency: Currency, pub readonly lines: List<Line> }
 pub Figures is store.Row
 
+pub data SavedFigures { currency: Currency, lines: List<Line> }
+
+// A list that's read from disk has spare capacity. With that, the loads that were accepted might
+// not fit in memory after a restart.
+pub Figures is StandIn {
+  fn stand_in(self) -> SavedFigures { SavedFigures { currency: @currency, lines: @lines } }
+
+  fn from_stand_in(take saved: SavedFigures) -> Figures? {
+    saved.lines.shrink_to_fit()
+    Figures { currency: saved.currency, lines: take saved.lines }
+  }
+}
+
 // A company doesn't trade with itself, and books only whole units of its currency.
 pub spec fn Figures.are_valid_for(self, company: Name) -> Bool {
   every line in @lines {

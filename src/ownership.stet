@@ -22,6 +22,19 @@ pub type Tree { pub readonly members: List<Member> }
 
 pub Tree is store.Row
 
+pub data SavedTree { members: List<Member> }
+  where members.size >= 1 and every at in 1..members.size { members[at].parent < at }
+
+// As with Figures, a tree mustn't take more memory for having been read from disk.
+pub Tree is StandIn {
+  fn stand_in(self) -> SavedTree { SavedTree { members: @members } }
+
+  fn from_stand_in(take saved: SavedTree) -> Tree? {
+    saved.members.shrink_to_fit()
+    Tree { members: take saved.members }
+  }
+}
+
 pub fn Tree.new(holdings: [Holding]) -> Tree {
   // **The tree.** It has just the companies that were listed, each once, with its parent and share.
   claim if succeeds {
