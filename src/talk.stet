@@ -2,6 +2,7 @@
 // whose figures are missing is put aside, so that it holds up nothing else.
 import cores
 import net
+import tasks
 import server/auth_throttle
 import server/config
 import server/listener
@@ -72,6 +73,9 @@ fn serve_requests(edit connection: listener.Connection) {
 
 fn answer_waiters(edit connection: listener.Connection, edit room: WaitingRoom) {
   for waiter in room.take_unblocked(database.state()) {
+    // A report that still has to wait sends nothing, so nothing else here lets other callers in.
+    if not tasks.yield_now() { fail listener.EndReason.aborted }
+
     reply = try_report(edit room, waiter.id, waiter.query) catch Refusal(problem) {
       Reply.error(problem)
     }
