@@ -50,3 +50,9 @@ with running_server():
     load_group(caller)
     group = caller.ask(op="report", month=MONTH, company="c0", currency="EUR")["total"]["handle"]
     check_later_pages_are_cheap(op="flags", handle=group)
+    check_later_pages_are_cheap(op="expand", handle=group, by="account")
+    check_later_pages_are_cheap(op="expand", handle=group, by="company")
+
+    eliminations = caller.ask(op="expand", handle=group, offset=COMPANIES)["parts"][0]
+    assert eliminations["kind"] == "eliminations", eliminations
+    check_later_pages_are_cheap(op="expand", handle=eliminations["handle"], by="company")
