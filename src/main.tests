@@ -411,6 +411,53 @@ test "flags come 1,000 at a time" {
   })
 }
 
+// ## Long lists
+
+// Two revisions of some figures, whose lists of accounts, lines and flags all take two pages.
+fn load_long_lists() -> List<Text> {
+  load([ownership("hq", [])])
+  ["1", "2"].flat_map(amount => {
+    lines = List.filled_by(1_001, at => trade("a{at}", amount, "nobody", "inv {at}"))
+    load([figures("hq", "EUR", lines)])
+    handle = field(expand(send("a", report("hq")), "total"), "parts.0.handle")
+    [`"op":"flags"`, `"op":"expand"`, `"op":"expand","by":"account"`].map(op => {
+      "{op},\"handle\":\"{handle}\""
+    })
+  })
+}
+
+test "a page is the same whichever list the connection was reading before" {
+  set_time_limit(120s)
+  with_server(() => {
+    lists = load_long_lists()
+    last_pages = lists.map(list => send("b", "{list},\"offset\":1000"))
+    expect Set.of(last_pages).size == lists.size
+
+    for begun in lists {
+      expect field(send("a", begun), "next") == "1000"
+      for at, list in lists {
+        if list != begun { expect send("a", "{list},\"offset\":1000") == last_pages[at] }
+      }
+
+      expect last_pages.find(send("a", "{begun},\"offset\":1000")) == lists.find(begun)
+    }
+  })
+}
+
+test "a connection that's partway through a list still gets its waiting reports, and can go on" {
+  pause = each(0s, 1m)
+  with_server(() => {
+    list = load_long_lists()[0]
+    load_tree_only()
+    expect outline("a", with_id("de", report("de"))) == ["de waiting"]
+    _ = write_bytes("a", with_id("1", list), 1s)
+    wait(pause)
+    _ = write_bytes("loader", with_id("1", sales("de", "1")), 1s)
+    expect field(write_bytes("a", "", 1s).bytes().utf8_lossy(), "total.amount") == "1.00"
+    expect field(send("a", "{list},\"offset\":1000"), "flags.0.difference") == "1.00"
+  })
+}
+
 // ## Waiting
 
 // Sends text, and returns the id and the type of each reply that arrives.

@@ -78,6 +78,15 @@ pub type Reply =
 
 pub Reply is Json { tag = :member("type") }
 
+// Whether this is a page of parts or flags that isn't the last.
+pub fn Reply.has_next_page(self) -> Bool {
+  match self {
+    :parts(expanded) => expanded.page.value.next is not none
+    :flags(flags) => flags.next is not none
+    else => false
+  }
+}
+
 data Envelope is Json { id: RequestId?, reply: format.Flat<Reply> }
 
 // A reply has no id if it's about the whole connection.

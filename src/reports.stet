@@ -21,12 +21,33 @@ pub fn report(books: Books) -> Reply {
     total: show(books, result_of_group, by_account.amounts.total),
     by_account: page_of_parts(books, by_account, 0),
     by_owner: page_of_parts(books, totals.explain(books, result_of_group, :owner), 0),
-    flagged: page_of_flags(books, 0),
+    flagged: page_of_flags(books, trades.flags(books), 0),
   })
 }
 
-pub fn expand(books: Books, total: Total, split: Split, offset: Size) -> Reply {
-  explanation = totals.explain(books, total, split)
+// The whole of a list that's sent a page at a time.
+pub type Listing = parts(Books, Total, Split, Explanation) | flags(Books, List<Flag>)
+
+pub fn list_parts(books: Books, total: Total, split: Split) -> Listing {
+  :parts(books, total, split, totals.explain(books, total, split))
+}
+
+pub fn list_flags(books: Books) -> Listing { :flags(books, trades.flags(books)) }
+
+pub fn Listing.page_at(self, offset: Size) -> Reply {
+  match self {
+    :parts(books, total, split, explanation) => expansion(books, total, split, explanation, offset)
+    :flags(books, flags) => :flags(page_of_flags(books, flags, offset))
+  }
+}
+
+fn expansion(
+  books: Books,
+  total: Total,
+  split: Split,
+  explanation: Explanation,
+  offset: Size,
+) -> Reply {
   currency = books.query.currency
   shown = show(books, total, explanation.amounts.total)
   if total.place is :entry(entry) and split is :company {
@@ -68,8 +89,7 @@ fn page_of_parts(books: Books, explanation: Explanation, offset: Size) -> Parts 
   Parts { parts: shown, rounding: amount_text(books, amounts.rounding), next }
 }
 
-pub fn page_of_flags(books: Books, offset: Size) -> Flags {
-  flags = trades.flags(books)
+fn page_of_flags(books: Books, flags: [Flag], offset: Size) -> Flags {
   (shown, next) = page(flags.size, offset, at => show_flag(books, flags[at]))
   Flags { count: flags.size, flags: shown, next }
 }

@@ -316,7 +316,7 @@ fn Trial.check_amount(self, total: ShownTotal) {
 // Checks one way to open a total, and returns its parts.
 fn Trial.check_expansion(self, total: ShownTotal, split: Split) -> List<ShownTotal> {
   (gathered, selection) = handles.open(@office.state, total.handle)
-  match expand(gathered, selection, split, 0) {
+  match list_parts(gathered, selection, split).page_at(0) {
     :parts(opened) => {
       expect opened.total == total
       check_parts(@model, total, opened.page.value)

@@ -7,6 +7,7 @@ import server/auth_throttle
 import server/config
 import server/listener
 import server/store
+import ./bookmark { Bookmark, Subject }
 import ./books { Query }
 import ./handles
 import ./loading
@@ -50,10 +51,17 @@ fn deny(edit connection: listener.Connection, id: RequestId?, message: Str) {
 }
 
 fn serve_requests(edit connection: listener.Connection) {
-  var room = WaitingRoom()
+  var room = WaitingRoom(), bookmark = Bookmark()
   loop {
     answer_waiters(edit connection, edit room)
     connection.mark_idle()  // A shutdown doesn't wait for a connection that is between requests.
+    if bookmark.time_left() is some(left) {
+      has_run_out = left <= 0s
+        or connection.wait_for_input_or(store.on_sync, left, () => room.has_news(database.state()))
+          is :timed_out
+      if has_run_out { bookmark.clear() }
+    }
+
     line = connection.read_line_or(
       max_line_size,
       store.on_sync,
@@ -66,7 +74,10 @@ fn serve_requests(edit connection: listener.Connection) {
       return send(edit connection, none, :error(problem))
     }
 
-    reply = respond(edit room, id, line) catch Refusal(problem) { Reply.error(problem) }
+    reply = respond(edit room, edit bookmark, id, line) catch Refusal(problem) {
+      Reply.error(problem)
+    }
+
     send(edit connection, id, reply)
   }
 }
@@ -91,19 +102,33 @@ fn send(edit connection: listener.Connection, id: RequestId?, take reply: Reply)
   connection.mark_idle()
 }
 
-fn respond(edit room: WaitingRoom, id: RequestId, line: [u8]) -> Reply {
+fn respond(edit room: WaitingRoom, edit bookmark: Bookmark, id: RequestId, line: [u8]) -> Reply {
   match requests.parse(line) {
     :figures(load) => :loaded(loading.load_figures(load))
     :ownership(load) => :loaded(loading.load_tree(load))
     :rates(load) => :loaded(loading.load_rates(load))
     :report(query) => try_report(edit room, id, query)
-    :expand(request) => {
-      (gathered, total) = handles.open(database.state(), request.handle)
-      compute(() => reports.expand(gathered, total, request.by, request.offset))
+    :expand(request) => show_page(edit bookmark, :parts(request.handle, request.by), request.offset)
+    :flags(request) => show_page(edit bookmark, :flags(request.handle), request.offset)
+  }
+}
+
+fn show_page(edit bookmark: Bookmark, subject: Subject, offset: Size) -> Reply {
+  listing = bookmark.find(subject) else make_listing(subject)
+  reply = compute(() => listing.page_at(offset))
+  bookmark.mark(subject, listing, reply.has_next_page())
+  reply
+}
+
+fn make_listing(subject: Subject) -> Frozen<reports.Listing> {
+  match subject {
+    :parts(handle, split) => {
+      (gathered, total) = handles.open(database.state(), handle)
+      compute(() => Frozen.of(reports.list_parts(gathered, total, split)))
     }
-    :flags(request) => {
-      (gathered, _) = handles.open(database.state(), request.handle)
-      compute(() => :flags(reports.page_of_flags(gathered, request.offset)))
+    :flags(handle) => {
+      (gathered, _) = handles.open(database.state(), handle)
+      compute(() => Frozen.of(reports.list_flags(gathered)))
     }
   }
 }
@@ -119,8 +144,8 @@ fn try_report(edit room: WaitingRoom, id: RequestId, query: Query) -> Reply {
   }
 }
 
-// Works a reply out on another thread, so that a large group doesn't hold up other connections.
-fn compute(work: pure fn() -> Reply uses nothing) -> Reply {
+// Does the work on another thread, so that a large group doesn't hold up other connections.
+fn compute<T: Copy + Owned>(work: pure fn() -> T uses nothing) -> T {
   cores.compute(work) else fail listener.EndReason.aborted
 }
 
