@@ -15,7 +15,7 @@ Each has a decision that the program follows until the owner says otherwise.
 4. A handle keeps explaining the figures that it was made from, whatever is loaded later, and after a restart.
 5. The group's owners and the outside owners together get the whole result, and no more.
 6. A report waits for every subsidiary that it needs, and for nothing else.
-7. A load that was confirmed is never lost.
+7. A load that was confirmed is never lost, and all that was confirmed still fits in the same memory after a restart.
 
 ## Other rules
 - Each month needs its own tree and rates. Nothing is carried forward.

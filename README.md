@@ -29,7 +29,7 @@ read -r reply <&3; echo "$reply"
 Request 5 is told that it's waiting for `us`, and gets its report after request 6. The result is 450.00 euros, of which outside owners have 72.00. Request 7 opens it into hq's 90.00, us's 360.00 and eliminations of 0.00.
 
 ## The protocol
-Each request and each reply is one line of JSON over TCP. A request has an `op`, and an `id` of your choice (text of up to 64 bytes), which its replies repeat. You can send many without waiting. They're answered in order, except for reports that have to wait.
+Each request and each reply is one line of JSON over TCP. A request has an `op`, and an `id` of your choice (text of up to 64 bytes), which its replies repeat. You can send many without waiting, but keep reading: once unread replies fill the socket, the server takes only 8 MiB more of requests, and a minute later it resets the connection. Requests are answered in order, except for reports that have to wait.
 
 | `op` | Other fields | The reply's `type` |
 |-|-|-|
@@ -54,7 +54,7 @@ Each request and each reply is one line of JSON over TCP. A request has an `op`,
 | `eliminations` | what's removed `at` a parent, or just what came from one `company` | each company's, and then each `elimination` |
 | `line`, `elimination` | `company`'s line number `line`, from 0, or its opposite | none: `source` has the line, its rates, the group's share and the revisions used |
 
-`parts` and `rounding` always add up to the total. Lists of parts and flags come 1,000 at a time. If there's a `next`, send it as `offset`. The `rounding` is for all of the pages together.
+`parts` and `rounding` always add up to the total. Lists of parts and flags come 1,000 at a time. If there's a `next`, send it as `offset`, which is quickest on the same connection within 10 seconds. The `rounding` is for all of the pages together.
 
 **A flag** has the trade's `sides`, each with what was `booked` and a total to open, and their `difference`. Its `reason` is `mismatch`, `one_sided` if the partner has no such trade, or `unknown_partner` if the partner isn't in the month's tree.
 
@@ -62,7 +62,7 @@ Each request and each reply is one line of JSON over TCP. A request has an `op`,
 
 **Limits.** A tree has up to 2,000 companies on 50 levels, a company 10,000 lines a month, and a connection 5,000 waiting reports. A request takes up to 4 MiB. A name is up to 40 letters, digits, `.`, `-` or `_`. A line's amount is at most 10¹⁴ either way, a rate is at most 10⁶ with 12 places, and a share has 4 places.
 
-Every revision is kept for good, in memory as well as on disk, and loads get `not_saved` once either is nearly full. A report on a million lines took 0.4 s. On 20 million it took 6 s and the server used 3 GB, or 18 s and 9 GB with ten million different accounts.
+Every revision is kept for good, in memory as well as on disk, and loads get `not_saved` once either is nearly full. A request that doesn't fit in the memory that's left resets its connection. A report on a million lines took 0.4 s. On 20 million it took 6 s and the server used 3 GB, or 18 s and 9 GB with ten million different accounts.
 
 ## What's proved
 The proofs are about the calls that return, so they don't rule out a panic, which would close one connection. Reading a request and handing it to the proved functions is only tested. The proofs take the store's library and the big numbers at their word. They rely on saved trees having no repeated name, and saved figures having whole units and no trade with their own company. Every change is proved to keep that true, but it isn't checked when data is read back from disk.
@@ -100,7 +100,7 @@ The proofs are about the calls that return, so they don't rule out a panic, whic
 - **Orders of requests.** Random runs of loads, corrections, reports, hang-ups and power failures are compared with a model of who should hear what, and when. Other tests have callers act at the same moment.
 - **That a confirmed load is never lost,** and that handles survive crashes and power failures. These run on a simulated network and disk, as do signing in and the wire format.
 - **Each currency's number of places,** which comes from the library.
-- **The largest tree, figures and number of waiting reports,** which test/month_end.py sends to the built server.
+- **Sizes, memory and time,** by the scripts in test/, which run the built server. They send the largest tree, figures and number of waiting reports, and restart it with its memory full. They also check that waiting reports don't hold up other callers, and that a list's later pages are quick.
 
 ## The code
-main.stet starts the server, and talk.stet runs each connection, with requests.stet, replies.stet and waiting.stet. loading.stet saves figures, rates and trees in state.stet. books.stet gathers what a report needs, totals.stet adds it up, and reports.stet shows it, with handles from handles.stet. src/proofs/ has the steps behind the proof of the sums, and proofs/found/ has the proofs that took a long search.
+main.stet starts the server, and talk.stet runs each connection, with requests.stet, replies.stet, waiting.stet and bookmark.stet. loading.stet saves figures, rates and trees in state.stet. books.stet gathers what a report needs, totals.stet adds it up, and reports.stet shows it, with handles from handles.stet. src/proofs/ has the steps behind the proof of the sums, and proofs/found/ has the proofs that took a long search.
