@@ -68,20 +68,20 @@ Every revision is kept for good, in memory as well as on disk, and loads get `no
 The proofs are about the calls that return, so they don't rule out a panic, which would close one connection. Reading a request and handing it to the proved functions is only tested. The proofs take the store's library and the big numbers at their word. They rely on saved trees having no repeated name, and saved figures having whole units and no trade with their own company. Every change is proved to keep that true, but it isn't checked when data is read back from disk.
 
 **Parts add up** (totals.stet, places.stet, rounding.stet, reports.stet)
-- A total is the sum of the lines and eliminations that it covers, each at its company's rate and its owners' stake, rounded once with ties going away from zero. So is each of its parts, by company, account or owner, and opening a part in any way gives the amount that was shown for it.
+- A total is the sum of the lines and eliminations that it covers, each at its company's rate and its owners' stake, rounded once with ties going away from zero. So is each of its parts, and opening a part in any way gives the amount that was shown for it.
 - Before rounding, the parts make up the whole total. After it, the parts and the rounding do, and the rounding is at most half a unit for the total and for each part.
-- The pages of an expansion have every part once, each with its own amount and handle.
-- This stops at the amounts as numbers. Writing them as text, labeling them, the order of the parts and putting a reply together are only tested.
+- The pages of an expansion have every part once, each with its own amount and handle. That a later page comes from the right list is only tested.
+- This stops at the amounts as numbers. Splitting a total in the way that was asked for, writing amounts as text, labeling them, the order of the parts and putting a reply together are only tested.
 
 **Internal trade** (totals.stet, places.stet, ownership.stet)
-- A line adds nothing to the result of a group that holds both of its companies, and its whole worth to any other group that holds its own. Its elimination is in exactly the groups that hold both.
+- A line adds nothing to the result of a group that holds both of its companies, and its whole worth to any other group that holds its own. Its elimination is in exactly the groups that hold both. This is about the whole result: an internal sale does move some of it between the group's owners and the outside owners.
 
 **Owners** (ownership.stet, stakes.stet, totals.stet)
 - A tree that's accepted has just the companies that were listed, each once, with their parents and shares. That a good tree is accepted is only tested.
 - The group's stake in a company is its stake in the parent times the parent's share, and nobody's stake is negative. Before rounding, the group's owners and the outside owners together get the whole of any total.
 
 **Flags** (trades.stet)
-- Two sides agree exactly when their gap is less than half of each one's smallest unit, added together. So in one currency they have to cancel, rounding alone is never flagged, and a whole unit of the coarser currency always is.
+- Two sides agree exactly when their gap is less than half of each one's smallest unit, added together. So in one currency they have to cancel. In two, rounding each side's total once is never flagged, and a whole unit of the coarser currency always is. Lines that were rounded one by one can add up to a flag.
 - Each side of a disputed trade is in just one flag, with the right reason and the sum of its lines, and no other side is in any. Showing the flags, with their differences, is only tested.
 
 **Handles** (state.stet, books.stet, handles.stet)
