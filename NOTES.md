@@ -3,9 +3,15 @@
 ## Open questions about the spec
 Each has a decision that the program follows until the owner says otherwise.
 - **What are "figures"?** A month's results: signed amounts by account, with income positive. There's no balance sheet, so a month has one rate for each currency, and there's no goodwill or unrealized profit in stock.
-- **When do two sides in different currencies disagree?** When they don't cancel at the month's rates, by more than rounding explains. A group that books internal trade at each day's rate will see many flags, and would need a tolerance.
+- **When do two sides in different currencies disagree?** When they don't cancel at the month's rates, by more than rounding each side's total explains. A group that books internal trade at each day's rate will see many flags, and would need a tolerance. So would one that converts line by line: two lines of 1.05 dollars at 0.9, booked as 0.95 euros each, are flagged for a cent.
+- **Can two companies use one reference for sales in both directions?** They're then taken as one trade, so two errors can cancel with no flag: a sale of 100 booked as a cost of 110, and one of 50 the other way booked as 40. Matching income and costs apart would catch that, but would flag a credit note that only one side booked as its own line.
+- **Is an invoice that was reversed a disagreement?** Yes, if the partner booked neither line. It's flagged as `one_sided`, with a difference of 0.
 - **What happens to a trade that's flagged?** Both sides are still removed in full, and the report is still given. The difference falls on the owners of the lowest shared parent.
 - **Do outside owners share in a company's internal trade?** Yes. They get their share of that company's own result, including what it sold to the rest of the group.
+- **Should a report wait for rates and the tree too?** It doesn't, so a waiting report is refused if its last figures arrive before the rates, and has to be asked for again.
+- **Should figures for a company that isn't in the tree be refused?** They're accepted, since loads come in any order. So a correction sent for `US` in place of `us` is confirmed, and no report uses it or mentions it.
+- **What if an old load is sent again after someone's correction?** The last to arrive wins, so it undoes the correction. To prevent that, a load would have to name the revision that it replaces.
+- **How large may a group be, and for how long are its revisions kept?** All of them stay in memory for good. When large reports fill the cores or much of the memory, the server library queues the others behind them. A report on 10,000 lines waited 11 s behind one on 20 million, and 45 s behind four.
 - **Who may do what?** Every caller with a token may load and read everything.
 
 ## Rules that must always hold
