@@ -366,6 +366,54 @@ test "a report that races with corrections has handles that explain just what it
   })
 }
 
+// ## Figures that no report uses
+
+fn load_hq_and_us() { load([ownership("hq", [("us", "hq", "80")])]) }
+
+const first_revision = `{"type":"loaded","id":"1","revision":1}`
+
+test "a correction under a misspelled name gets a warning, and shows as unused until it's emptied" {
+  with_server(() => {
+    load_hq_and_us()
+    expect send("a", sales("hq", "100")) == first_revision
+    expect send("a", sales("us", "500")) == first_revision
+    expect send("a", sales("US", "450"))
+      == `{"type":"loaded","id":"1","revision":1,"warning":"not_in_tree"}`
+
+    (first, on_us) = (send("a", report("hq")), send("a", report("us")))
+    expect field(first, "total.amount") == "600.00" and field(on_us, "total.amount") == "500.00"
+    for reply in [first, on_us] {
+      expect field(reply, "unused") == `{"count":1,"companies":["US"]}`
+    }
+
+    load([figures("US", "EUR", []), sales("us", "450")])
+    corrected = send("a", report("hq"))
+    expect field(corrected, "total.amount") == "550.00"
+    expect field(corrected, "unused") == `{"count":0,"companies":[]}`
+    expect field(expand(first, "total"), "total.amount") == "600.00"
+  })
+}
+
+test "figures that come before the tree get no warning, and are unused until a tree has them" {
+  with_server(() => {
+    expect send("a", sales("asia", "7")) == first_revision
+    expect send("a", sales("US", "450")) == first_revision
+    load_hq_and_us()
+    load([sales("hq", "100")])
+    expect field(send("a", report("hq")), "missing") == `["us"]`
+
+    load([sales("us", "500")])
+    first = exchange("a", "")
+    expect field(first, "total.amount") == "600.00"
+    expect field(first, "unused") == `{"count":2,"companies":["US","asia"]}`
+
+    load([ownership("hq", [("us", "hq", "80"), ("asia", "hq", "100")])])
+    second = send("a", report("hq"))
+    expect field(second, "total.amount") == "607.00"
+    expect field(second, "unused") == `{"count":1,"companies":["US"]}`
+  })
+}
+
 // ## Flags
 
 test "a trade whose sides disagree is flagged and still removed, until it's corrected" {
