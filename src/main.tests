@@ -611,6 +611,8 @@ table Shape | links: List<(Firm, Firm)> {
   alone     | []
 }
 
+fn Shape.has(self, name: Str) -> Bool { name == "hq" or @links.any(link => link.0.name == name) }
+
 // What a dollar is worth in euros, if the rates say.
 table Market | dollar: Int? {
   low        | 2
@@ -620,10 +622,14 @@ table Market | dollar: Int? {
 
 data Sales { amount: Int, is_in_dollars: Bool }
 
+// Names that no tree has. They sort before, between and after the others, or begin like them.
+const strays = ["US", "e", "eu-2", "eu.", "us_"]
+
 type Step =
   | own(Shape)
   | set_rates(Market)
   | file(Firm, Sales)
+  | file_stray(name: Text, amounts: List<Int>)
   | file_next_month(Firm)
   | ask(Caller, Firm)
   | hang_up(Caller)
@@ -632,13 +638,14 @@ type Step =
 // Most steps are figures and reports, so that most runs get to answer some that had to wait.
 fn random_step(edit rng: random.Rng) -> Step {
   (firm, caller) = (Firm.all[rng.below(4)], Caller.all[rng.below(2)])
-  match rng.below(24) {
+  match rng.below(28) {
     0..=3 => :own(Shape.all[rng.below(4)])
     4..=6 => :set_rates(Market.all[rng.below(3)])
     7..=12 => :file(firm, Sales { amount: 1 + rng.below(3), is_in_dollars: rng.below(3) == 0 })
     13 => :file_next_month(firm)
     14 => :hang_up(caller)
     15 => :lose_power
+    16..=19 => :file_stray(strays[rng.below(5)], List.filled(rng.below(2), rng.below(2)))
     else => :ask(caller, firm)
   }
 }
@@ -650,6 +657,7 @@ data Ledger {
   shape: Shape? = none,
   market: Market? = none,
   filed: Map<Firm, Sales> = Map(),
+  filed_by_strays: Map<Text, List<Int>> = Map(),
   revisions: Map<Text, Int> = Map(),
   waiting: List<Question> = [],
 }
@@ -657,7 +665,7 @@ data Ledger {
 // What a report would be told now, in the form of `gist`.
 fn Ledger.answer(self, head: Firm) -> Text {
   shape = @shape else return "error no_ownership"
-  if head != :hq and not shape.links.any(link => link.0 == head) { return "error unknown_company" }
+  if not shape.has(head.name) { return "error unknown_company" }
   var group: List<Firm> = [head]
   for (company, parent) in shape.links {
     if group.has(parent) { group.push(company) }
@@ -673,7 +681,11 @@ fn Ledger.answer(self, head: Firm) -> Text {
     euros += @filed[firm].amount * weight(firm) * rate
   }
 
-  "report {euros}.00"
+  // Whoever has sent lines is either somewhere in the tree, or is named.
+  senders = @filed.map((firm, _) => Text(firm.name))
+    + @filed_by_strays.keys().filter(name => not @filed_by_strays[name].is_empty())
+  unused = senders.filter(name => not shape.has(name)).sorted()
+  "report {euros}.00 {unused.size} {json.encode(unused)}"
 }
 
 // Each company's sales show in a digit of their own.
@@ -681,18 +693,22 @@ fn weight(firm: Firm) -> Int { 10.pow(Int(firm)) }
 
 fn gist(reply: Str) -> Text {
   kind = field(reply, "type")
-  detail = match kind {
-    "report" => "total.amount"
-    "waiting" => "missing"
-    else => "error"
+  details: List<Str> = match kind {
+    "report" => ["total.amount", "unused.count", "unused.companies"]
+    "waiting" => ["missing"]
+    else => ["error"]
   }
 
-  "{field(reply, "id")} {kind} {field(reply, detail)}"
+  "{field(reply, "id")} {kind} {details.map(path => field(reply, path)).join(" ")}"
 }
 
 fn Ledger.load(edit self, name: Str, is_new: Bool, request: Str) {
   if is_new { @revisions.increment(name) }
-  expect field(send("loader", request), "revision") == "{@revisions[name]}"
+  reply = send("loader", request)
+  expect field(reply, "revision") == "{@revisions[name]}"
+
+  is_outside_tree = name is not "tree" | "rates" and @shape is some(shape) and not shape.has(name)
+  expect field(reply, "warning") == if is_outside_tree { "not_in_tree" } else { "null" }
 }
 
 // Takes any step but a question, on the server and in the model.
@@ -713,6 +729,12 @@ fn Ledger.take_step(edit self, step: Step) {
       request = figures(firm.name, currency, [line("sales", "{filed.amount * weight(firm)}")])
       @load(firm.name, @filed.get(firm) != filed, request)
       @filed[firm] = filed
+    }
+    :file_stray(name, amounts) => {
+      lines = amounts.map(amount => line("sales", "{amount}"))
+      request = figures(name, "GBP", lines.map(text => text[..]))
+      @load(name, @filed_by_strays.get(name) != amounts, request)
+      @filed_by_strays[name] = amounts
     }
     :file_next_month(firm) => load([sales(firm.name, "7").replace("2026-12", "2027-01")])
     :ask(_, _) => {}
@@ -752,7 +774,7 @@ test "in any order of loads, corrections and reports, each is answered once, as 
   set_time_limit(120s)
   with_server(() => {
     var rng = random.new(seed), ledger = Ledger {}, opened = List<(Text, List<Text>)>()
-    for id in 0..40 {
+    for id in 0..48 {
       step = if id == 1 { Step.own(:regional) } else { random_step(edit rng) }
       ledger.take_step(step)
       for caller in Caller.all {
