@@ -9,7 +9,6 @@ Each has a decision that the program follows until the owner says otherwise.
 - **What happens to a trade that's flagged?** Both sides are still removed in full, and the report is still given. The difference falls on the owners of the lowest shared parent.
 - **Do outside owners share in a company's internal trade?** Yes. They get their share of that company's own result, including what it sold to the rest of the group.
 - **Should a report wait for rates and the tree too?** It doesn't, so a waiting report is refused if its last figures arrive before the rates, and has to be asked for again.
-- **Should figures for a company that isn't in the tree be refused?** They're accepted, since loads come in any order. So a correction sent for `US` in place of `us` is confirmed, and no report uses it or mentions it.
 - **What if an old load is sent again after someone's correction?** The last to arrive wins, so it undoes the correction. To prevent that, a load would have to name the revision that it replaces.
 - **How large may a group be, and for how long are its revisions kept?** All of them stay in memory for good. When large reports fill the cores or much of the memory, the server library queues the others behind them. A report on 10,000 lines waited 11 s behind one on 20 million, and 45 s behind four.
 - **Who may do what?** Every caller with a token may load and read everything.
@@ -22,6 +21,7 @@ Each has a decision that the program follows until the owner says otherwise.
 5. The group's owners and the outside owners together get the whole result, and no more.
 6. A report waits for every subsidiary that it needs, and for nothing else.
 7. A load that was confirmed is never lost, and all that was confirmed still fits in the same memory after a restart.
+8. A company's latest figures for a month, if they have any lines, are either in the report on the top of that month's tree or counted as unused in it.
 
 ## Other rules
 - Each month needs its own tree and rates. Nothing is carried forward.
@@ -36,6 +36,7 @@ Each has a decision that the program follows until the owner says otherwise.
 - Each total is rounded once from its exact value, with ties going away from zero.
 - A currency has the places that ISO 4217 gives it, or two if it isn't listed. An amount with more is refused.
 - Names and references are case-sensitive.
+- The `not_in_tree` warning is also given for a repeated load, and for figures with no lines.
 - A load that repeats the latest one keeps its revision number.
 - An expansion by company or account leaves out those that have no lines in the total.
 - A handle that depends on a load which was lost in a restore from backup is refused.

@@ -43,7 +43,11 @@ Each request and each reply is one line of JSON over TCP. A request has an `op`,
 
 **Loads** can come in any order. Each replaces the whole of the month's tree, its rates, or that company's figures, and `loaded` gives the `revision` once it's on disk. Income is positive and costs are negative. Send numbers as text or as JSON numbers. An internal line's `trade` has the other company as `partner`, and a `reference` that both sides use.
 
+Figures are accepted for any name, since their tree may come later. But if the month has a tree that lacks the company, `loaded` has `"warning":"not_in_tree"`.
+
 **A report** covers a company and all that's under it. If some of those have no figures, `waiting` lists them as `missing`, and the report follows under the same id when they've arrived. Closing the connection, or just its sending side, cancels that. A report has its `total`, the same split `by_account` and `by_owner`, and the first page of its flags as `flagged`.
+
+Every report also has `unused`: the companies that aren't anywhere in the month's tree, and whose latest figures for the month have at least one line, as the report is answered. `companies` has the first 1,000 names in byte order, and `count` is for them all. To take a name off the list, send figures with no lines for it. `unused` changes no amount, flag or handle.
 
 **A total** has an `amount`, as text in the report's currency, a `handle`, and a `kind`. It may be narrowed to one `account`, one `trade`, or the `group` or `outside` `owners`. Expanding by company, which is the default, goes like this:
 
@@ -103,4 +107,4 @@ The proofs are about the calls that return, so they don't rule out a panic, whic
 - **Sizes, memory and time,** by the scripts in test/, which run the built server. They send the largest tree, figures and number of waiting reports, and restart it with its memory full. They also check that waiting reports don't hold up other callers, and that a list's later pages are quick.
 
 ## The code
-main.stet starts the server, and talk.stet runs each connection, with requests.stet, replies.stet, waiting.stet and bookmark.stet. loading.stet saves figures, rates and trees in state.stet. books.stet gathers what a report needs, totals.stet adds it up, and reports.stet shows it, with handles from handles.stet. src/proofs/ has the steps behind the proof of the sums, and proofs/found/ has the proofs that took a long search.
+main.stet starts the server, and talk.stet runs each connection, with requests.stet, replies.stet, waiting.stet and bookmark.stet. loading.stet saves figures, rates and trees in state.stet. books.stet gathers what a report needs, unused.stet finds the figures that it leaves out, totals.stet adds it up, and reports.stet shows it, with handles from handles.stet. src/proofs/ has the steps behind the proof of the sums, and proofs/found/ has the proofs that took a long search.

@@ -8,32 +8,31 @@ import ./refusal { Refusal }
 import ./replies { Loaded }
 import ./requests { LoadFigures, LoadRates, LoadTree }
 import ./state { database, Stamp, State }
+import ./unused
 
 pub fn load_figures(load: LoadFigures) -> Loaded {
   checked = CheckedFigures(load.company, load.currency, load.lines)
-  save((state, stamp) => state.load_figures(load.month, stamp, checked))
+  save((state, stamp) => Loaded {
+    revision: state.load_figures(load.month, stamp, checked),
+    warning: if unused.tree_lacks(state, load.month, load.company) { :not_in_tree } else { none },
+  })
 }
 
 pub fn load_tree(load: LoadTree) -> Loaded {
   checked = CheckedTree(load.companies)
-  save((state, stamp) => state.load_tree(load.month, stamp, checked))
+  save((state, stamp) => Loaded { revision: state.load_tree(load.month, stamp, checked) })
 }
 
 pub fn load_rates(load: LoadRates) -> Loaded {
   content = Frozen.of(Rates { by_currency: load.rates })
-  save((state, stamp) => state.load_rates(load.month, stamp, content))
+  save((state, stamp) => Loaded { revision: state.load_rates(load.month, stamp, content) })
 }
 
-fn save(load: pure fn(edit State, Stamp) -> Int uses nothing) -> Loaded {
-  revision = database.change(
-    rules.no_caller(),
-    (state, tx) => load(edit state, tx.new_id()),
-  ) catch e {
+fn save(load: pure fn(edit State, Stamp) -> Loaded uses nothing) -> Loaded {
+  database.change(rules.no_caller(), (state, tx) => load(edit state, tx.new_id())) catch e {
     Log.line("can't save a load: {e}")
     fail refusal_for(e)
   }
-
-  Loaded { revision }
 }
 
 fn refusal_for(failure: error.Error) -> Refusal {

@@ -9,8 +9,11 @@ import ./refusal { Refusal }
 import ./requests { RequestId }
 import ./stakes { Owners }
 import ./trades { Reason }
+import ./unused { Unused }
 
-pub data Loaded { revision: Int }
+pub type Warning = not_in_tree
+
+pub data Loaded { revision: Int, warning: Warning? = none }
 pub data Waiting { missing: List<Name> }
 
 pub type Kind = group | company | line | eliminations | elimination
@@ -47,6 +50,7 @@ pub data Report {
   by_account: Parts,
   by_owner: Parts,
   flagged: Flags,
+  unused: Unused,
 }
 
 pub data Expanded { currency: Currency, total: ShownTotal, page: format.Flat<Parts> }

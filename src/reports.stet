@@ -11,10 +11,11 @@ import ./rounding
 import ./stakes { Stakes }
 import ./totals { Explanation, result_of_group, Split, Total }
 import ./trades { Flag, Side }
+import ./unused { Unused }
 
 const page_size = 1_000
 
-pub fn report(books: Books) -> Reply {
+pub fn report(books: Books, unused: Unused) -> Reply {
   by_account = totals.explain(books, result_of_group, :account)
   :report(Report {
     currency: books.query.currency,
@@ -22,6 +23,7 @@ pub fn report(books: Books) -> Reply {
     by_account: page_of_parts(books, by_account, 0),
     by_owner: page_of_parts(books, totals.explain(books, result_of_group, :owner), 0),
     flagged: page_of_flags(books, trades.flags(books), 0),
+    unused,
   })
 }
 

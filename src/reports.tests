@@ -295,7 +295,8 @@ fn random_trial(scale: Scale, edit rng: random.Rng) -> Trial {
 
   model = random_model(scale, edit rng)
   receipts = office.load(model, edit rng)
-  :report(first) = report(office.books(model.head, model.coin.code)) else panic("not a report")
+  gathered = office.books(model.head, model.coin.code)
+  :report(first) = report(gathered, unused.find(office.state, gathered)) else panic("not a report")
   _ = office.load(random_model(scale, edit rng), edit rng)
   Trial { office, model, receipts, report: first }
 }

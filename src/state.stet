@@ -169,6 +169,19 @@ pub fn State.rates_of(self, month: YearMonth, as_of: Stamp? = none) -> Revision<
   none
 }
 
+// The companies whose latest figures for the month have any lines, in byte order. It jumps from
+// one company's latest row to the next one's, so corrections don't slow it down.
+pub fn State.companies_with_lines(self, month: YearMonth) -> List<Name> {
+  var found = List<Name>(), last_seen: (YearMonth, Name)? = none
+  while @figures.all().under(month).before(last_seen).reversed().first() is some(row) {
+    company = row.key().1
+    if row.read(revision => not revision.content.lines.is_empty()) { found.push(company) }
+    last_seen = (month, company)
+  }
+
+  found.reversed()
+}
+
 // ## Loads
 // Each makes its content the latest, and returns the revision's number.
 

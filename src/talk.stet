@@ -16,6 +16,7 @@ import ./replies { Reply, Waiting }
 import ./reports
 import ./requests { RequestId }
 import ./state { database }
+import ./unused
 import ./waiting { WaitingRoom }
 
 const max_sign_in_size = 1 << 10
@@ -136,7 +137,10 @@ fn make_listing(subject: Subject) -> Frozen<reports.Listing> {
 fn try_report(edit room: WaitingRoom, id: RequestId, query: Query) -> Reply {
   saved = database.state()
   match books.gather(saved, query) {
-    :ready(gathered) => compute(() => reports.report(gathered))
+    :ready(gathered) => {
+      left_out = compute(() => unused.find(saved, gathered))
+      compute(() => reports.report(gathered, left_out))
+    }
     :missing(missing) => {
       room.add(saved, id, query, missing)
       :waiting(Waiting { missing })

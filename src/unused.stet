@@ -1,0 +1,27 @@
+// Finds the figures that no report uses, such as those that were sent under a misspelled name.
+import time { YearMonth }
+import ./books { Books }
+import ./names { Name }
+import ./state { State }
+
+const max_listed = 1_000
+
+// `companies` has the first of them in byte order, and `count` is for them all.
+pub data Unused { count: Size, companies: List<Name> }
+
+// `books` have to come from this same state, or some figures could be in neither.
+pub fn find(state: State, books: Books) -> Unused {
+  companies = companies_left_out(state, books)
+  Unused { count: companies.size, companies: companies.first_items(max_listed) }
+}
+
+fn companies_left_out(state: State, books: Books) -> List<Name> {
+  in_tree = Set.of(books.whole_tree.members.map(member => member.name))
+  state.companies_with_lines(books.query.month).filter(company => not in_tree.has(company))
+}
+
+// This is false while the month has no tree.
+pub fn tree_lacks(state: State, month: YearMonth, company: Name) -> Bool {
+  tree = state.tree_of(month) else return false
+  not tree.content.members.any(member => member.name == company)
+}

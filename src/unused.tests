@@ -1,0 +1,17 @@
+import ./helpers { line, Office }
+import ./money
+
+test "the first 1,000 names are listed in byte order, and each is counted once" {
+  var office = Office()
+  office.own([])
+  senders = List.filled_by(1_002, at => Name("{["a", "Z", "_", "-", "."][at % 5]}{at / 5}"))
+  for amount in [1, 2] {
+    for company in senders + ["hq"] {
+      office.file(company, "EUR", [line("sales", money.Money(amount))])
+    }
+  }
+
+  found = find(office.state, office.books("hq"))
+  expect found.count == 1_002
+  expect found.companies == senders.sorted_by(name => copy name.bytes)[..1_000]
+}
