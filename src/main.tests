@@ -414,6 +414,45 @@ test "figures that come before the tree get no warning, and are unused until a t
   })
 }
 
+test "each month has its own unused figures, and a connection sees each change to them" {
+  with_server(() => {
+    months: List<Str> = ["2026-12", "2027-01"]
+    for month in months {
+      for request in [ownership("hq", []), sales("hq", "1"), sales("in-{month}", "1")] {
+        load([request.replace("\"2026-12", "\"{month}")])
+      }
+    }
+
+    for month in months + months {
+      reply = send("a", report("hq").replace("2026-12", month))
+      expect field(reply, "unused.companies") == "[\"in-{month}\"]"
+    }
+
+    load([figures("in-2026-12", "EUR", [])])
+    expect field(send("a", report("hq").replace("2026-12", "2027-01")), "unused.count") == "1"
+    expect field(send("a", report("hq")), "unused.count") == "0"
+  })
+}
+
+test "figures that race with a new tree are in each report's total or in its unused, never both" {
+  with_server(() => {
+    load([ownership("hq", []), sales("hq", "100"), sales("us", "500")])
+    for i in 0..4 { connect("caller-{i}") }
+    sent = [report("hq"), ownership("hq", [("us", "hq", "80")]), report("hq"), sales("us", "450")]
+    heard = simulate(only: [], () => tasks.map_index(4, i => send("caller-{i}", sent[i])))
+
+    for reply in [heard[0], heard[2], send("caller-0", report("hq"))] {
+      amounts: List<Str> = match field(reply, "unused.companies") {
+        `["us"]` => ["100.00"]
+        "[]" => ["600.00", "550.00"]
+        else => []
+      }
+
+      expect amounts.has(field(reply, "total.amount"))
+    }
+  })
+}
+
 // ## Flags
 
 test "a trade whose sides disagree is flagged and still removed, until it's corrected" {

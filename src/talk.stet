@@ -52,9 +52,9 @@ fn deny(edit connection: listener.Connection, id: RequestId?, message: Str) {
 }
 
 fn serve_requests(edit connection: listener.Connection) {
-  var room = WaitingRoom(), bookmark = Bookmark()
+  var room = WaitingRoom(), bookmark = Bookmark(), cache = unused.Cache()
   loop {
-    answer_waiters(edit connection, edit room)
+    answer_waiters(edit connection, edit room, edit cache)
     connection.mark_idle()  // A shutdown doesn't wait for a connection that is between requests.
     if bookmark.time_left() is some(left) {
       has_run_out = left <= 0s
@@ -75,7 +75,7 @@ fn serve_requests(edit connection: listener.Connection) {
       return send(edit connection, none, :error(problem))
     }
 
-    reply = respond(edit room, edit bookmark, id, line) catch Refusal(problem) {
+    reply = respond(edit room, edit bookmark, edit cache, id, line) catch Refusal(problem) {
       Reply.error(problem)
     }
 
@@ -83,12 +83,16 @@ fn serve_requests(edit connection: listener.Connection) {
   }
 }
 
-fn answer_waiters(edit connection: listener.Connection, edit room: WaitingRoom) {
+fn answer_waiters(
+  edit connection: listener.Connection,
+  edit room: WaitingRoom,
+  edit cache: unused.Cache,
+) {
   for waiter in room.take_unblocked(database.state()) {
     // A report that still has to wait sends nothing, so nothing else here lets other callers in.
     if not tasks.yield_now() { fail listener.EndReason.aborted }
 
-    reply = try_report(edit room, waiter.id, waiter.query) catch Refusal(problem) {
+    reply = try_report(edit room, edit cache, waiter.id, waiter.query) catch Refusal(problem) {
       Reply.error(problem)
     }
 
@@ -103,12 +107,18 @@ fn send(edit connection: listener.Connection, id: RequestId?, take reply: Reply)
   connection.mark_idle()
 }
 
-fn respond(edit room: WaitingRoom, edit bookmark: Bookmark, id: RequestId, line: [u8]) -> Reply {
+fn respond(
+  edit room: WaitingRoom,
+  edit bookmark: Bookmark,
+  edit cache: unused.Cache,
+  id: RequestId,
+  line: [u8],
+) -> Reply {
   match requests.parse(line) {
     :figures(load) => :loaded(loading.load_figures(load))
     :ownership(load) => :loaded(loading.load_tree(load))
     :rates(load) => :loaded(loading.load_rates(load))
-    :report(query) => try_report(edit room, id, query)
+    :report(query) => try_report(edit room, edit cache, id, query)
     :expand(request) => show_page(edit bookmark, :parts(request.handle, request.by), request.offset)
     :flags(request) => show_page(edit bookmark, :flags(request.handle), request.offset)
   }
@@ -134,11 +144,17 @@ fn make_listing(subject: Subject) -> Frozen<reports.Listing> {
   }
 }
 
-fn try_report(edit room: WaitingRoom, id: RequestId, query: Query) -> Reply {
+fn try_report(
+  edit room: WaitingRoom,
+  edit cache: unused.Cache,
+  id: RequestId,
+  query: Query,
+) -> Reply {
   saved = database.state()
   match books.gather(saved, query) {
     :ready(gathered) => {
-      left_out = compute(() => unused.find(saved, gathered))
+      left_out = cache.get(saved, query.month) else compute(() => unused.find(saved, gathered))
+      cache.put(saved, query.month, left_out)
       compute(() => reports.report(gathered, left_out))
     }
     :missing(missing) => {

@@ -25,3 +25,19 @@ pub fn tree_lacks(state: State, month: YearMonth, company: Name) -> Bool {
   tree = state.tree_of(month) else return false
   not tree.content.members.any(member => member.name == company)
 }
+
+// What one connection has found since the last load. Finding it takes far longer than a small
+// report does, and a caller may ask for thousands of those.
+pub type Cache { load_count: Int = 0, by_month: Map<YearMonth, Unused> = Map() }
+
+pub fn Cache.new() -> Cache { Cache {} }
+
+pub fn Cache.get(self, state: State, month: YearMonth) -> Unused? {
+  if state.load_count() == @load_count { @by_month.get(month) } else { none }
+}
+
+pub fn Cache.put(edit self, state: State, month: YearMonth, found: Unused) {
+  if state.load_count() != @load_count { @by_month.clear() }
+  @load_count = state.load_count()
+  @by_month[month] = found
+}
