@@ -221,6 +221,51 @@ test "a load that can't be saved is refused, and a confirmed one survives a powe
   })
 }
 
+// ## Naming the revision that a load replaces
+
+fn replacing(revision: Str, request: Str) -> Text { "{request},\"replaces\":{revision}" }
+
+// What became of a load, such as "loaded 2" or "conflict 1".
+fn outcome(reply: Str) -> Text {
+  kind = field(reply, if field(reply, "type") == "error" { "error" } else { "type" })
+  "{kind} {field(reply, "revision")}".trim_suffix(" null")
+}
+
+test "a load that's sent again doesn't undo a correction, even after a restart" {
+  with_server(() => {
+    load_hq_and_us()
+    (first, correction) = (replacing("0", sales("us", "500")), replacing("1", sales("us", "450")))
+    expect outcome(send("a", first)) == "loaded 1"
+    expect outcome(send("b", correction)) == "loaded 2"
+    for _ in 0..2 {
+      expect outcome(send("a", first)) == "conflict 2"
+      expect outcome(send("b", correction)) == "loaded 2"
+      expect field(send("a", report("us")), "total.amount") == "450.00"
+      restart()
+    }
+
+    expect outcome(send("a", replacing("3", sales("us", "400")))) == "conflict 2"
+    expect outcome(send("a", replacing("-1", sales("us", "400")))) == "invalid"
+    expect outcome(send("a", replacing("1.5", sales("us", "400")))) == "invalid"
+    expect outcome(send("a", sales("us", "500"))) == "loaded 3"
+    expect outcome(send("a", replacing("1", rates(`"EUR":1`)))) == "conflict 0"
+    expect outcome(send("a", replacing("0", rates(`"EUR":1`)))) == "loaded 1"
+  })
+}
+
+test "of two trees that replace the same revision at the same moment, one is refused" {
+  with_server(() => {
+    load_hq_and_us()
+    load([figures("hq", "EUR", []), sales("us", "500")])
+    sent = ["60", "70"].map(share => replacing("1", ownership("hq", [("us", "hq", share)])))
+    heard = simulate(only: [], () => tasks.map_index(2, i => outcome(send(["a", "b"][i], sent[i]))))
+
+    expect heard.sorted() == ["conflict 2", "loaded 2"]
+    expect field(send("a", report("hq")), "by_owner.parts.1.amount")
+      == if heard[0] == "loaded 2" { "200.00" } else { "150.00" }
+  })
+}
+
 // ## Reports and handles
 
 test "a report gives the result by account and by owner, with its rounding" {
