@@ -266,6 +266,39 @@ test "of two trees that replace the same revision at the same moment, one is ref
   })
 }
 
+type LoadKind = figures | rates | tree
+
+// A load whose content is different for each `version`.
+fn version_of(kind: LoadKind, version: Int) -> Text {
+  match kind {
+    :figures => sales("us", "{version}")
+    :rates => rates("\"USD\":{version}")
+    :tree => ownership("hq", [("us", "hq", "{version}")])
+  }
+}
+
+test "whatever fails as callers race, just one replaces a revision, and what they're told lasts" {
+  set_time_limit(120s)
+  kind = each(LoadKind.all)
+  with_server(() => {
+    load([version_of(kind, 1)])
+    sent = [2, 3].map(version => replacing("1", version_of(kind, version)))
+    heard = simulate(() => tasks.map_index(2, i => outcome(send(["a", "b"][i], sent[i]))))
+
+    // A load that names no real revision changes nothing, and finds out which is the latest.
+    restart()
+    latest = outcome(send("a", replacing("9", version_of(kind, 9))))
+    was_told = heard.any(told => told.starts_with("loaded") or told.starts_with("conflict"))
+    expect latest == "conflict 2" or (latest == "conflict 1" and not was_told)
+
+    retried = sent.map(request => outcome(send("a", request)))
+    expect retried.sorted() == ["conflict 2", "loaded 2"]
+    for i, told in heard {
+      if told.starts_with("loaded") or told.starts_with("conflict") { expect retried[i] == told }
+    }
+  })
+}
+
 // ## Reports and handles
 
 test "a report gives the result by account and by owner, with its rounding" {
@@ -786,39 +819,60 @@ fn gist(reply: Str) -> Text {
   "{field(reply, "id")} {kind} {details.map(path => field(reply, path)).join(" ")}"
 }
 
-fn Ledger.load(edit self, name: Str, is_new: Bool, request: Str) {
+// Which revision a load says that it replaces.
+type Aim = unsaid | latest | previous | next | first_load
+
+// Most loads go ahead, for the same reason that most steps are figures.
+fn random_aim(edit rng: random.Rng) -> Aim { Aim.all[rng.below([2, 5][rng.below(2)])] }
+
+// Returns false if the load is refused.
+fn Ledger.load(edit self, name: Str, is_new: Bool, aim: Aim, request: Str) -> Bool {
+  latest = @revisions.get(name) else 0
+  named: Int? = match aim {
+    :unsaid => none
+    :latest => latest
+    :previous => max(latest - 1, 0)
+    :next => latest + 1
+    :first_load => 0
+  }
+
+  reply =
+    send("loader", if named is some(number) { replacing("{number}", request) } else { request })
+  if is_new and named is not none and named != latest {
+    expect outcome(reply) == "conflict {latest}"
+    return false
+  }
+
   if is_new { @revisions.increment(name) }
-  reply = send("loader", request)
-  expect field(reply, "revision") == "{@revisions[name]}"
+  expect outcome(reply) == "loaded {@revisions[name]}"
 
   is_outside_tree = name is not "tree" | "rates" and @shape is some(shape) and not shape.has(name)
   expect field(reply, "warning") == if is_outside_tree { "not_in_tree" } else { "null" }
+  true
 }
 
 // Takes any step but a question, on the server and in the model.
-fn Ledger.take_step(edit self, step: Step) {
+fn Ledger.take_step(edit self, step: Step, aim: Aim) {
   match step {
     :own(shape) => {
       links = shape.links.map(link => (link.0.name, link.1.name, "60"))
-      @load("tree", @shape != shape, ownership("hq", links))
-      @shape = shape
+      if @load("tree", @shape != shape, aim, ownership("hq", links)) { @shape = shape }
     }
     :set_rates(market) => {
       entries = if market.dollar is some(rate) { "\"EUR\":1,\"USD\":{rate}" } else { `"EUR":1` }
-      @load("rates", @market != market, rates(entries))
-      @market = market
+      if @load("rates", @market != market, aim, rates(entries)) { @market = market }
     }
     :file(firm, filed) => {
       currency = if filed.is_in_dollars { "USD" } else { "EUR" }
       request = figures(firm.name, currency, [line("sales", "{filed.amount * weight(firm)}")])
-      @load(firm.name, @filed.get(firm) != filed, request)
-      @filed[firm] = filed
+      if @load(firm.name, @filed.get(firm) != filed, aim, request) { @filed[firm] = filed }
     }
     :file_stray(name, amounts) => {
       lines = amounts.map(amount => line("sales", "{amount}"))
       request = figures(name, "GBP", lines.map(text => text[..]))
-      @load(name, @filed_by_strays.get(name) != amounts, request)
-      @filed_by_strays[name] = amounts
+      if @load(name, @filed_by_strays.get(name) != amounts, aim, request) {
+        @filed_by_strays[name] = amounts
+      }
     }
     :file_next_month(firm) => load([sales(firm.name, "7").replace("2026-12", "2027-01")])
     :ask(_, _) => {}
@@ -858,9 +912,9 @@ test "in any order of loads, corrections and reports, each is answered once, as 
   set_time_limit(120s)
   with_server(() => {
     var rng = random.new(seed), ledger = Ledger {}, opened = List<(Text, List<Text>)>()
-    for id in 0..48 {
+    for id in 0..56 {
       step = if id == 1 { Step.own(:regional) } else { random_step(edit rng) }
-      ledger.take_step(step)
+      ledger.take_step(step, if id == 1 { :unsaid } else { random_aim(edit rng) })
       for caller in Caller.all {
         var request = "", expected = ledger.take_answers(caller)
         if step is :ask(asker, firm) and asker == caller {
