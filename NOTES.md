@@ -9,7 +9,6 @@ Each has a decision that the program follows until the owner says otherwise.
 - **What happens to a trade that's flagged?** Both sides are still removed in full, and the report is still given. The difference falls on the owners of the lowest shared parent.
 - **Do outside owners share in a company's internal trade?** Yes. They get their share of that company's own result, including what it sold to the rest of the group.
 - **Should a report wait for rates and the tree too?** It doesn't, so a waiting report is refused if its last figures arrive before the rates, and has to be asked for again.
-- **What if an old load is sent again after someone's correction?** The last to arrive wins, so it undoes the correction. To prevent that, a load would have to name the revision that it replaces.
 - **How large may a group be, and for how long are its revisions kept?** All of them stay in memory for good. When large reports fill the cores or much of the memory, the server library queues the others behind them. A report on 10,000 lines waited 11 s behind one on 20 million, and 45 s behind four.
 - **Who may do what?** Every caller with a token may load and read everything.
 
@@ -22,6 +21,7 @@ Each has a decision that the program follows until the owner says otherwise.
 6. A report waits for every subsidiary that it needs, and for nothing else.
 7. A load that was confirmed is never lost, and all that was confirmed still fits in the same memory after a restart.
 8. A company's latest figures for a month, if they have any lines, are either in the report on the top of that month's tree or counted as unused in it.
+9. A load that names the revision it replaces never replaces any other, even when callers send at the same moment.
 
 ## Other rules
 - Each month needs its own tree and rates. Nothing is carried forward.
@@ -38,5 +38,6 @@ Each has a decision that the program follows until the owner says otherwise.
 - Names and references are case-sensitive.
 - The `not_in_tree` warning is also given for a repeated load, and for figures with no lines.
 - A load that repeats the latest one keeps its revision number.
+- A `replaces` is read like a load's other numbers, so `"1"` and `1.0` are 1. A null is `invalid`, and so is a number of 2⁶³ or more.
 - An expansion by company or account leaves out those that have no lines in the total.
 - A handle that depends on a load which was lost in a restore from backup is refused.

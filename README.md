@@ -43,6 +43,8 @@ Each request and each reply is one line of JSON over TCP. A request has an `op`,
 
 **Loads** can come in any order. Each replaces the whole of the month's tree, its rates, or that company's figures, and `loaded` gives the `revision` once it's on disk. Income is positive and costs are negative. Send numbers as text or as JSON numbers. An internal line's `trade` has the other company as `partner`, and a `reference` that both sides use.
 
+Any load may have `replaces`: the revision that you mean to replace, or 0 for none. If that isn't the latest, the load is refused with `conflict`, the error has the latest `revision` (0 for none), and nothing changes. A good load that repeats the latest one is confirmed with that revision, whichever it names, so trying again is safe. A bad load is `invalid` whatever it replaces, and so is a `replaces` that isn't a whole number from 0 up. Without `replaces` the last to arrive wins, so an old load that's sent again can undo a correction.
+
 Figures are accepted for any name, since their tree may come later. But if the month has a tree that lacks the company, `loaded` has `"warning":"not_in_tree"`.
 
 **A report** covers a company and all that's under it. If some of those have no figures, `waiting` lists them as `missing`, and the report follows under the same id when they've arrived. Closing the connection, or just its sending side, cancels that. A report has its `total`, the same split `by_account` and `by_owner`, and the first page of its flags as `flagged`.

@@ -13,23 +13,30 @@ import ./unused
 pub fn load_figures(load: LoadFigures) -> Loaded {
   checked = CheckedFigures(load.company, load.currency, load.lines)
   save((state, stamp) => Loaded {
-    revision: state.load_figures(load.month, stamp, checked),
+    revision: state.load_figures(load.month, stamp, checked, load.replaces?.units),
     warning: if unused.tree_lacks(state, load.month, load.company) { :not_in_tree } else { none },
   })
 }
 
 pub fn load_tree(load: LoadTree) -> Loaded {
   checked = CheckedTree(load.companies)
-  save((state, stamp) => Loaded { revision: state.load_tree(load.month, stamp, checked) })
+  save((state, stamp) => Loaded {
+    revision: state.load_tree(load.month, stamp, checked, load.replaces?.units),
+  })
 }
 
 pub fn load_rates(load: LoadRates) -> Loaded {
   content = Frozen.of(Rates { by_currency: load.rates })
-  save((state, stamp) => Loaded { revision: state.load_rates(load.month, stamp, content) })
+  save((state, stamp) => Loaded {
+    revision: state.load_rates(load.month, stamp, content, load.replaces?.units),
+  })
 }
 
-fn save(load: pure fn(edit State, Stamp) -> Loaded uses nothing) -> Loaded {
-  database.change(rules.no_caller(), (state, tx) => load(edit state, tx.new_id())) catch e {
+fn save(load: pure fn(edit State, Stamp) -> Loaded fails Refusal uses nothing) -> Loaded {
+  database.change(
+    rules.no_caller(),
+    (state, tx) => load(edit state, tx.new_id()),
+  ) catch error.Error(e) {
     Log.line("can't save a load: {e}")
     fail refusal_for(e)
   }

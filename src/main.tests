@@ -253,6 +253,37 @@ test "a load that's sent again doesn't undo a correction, even after a restart" 
   })
 }
 
+test "a bad `replaces` is invalid even on a repeat, and so is a bad load, whatever it replaces" {
+  with_server(() => {
+    for request in LoadKind.all.map(kind => version_of(kind, 1)) {
+      load([request])
+      for revision in ["-1", "1.5", "null", "true", `"one"`, `""`, "[1]"] {
+        expect outcome(send("a", replacing(revision, request))) == "invalid"
+      }
+    }
+
+    bad_loads = [sales("us", "0.001"), rates(`"USD":0`), ownership("hq", [("us", "uk", "80")])]
+    for request in bad_loads {
+      for revision in ["0", "1", "2"] {
+        expect outcome(send("a", replacing(revision, request))) == "invalid"
+      }
+    }
+  })
+}
+
+test "`replaces` may be text, only a conflict has a revision, and other fields may be null" {
+  with_server(() => {
+    expect send("a", replacing("9223372036854775807", sales("us", "1")))
+      == `{"type":"error","id":"1","error":"conflict","message":"that isn't the latest revision","revision":0}`
+    expect outcome(send("a", report("us"))) == "no_ownership"
+
+    outside_sale = figures("us", "EUR", [`{"account":"sales","amount":1,"trade":null}`])
+    expect outcome(send("a", replacing(`"0"`, outside_sale))) == "loaded 1"
+    only_hq = ownership("hq", []).replace(`"hq"`, `"hq","parent":null,"share":null`)
+    expect outcome(send("a", only_hq)) == "loaded 1"
+  })
+}
+
 test "of two trees that replace the same revision at the same moment, one is refused" {
   with_server(() => {
     load_hq_and_us()

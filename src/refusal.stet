@@ -3,6 +3,7 @@
 pub type Code =
   | invalid           // The request is malformed, or what it loads contradicts itself.
   | denied            // The connection didn't begin with a valid token.
+  | conflict          // The load's `replaces` isn't the latest revision, and nothing changed.
   | not_saved         // The store couldn't take the load, and nothing changed.
   | maybe_saved       // The store failed partway. It's safe to send the load again.
   | no_ownership      // The month has no ownership tree.
@@ -11,6 +12,11 @@ pub type Code =
   | unknown_handle    // The handle didn't come from the data that this server has.
   | too_many_waiting  // The connection has as many waiting reports as it may.
 
-pub data Refusal { error: Code, message: Text }
+// Only a conflict has a `revision`, which is the latest one, or 0 if there's none.
+pub data Refusal { error: Code, message: Text, revision: Int? = none }
 
 pub fn invalid(message: Str) -> Refusal { Refusal { error: :invalid, message } }
+
+pub fn conflict(latest: Int) -> Refusal {
+  Refusal { error: :conflict, message: "that isn't the latest revision", revision: latest }
+}

@@ -13,9 +13,27 @@ import ./totals { Split }
 
 pub type RequestId = Text where 1 <= it.size <= 64
 
-pub data LoadFigures { month: YearMonth, company: Name, currency: Currency, lines: List<Line> }
-pub data LoadTree { month: YearMonth, companies: List<Holding> }
-pub data LoadRates { month: YearMonth, rates: Map<Currency, Rate> }
+// A revision's number, or 0 for none. As a Decimal it may be sent as text, like a load's other
+// numbers.
+pub type Whole = Decimal(0)
+pub type Replaced = Whole where it >= 0
+
+pub data LoadFigures {
+  month: YearMonth,
+  company: Name,
+  currency: Currency,
+  lines: List<Line>,
+  replaces: Replaced?,
+}
+
+pub data LoadTree { month: YearMonth, companies: List<Holding>, replaces: Replaced? }
+pub data LoadRates { month: YearMonth, rates: Map<Currency, Rate>, replaces: Replaced? }
+
+// If a null `replaces` counted as none, a sender's slip would turn off the check.
+pub LoadFigures is Json { null_is_none = false }
+pub LoadTree is Json { null_is_none = false }
+pub LoadRates is Json { null_is_none = false }
+
 pub data Expand { handle: Text, by: Split = :company, offset: Size = 0 }
 pub data ListFlags { handle: Text, offset: Size = 0 }
 

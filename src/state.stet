@@ -7,6 +7,7 @@ import ./figures { CheckedFigures, Figures }
 import ./names { Name }
 import ./ownership { CheckedTree, Tree }
 import ./rates { Rates }
+import ./refusal
 
 // Identifies a load. A later load's stamp sorts after an earlier one's, and no stamp is ever given
 // out twice, even after the data is restored from a backup.
@@ -183,7 +184,8 @@ pub fn State.companies_with_lines(self, month: YearMonth) -> List<Name> {
 }
 
 // ## Loads
-// Each makes its content the latest, and returns the revision's number.
+// Each makes its content the latest, and returns the revision's number. If `replaces` is given and
+// isn't the latest revision, it fails instead.
 
 // Whether two states have just the same loads up to and including `limit`.
 pub spec fn State.agrees_through(self, other: State, limit: Stamp) -> Bool {
@@ -207,6 +209,20 @@ pub spec fn State.only_adds_at(self, before: State, stamp: Stamp) -> Bool {
 
 spec fn comes_before<T: Owned>(latest: Revision<T>?, stamp: Stamp) -> Bool {
   if latest is some(revision) { revision.stamp < stamp } else { true }
+}
+
+// **Replacing.** A load that names any revision but the latest changes nothing.
+spec fn names_another<T: Owned>(latest: Revision<T>?, replaces: Int?) -> Bool {
+  replaces is some(named) and named != (latest?.number else 0)
+}
+
+// Such a load is refused unless it repeats the latest, and no other load is.
+spec fn is_conflict<T: Owned + Equal>(
+  latest: Revision<T>?,
+  content: Frozen<T>,
+  replaces: Int?,
+) -> Bool {
+  names_another(latest, replaces) and not (latest is some(revision) and revision.content == content)
 }
 
 // Waiting reports are only looked at when the count changes.
@@ -233,49 +249,87 @@ pub proof fn reads_repeat(before: State, after: State, month: YearMonth, limit: 
   }
 }
 
-pub fn State.load_figures(edit self, month: YearMonth, stamp: Stamp, load: CheckedFigures) -> Int {
+pub fn State.load_figures(
+  edit self,
+  month: YearMonth,
+  stamp: Stamp,
+  load: CheckedFigures,
+  replaces: Int? = none,
+) -> Int {
+  spec previous = (old self).latest_figures(month, load.company, none)
+
   claim @only_adds_at(old self, stamp) and @counts_any_change(old self)
-  claim if (old self).is_valid()
-      and comes_before((old self).latest_figures(month, load.company, none), stamp) {
+  claim fails == is_conflict(previous, load.figures, replaces)
+  claim if fails { identical(self, old self) }
+  claim if (old self).is_valid() and names_another(previous, replaces) { identical(self, old self) }
+  claim if succeeds and (old self).is_valid() and comes_before(previous, stamp) {
     @latest_figures(month, load.company, none) is some(latest)
       and latest.content == load.figures
       and latest.number == result
   }
 
-  revision = revise(@figures_of(month, load.company), stamp, load.figures)
+  revision = revise(@figures_of(month, load.company), stamp, load.figures, replaces)
   if revision.stamp == stamp { @figures.insert((month, load.company, stamp), revision) }
   revision.number
 }
 
-pub fn State.load_tree(edit self, month: YearMonth, stamp: Stamp, load: CheckedTree) -> Int {
+pub fn State.load_tree(
+  edit self,
+  month: YearMonth,
+  stamp: Stamp,
+  load: CheckedTree,
+  replaces: Int? = none,
+) -> Int {
+  spec previous = (old self).latest_tree(month, none)
+
   claim @only_adds_at(old self, stamp) and @counts_any_change(old self)
-  claim if (old self).is_valid() and comes_before((old self).latest_tree(month, none), stamp) {
+  claim fails == is_conflict(previous, load.tree, replaces)
+  claim if fails { identical(self, old self) }
+  claim if (old self).is_valid() and names_another(previous, replaces) { identical(self, old self) }
+  claim if succeeds and (old self).is_valid() and comes_before(previous, stamp) {
     @latest_tree(month, none) is some(latest)
       and latest.content == load.tree
       and latest.number == result
   }
 
-  revision = revise(@tree_of(month), stamp, load.tree)
+  revision = revise(@tree_of(month), stamp, load.tree, replaces)
   if revision.stamp == stamp { @trees.insert((month, stamp), revision) }
   revision.number
 }
 
-pub fn State.load_rates(edit self, month: YearMonth, stamp: Stamp, content: Frozen<Rates>) -> Int {
+pub fn State.load_rates(
+  edit self,
+  month: YearMonth,
+  stamp: Stamp,
+  content: Frozen<Rates>,
+  replaces: Int? = none,
+) -> Int {
+  spec previous = (old self).latest_rates(month, none)
+
   claim @only_adds_at(old self, stamp) and @counts_any_change(old self)
-  claim if (old self).is_valid() and comes_before((old self).latest_rates(month, none), stamp) {
+  claim fails == is_conflict(previous, content, replaces)
+  claim if fails { identical(self, old self) }
+  claim if (old self).is_valid() and names_another(previous, replaces) { identical(self, old self) }
+  claim if succeeds and (old self).is_valid() and comes_before(previous, stamp) {
     @latest_rates(month, none) is some(latest)
       and latest.content == content
       and latest.number == result
   }
 
-  revision = revise(@rates_of(month), stamp, content)
+  revision = revise(@rates_of(month), stamp, content, replaces)
   if revision.stamp == stamp { @rates.insert((month, stamp), revision) }
   revision.number
 }
 
 // A load that repeats the latest one isn't a new revision, so a caller can safely send it again.
-fn revise<T: Owned + Equal>(latest: Revision<T>?, stamp: Stamp, content: Frozen<T>) -> Revision<T> {
-  previous = latest else return Revision { number: 1, stamp, content }
-  if previous.content == content { return previous }
-  Revision { number: previous.number + 1, stamp, content }
+fn revise<T: Owned + Equal>(
+  latest: Revision<T>?,
+  stamp: Stamp,
+  content: Frozen<T>,
+  replaces: Int?,
+) -> Revision<T> {
+  if latest is some(previous) and previous.content == content { return previous }
+  number = latest?.number else 0
+  if replaces is some(named) and named != number { fail refusal.conflict(number) }
+  Revision { number: number + 1, stamp, content }
 }
