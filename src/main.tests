@@ -589,6 +589,62 @@ test "a trade whose sides disagree is flagged and still removed, until it's corr
   })
 }
 
+// The report on hq, when each company's lines are given as an amount, a partner and a reference.
+fn report_on_trades(hq_lines: [(Str, Str, Str)], us_lines: [(Str, Str, Str)]) -> Text {
+  load_hq_and_us()
+  for (company, booked) in [("hq", hq_lines), ("us", us_lines)] {
+    lines = booked.map(((amount, partner, reference)) => trade("sales", amount, partner, reference))
+    load([figures(company, "EUR", lines.map(text => text[..]))])
+  }
+
+  send("a", report("hq"))
+}
+
+// The reason and the difference of each flag in a report.
+fn disputes(reply: Str) -> List<Text> {
+  count = field(reply, "flagged.count").to_int() else panic("not a report")
+  List.filled_by(count, at => {
+    ["reason", "difference"].map(name => field(reply, "flagged.flags.{at}.{name}")).join(" ")
+  })
+}
+
+test "a reversed invoice that the partner never booked isn't flagged, and is still eliminated" {
+  with_server(() => {
+    reversed = report_on_trades([("100", "us", "r"), ("-100", "us", "r")], [])
+    expect field(reversed, "total.amount") == "0.00"
+    expect disputes(reversed) == []
+
+    eliminated = expand(expand(expand(reversed, "total"), "parts.2"), "parts.0")
+    expect field(without_handles(eliminated), "parts")
+      == `[{"kind":"elimination","at":"hq","company":"hq","line":0,"account":"sales","amount":"-100.00"},`
+        + `{"kind":"elimination","at":"hq","company":"hq","line":1,"account":"sales","amount":"100.00"}]`
+
+    expect disputes(report_on_trades([("100", "us", "r"), ("-99.99", "us", "r")], []))
+      == ["one_sided 0.01"]
+  })
+}
+
+test "a reversed invoice is flagged if the partner still has it, or isn't in the tree" {
+  with_server(() => {
+    still_booked =
+      report_on_trades([("100", "us", "r"), ("-100", "us", "r")], [("-100", "hq", "r")])
+    expect disputes(still_booked) == ["mismatch -100.00"]
+    expect disputes(report_on_trades([("100", "zz", "r"), ("-100", "zz", "r")], []))
+      == ["unknown_partner 0.00"]
+  })
+}
+
+test "errors in sales both ways don't cancel, if each reference starts with its seller's name" {
+  with_server(() => {
+    reply = report_on_trades(
+      [("100", "us", "hq-1001"), ("-40", "us", "us-1001")],
+      [("-110", "hq", "hq-1001"), ("50", "hq", "us-1001")],
+    )
+    expect field(reply, "total.amount") == "0.00"
+    expect disputes(reply) == ["mismatch -10.00", "mismatch 10.00"]
+  })
+}
+
 fn flags_of(reply: Str, offset: Int) -> Text {
   handle = field(reply, "total.handle")
   send("reader", "\"op\":\"flags\",\"handle\":\"{handle}\",\"offset\":{offset}")
