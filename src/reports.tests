@@ -115,7 +115,7 @@ fn Model.is_disputed(self, company: Str, trade: Trade) -> Bool {
   if not @firms.has(trade.partner) { return true }
   if not @owns(@head, trade.partner) { return false }
   ours = @side(company, trade) else panic("the company has this trade")
-  theirs = @side(trade.partner, Trade { ..trade, partner: company }) else return true
+  theirs = @side(trade.partner, Trade { ..trade, partner: company }) else return ours != 0
   (one, other) = (@firms[company].coin, @firms[trade.partner].coin)
   2 * (ours * @rate(one) + theirs * @rate(other)).abs()
     >= one.unit * @rate(one) + other.unit * @rate(other)
@@ -170,6 +170,7 @@ fn part_owned_links(firms: Map<Text, Firm>, company: Text?) -> Int {
 }
 
 // Adds an outside sale or an internal one, whose other side may be right, nearly right or missing.
+// The seller may have reversed it, in full or all but one unit.
 fn add_dealing(edit firms: Map<Text, Firm>, rates: [Int], edit rng: random.Rng) {
   names = firms.keys()
   (seller, buyer) =
@@ -179,7 +180,13 @@ fn add_dealing(edit firms: Map<Text, Firm>, rates: [Int], edit rng: random.Rng) 
   units = (rng.below(20_000) - 5_000) * coin.unit
   trade: Trade? = if buyer == seller { none } else { Trade { partner: buyer, reference } }
   firms[seller].lines.push(Line { account, amount: Money.units(units), trade })
-  if trade is none or rng.below(5) == 0 { return }
+  is_reversed = rng.below(4) == 0
+  if is_reversed {
+    left = [0, 0, 1, -1][rng.below(4)] * coin.unit
+    firms[seller].lines.push(Line { account: "sales", amount: Money.units(left - units), trade })
+  }
+
+  if trade is none or rng.below(if is_reversed { 2 } else { 5 }) == 0 { return }
 
   edit other = firms.get(buyer) else return
   count = units * rates[Int(coin)] / rates[Int(other.coin)] / other.coin.unit

@@ -182,6 +182,17 @@ fn side_of(books: Books, company: Size, take trade: Trade, units: i128) -> Side 
   Side { company, trade, units, unit_value: i128(unit.units) * filing.rate.units }
 }
 
+// **Nothing owed.** Nobody has to chase a trade whose lines in the two companies cancel exactly,
+// however many each has for it, including none.
+pub proof fn a_settled_trade_is_never_flagged(books: Books, company: Size, trade: Trade) {
+  require books.is_valid() and company < books.filings.size
+
+  claim if other_side(books, company, trade) is some((partner, reverse_trade))
+      and worth(books, company, trade) + worth(books, partner, reverse_trade) == 0 {
+    flags(books).count(flag => flag.shows(company, trade)) == 0
+  }
+}
+
 proof fn agreeing_sides_cancel(books: Books, one: Side, other: Side) {
   require one.is_in(books) and other.is_in(books)
 
@@ -209,6 +220,12 @@ pub spec fn has_side(books: Books, company: Int, trade: Trade) -> Bool {
 // What some lines come to for one trade, in ten-thousandths.
 pub spec fn booked(lines: [Line], trade: Trade) -> Int {
   lines.sum(line => if line.trade == trade { line.amount.units } else { 0 })
+}
+
+// What a company has booked for a trade, at its rate.
+spec fn worth(books: Books, company: Int, trade: Trade) -> Int {
+  filing = books.filings.get(company) else return 0
+  booked(filing.figures.lines, trade) * filing.rate.units
 }
 
 // The other company of a trade and what that calls it, if it's in this report.
