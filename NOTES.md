@@ -5,7 +5,6 @@ Each has a decision that the program follows until the owner says otherwise.
 - **What are "figures"?** A month's results: signed amounts by account, with income positive. There's no balance sheet, so a month has one rate for each currency, and there's no goodwill or unrealized profit in stock.
 - **When do two sides in different currencies disagree?** When they don't cancel at the month's rates, by more than rounding each side's total explains. A group that books internal trade at each day's rate will see many flags, and would need a tolerance. So would one that converts line by line: two lines of 1.05 dollars at 0.9, booked as 0.95 euros each, are flagged for a cent.
 - **Can two companies use one reference for sales in both directions?** They're then taken as one trade, so two errors can cancel with no flag: a sale of 100 booked as a cost of 110, and one of 50 the other way booked as 40. Matching income and costs apart would catch that, but would flag a credit note that only one side booked as its own line.
-- **Is an invoice that was reversed a disagreement?** Yes, if the partner booked neither line. It's flagged as `one_sided`, with a difference of 0.
 - **What happens to a trade that's flagged?** Both sides are still removed in full, and the report is still given. The difference falls on the owners of the lowest shared parent.
 - **Do outside owners share in a company's internal trade?** Yes. They get their share of that company's own result, including what it sold to the rest of the group.
 - **Should a report wait for rates and the tree too?** It doesn't, so a waiting report is refused if its last figures arrive before the rates, and has to be asked for again.
@@ -32,7 +31,7 @@ Each has a decision that the program follows until the owner says otherwise.
 - "Outside" means everyone but the owners of the company that the report is for.
 - A trade with a company outside the report counts as an ordinary line, and isn't checked. One with a partner that isn't in the tree at all counts too, and is flagged.
 - A company's lines with the same partner and reference are one side of one trade, whatever their accounts.
-- Two sides agree if their gap is less than half of each one's smallest unit, added together.
+- Two sides agree if their gap is less than half of each one's smallest unit, added together. If the partner has no lines for a trade, a side agrees only if it comes to exactly zero, and its lines are still eliminated.
 - Each total is rounded once from its exact value, with ties going away from zero.
 - A currency has the places that ISO 4217 gives it, or two if it isn't listed. An amount with more is refused.
 - Names and references are case-sensitive.

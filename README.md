@@ -62,7 +62,7 @@ Every report also has `unused`: the companies that aren't anywhere in the month'
 
 `parts` and `rounding` always add up to the total. Lists of parts and flags come 1,000 at a time. If there's a `next`, send it as `offset`, which is quickest on the same connection within 10 seconds. The `rounding` is for all of the pages together.
 
-**A flag** has the trade's `sides`, each with what was `booked` and a total to open, and their `difference`. Its `reason` is `mismatch`, `one_sided` if the partner has no such trade, or `unknown_partner` if the partner isn't in the month's tree.
+**A flag** has the trade's `sides`, each with what was `booked` and a total to open, and their `difference`. Its `reason` is `mismatch`, `one_sided` if the partner has no such trade and the side doesn't come to exactly zero, or `unknown_partner`, whatever the amount, if the partner isn't in the month's tree.
 
 **An `error`** has a `message`, and one of the codes that src/refusal.stet explains. The connection is closed after `denied`, and after a line that's too long or has no id.
 

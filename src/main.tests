@@ -614,7 +614,7 @@ test "a reversed invoice that the partner never booked isn't flagged, and is sti
     expect field(reversed, "total.amount") == "0.00"
     expect disputes(reversed) == []
 
-    eliminated = expand(expand(expand(reversed, "total"), "parts.2"), "parts.0")
+    eliminated = expand(expand(expand(reversed, "total"), "parts.1"), "parts.0")
     expect field(without_handles(eliminated), "parts")
       == `[{"kind":"elimination","at":"hq","company":"hq","line":0,"account":"sales","amount":"-100.00"},`
         + `{"kind":"elimination","at":"hq","company":"hq","line":1,"account":"sales","amount":"100.00"}]`

@@ -11,7 +11,7 @@ pub data Side { company: Size, trade: Trade, units: i128, unit_value: i128 } whe
 
 pub type Flag =
   | mismatch(Side, Side)
-  | one_sided(Side)        // The partner has no line for it.
+  | one_sided(Side)        // The partner has no line for it, and it doesn't come to zero.
   | unknown_partner(Side)  // The partner isn't in the month's tree, so nothing was eliminated.
 
 pub type Reason = mismatch | one_sided | unknown_partner
@@ -136,7 +136,10 @@ fn flag_from(books: Books, sides: [Map<Trade, i128>], in_tree: Set<Name>, side: 
   }
 
   reverse_trade = Trade { partner: books.name(side.company), reference: side.trade.reference }
-  partner_units = sides[partner].get(reverse_trade) else return :one_sided(side)
+  partner_units = sides[partner].get(reverse_trade) else {
+    return if side.units == 0 { none } else { :one_sided(side) }
+  }
+
   if partner < side.company { return none }  // It was compared from the partner's side.
   other = side_of(books, partner, reverse_trade, partner_units)
   proof if books.is_valid() { agreeing_sides_cancel(books, side, other) }
@@ -252,7 +255,10 @@ pub spec fn dispute(books: Books, company: Int, trade: Trade) -> Reason? {
     return if books.whole_tree.has(trade.partner) { none } else { :unknown_partner }
   }
 
-  if not has_side(books, partner, reverse_trade) { return :one_sided }
+  if not has_side(books, partner, reverse_trade) {
+    return if booked(books.filings[company].figures.lines, trade) == 0 { none } else { :one_sided }
+  }
+
   if cancel(books.filings[company], trade, books.filings[partner], reverse_trade) {
     none
   } else {

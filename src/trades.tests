@@ -56,6 +56,14 @@ test "a missing side and a misspelled partner are flagged" {
     == "one_sided unknown_partner"
 }
 
+test "only exactly zero agrees with a missing side, however coarse the partner's currency" {
+  sale = trade("sales", 10, "hq")
+  expect flagged([], "JPY", [sale, trade("returns", -10, "hq")]) == ""
+  expect flagged([], "JPY", [trade("sales", 0, "hq")]) == ""
+  expect flagged([], "JPY", [sale, trade("returns", -9, "hq")]) == "one_sided"  // 0.6 cents
+  expect flagged([], "JPY", [sale, trade("returns", -10, "hq", "other")]) == "one_sided one_sided"
+}
+
 test "a trade that leaves a subgroup isn't flagged in its report" {
   var office = Office()
   office.own([("sub", "hq", 100)])
