@@ -88,7 +88,16 @@ The proofs are about the calls that return, so they don't rule out a panic, whic
 
 **Flags** (trades.stet)
 - Two sides agree exactly when their gap is less than half of each one's smallest unit, added together. So in one currency they have to cancel. In two, rounding each side's total once is never flagged, and a whole unit of the coarser currency always is. Lines that were rounded one by one can add up to a flag.
+- If the partner has no lines for a trade, the other side is disputed unless it comes to exactly zero. A trade whose lines in two of the report's companies cancel exactly is never flagged.
 - Each side of a disputed trade is in just one flag, with the right reason and the sum of its lines, and no other side is in any. Showing the flags, with their differences, is only tested.
+
+**Unused figures** (unused.stet)
+- Of the companies that were found to have lines in the month, just those that its tree lacks are counted as unused, and the first 1,000 are listed. In the report on the top of the tree, each of the others has its latest figures used.
+- Finding those companies, and their order, are only tested. So are a connection's keeping the answer until the next load, and the `not_in_tree` warning's getting into the reply.
+
+**Replacing a revision** (state.stet)
+- A load that names any revision but the latest changes nothing. It's refused unless it repeats the latest, and no other good load is refused as a conflict.
+- That's about one load at a time. That callers who send at the same moment take turns is the store's promise, and is tested. The `revision` in a `conflict` is only tested.
 
 **Handles** (state.stet, books.stet, handles.stet)
 - No load changes or removes an earlier one. That's also checked at each save.
@@ -103,10 +112,10 @@ The proofs are about the calls that return, so they don't rule out a panic, whic
 
 ## What's only tested
 - **Replies, from end to end.** Totals, flags and sources are compared with a plain model on random groups, whose trees, figures and rates are loaded in any order and later replaced. That covers every total in reach for up to 5 companies, and one random way down for up to 40.
-- **Orders of requests.** Random runs of loads, corrections, reports, hang-ups and power failures are compared with a model of who should hear what, and when. Other tests have callers act at the same moment.
+- **Orders of requests.** Random runs of loads, corrections, reports, hang-ups and power failures are compared with a model of who should hear what, and when, including conflicts, warnings and unused figures. Other tests have callers act at the same moment.
 - **That a confirmed load is never lost,** and that handles survive crashes and power failures. These run on a simulated network and disk, as do signing in and the wire format.
 - **Each currency's number of places,** which comes from the library.
-- **Sizes, memory and time,** by the scripts in test/, which run the built server. They send the largest tree, figures and number of waiting reports, and restart it with its memory full. They also check that waiting reports don't hold up other callers, and that a list's later pages are quick.
+- **Sizes, memory and time,** by the scripts in test/, which run the built server. They send the largest tree, figures and number of waiting reports, and restart it with its memory full. They also check that waiting reports don't hold up other callers, that a list's later pages are quick, and that unused figures aren't counted again for each report.
 
 ## The code
 main.stet starts the server, and talk.stet runs each connection, with requests.stet, replies.stet, waiting.stet and bookmark.stet. loading.stet saves figures, rates and trees in state.stet. books.stet gathers what a report needs, unused.stet finds the figures that it leaves out, totals.stet adds it up, and reports.stet shows it, with handles from handles.stet. src/proofs/ has the steps behind the proof of the sums, and proofs/found/ has the proofs that took a long search.

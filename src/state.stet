@@ -171,7 +171,8 @@ pub fn State.rates_of(self, month: YearMonth, as_of: Stamp? = none) -> Revision<
 }
 
 // The companies whose latest figures for the month have any lines, in byte order. It jumps from
-// one company's latest row to the next one's, so corrections don't slow it down.
+// one company's latest row to the next one's, so corrections don't slow it down. That's only
+// tested, since a proof can't follow `before` on a key with a month either.
 pub fn State.companies_with_lines(self, month: YearMonth) -> List<Name> {
   var found = List<Name>(), last_seen: (YearMonth, Name)? = none
   while @figures.all().under(month).before(last_seen).reversed().first() is some(row) {
