@@ -2,14 +2,7 @@
 
 ## Open questions about the spec
 Each has a decision that the program follows until the owner says otherwise.
-- **What are "figures"?** A month's results: signed amounts by account, with income positive. There's no balance sheet, so a month has one rate for each currency, and there's no goodwill or unrealized profit in stock.
-- **When do two sides in different currencies disagree?** When they don't cancel at the month's rates, by more than rounding each side's total explains. A group that books internal trade at each day's rate will see many flags, and would need a tolerance. So would one that converts line by line: two lines of 1.05 dollars at 0.9, booked as 0.95 euros each, are flagged for a cent.
-- **Can two companies use one reference for sales in both directions?** They're then taken as one trade, so two errors can cancel with no flag: a sale of 100 booked as a cost of 110, and one of 50 the other way booked as 40. Matching income and costs apart would catch that, but would flag a credit note that only one side booked as its own line.
-- **What happens to a trade that's flagged?** Both sides are still removed in full, and the report is still given. The difference falls on the owners of the lowest shared parent.
-- **Do outside owners share in a company's internal trade?** Yes. They get their share of that company's own result, including what it sold to the rest of the group.
-- **Should a report wait for rates and the tree too?** It doesn't, so a waiting report is refused if its last figures arrive before the rates, and has to be asked for again.
-- **How large may a group be, and for how long are its revisions kept?** All of them stay in memory for good. When large reports fill the cores or much of the memory, the server library queues the others behind them. A report on 10,000 lines waited 11 s behind one on 20 million, and 45 s behind four.
-- **Who may do what?** Every caller with a token may load and read everything.
+- **What does `replaces` name after a restore from a backup?** The revision that has that number now. The numbers of lost loads are given out again, so a sender that remembers a lost revision 2 can replace a different revision 2.
 
 ## Rules that must always hold
 1. The parts behind a total add up to it exactly, with rounding shown separately, and rounding never hides a real amount.
@@ -23,15 +16,19 @@ Each has a decision that the program follows until the owner says otherwise.
 9. A load that names the revision it replaces never replaces any other, even when callers send at the same moment.
 
 ## Other rules
+- Figures are a month's results, with no balance sheet. So a month has one rate for each currency, and there's no goodwill or unrealized profit in stock.
 - Each month needs its own tree and rates. Nothing is carried forward.
 - Every company in a report has to send figures, even a holding company with no lines.
 - A report waits only for figures. It's refused if the tree is missing, or if a rate is missing once the figures are in. It needs no rates if everything is in its own currency.
 - A waiting report uses the newest tree, rates and figures at the moment that it's answered, and is told only once that it's waiting.
 - A subsidiary's figures count in full, however small its parent's share. A company has one parent.
 - "Outside" means everyone but the owners of the company that the report is for.
+- Outside owners share in their company's own result, including its internal trade.
+- A flagged trade is removed in full, and the report is still given. The difference falls on the owners of the lowest shared parent.
 - A trade with a company outside the report counts as an ordinary line, and isn't checked. One with a partner that isn't in the tree at all counts too, and is flagged.
-- A company's lines with the same partner and reference are one side of one trade, whatever their accounts.
-- Two sides agree if their gap is less than half of each one's smallest unit, added together. If the partner has no lines for a trade, a side agrees only if it comes to exactly zero, and its lines are still eliminated.
+- A company's lines with the same partner and reference are one side of one trade, whatever their accounts or signs.
+- Two sides agree if their gap is less than half of each one's smallest unit, added together, at the month's rates. That's so even where lines were converted one by one.
+- If the partner has no lines for a trade, a side agrees only if it comes to exactly zero, and its lines are still eliminated.
 - Each total is rounded once from its exact value, with ties going away from zero.
 - A currency has the places that ISO 4217 gives it, or two if it isn't listed. An amount with more is refused.
 - Names and references are case-sensitive.
@@ -40,3 +37,6 @@ Each has a decision that the program follows until the owner says otherwise.
 - A `replaces` is read like a load's other numbers, so `"1"` and `1.0` are 1. A null is `invalid`, and so is a number of 2⁶³ or more.
 - An expansion by company or account leaves out those that have no lines in the total.
 - A handle that depends on a load which was lost in a restore from backup is refused.
+- Revisions are kept for good.
+- A small report may queue behind very large ones on other connections.
+- Every token may load and read everything.

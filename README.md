@@ -15,9 +15,9 @@ cat >&3 <<'END'
 {"id":"1","op":"sign_in","token":"0123456789abcdef0123456789abcdef"}
 {"id":"2","op":"ownership","month":"2026-12","companies":[{"company":"hq"},{"company":"us","parent":"hq","share":"80"}]}
 {"id":"3","op":"rates","month":"2026-12","rates":{"EUR":"1","USD":"0.9"}}
-{"id":"4","op":"figures","month":"2026-12","company":"hq","currency":"EUR","lines":[{"account":"sales","amount":"90","trade":{"partner":"us","reference":"inv-1"}}]}
+{"id":"4","op":"figures","month":"2026-12","company":"hq","currency":"EUR","lines":[{"account":"sales","amount":"90","trade":{"partner":"us","reference":"hq-1001"}}]}
 {"id":"5","op":"report","month":"2026-12","company":"hq","currency":"EUR"}
-{"id":"6","op":"figures","month":"2026-12","company":"us","currency":"USD","lines":[{"account":"sales","amount":"500"},{"account":"costs","amount":"-100","trade":{"partner":"hq","reference":"inv-1"}}]}
+{"id":"6","op":"figures","month":"2026-12","company":"us","currency":"USD","lines":[{"account":"sales","amount":"500"},{"account":"costs","amount":"-100","trade":{"partner":"hq","reference":"hq-1001"}}]}
 END
 for _ in 1 2 3 4 5 6 7; do read -r reply <&3; echo "$reply"; done
 
@@ -41,7 +41,9 @@ Each request and each reply is one line of JSON over TCP. A request has an `op`,
 | `expand` | `handle`, and optionally `by` (`company`, `account` or `owner`) and `offset` | `parts` or `source` |
 | `flags` | `handle` (any from the report), and optionally `offset` | `flags` |
 
-**Loads** can come in any order. Each replaces the whole of the month's tree, its rates, or that company's figures, and `loaded` gives the `revision` once it's on disk. Income is positive and costs are negative. Send numbers as text or as JSON numbers. An internal line's `trade` has the other company as `partner`, and a `reference` that both sides use.
+**Loads** can come in any order, but a report is refused if a rate is missing when its figures are in, even if it was waiting. Each load replaces the whole of the month's tree, its rates, or that company's figures, and `loaded` gives the `revision` once it's on disk. Income is positive and costs are negative. Send numbers as text or as JSON numbers. An internal line's `trade` has the other company as `partner`, and a `reference` that both sides use.
+
+One reference between two companies is one trade, since the input can't tell a credit note from a sale the other way. If sales in both directions share a reference, errors in them can cancel with no flag. So start each reference with the seller's name, as in `hq-1001`.
 
 Any load may have `replaces`: the revision that you mean to replace, or 0 for none. If that isn't the latest, the load is refused with `conflict`, the error has the latest `revision` (0 for none), and nothing changes. A good load that repeats the latest one is confirmed with that revision, whichever it names, so trying again is safe. A bad load is `invalid` whatever it replaces, and so is a `replaces` that isn't a whole number from 0 up. Without `replaces` the last to arrive wins, so an old load that's sent again can undo a correction.
 
