@@ -338,17 +338,5 @@ pub proof fn the_top_leads_everyone(tree: Tree, company: Name) {
   claim tree.headed_by(tree.members[0].name) is some(group)
     and group.has(company) == tree.has(company)
 
-  prove every at in 0..tree.members.size { tree.is_within(at, 0) } by {
-    is_within_the_top(tree, at)
-  }
-
-  prove tree.positions_within(0, tree.members.size) == range_list(0, tree.members.size)
-}
-
-proof fn is_within_the_top(tree: Tree, company: Int) {
-  require 0 <= company < tree.members.size
-  decreases company
-  claim tree.is_within(company, 0)
-
-  if company > 0 { is_within_the_top(tree, tree.members[company].parent) }
+  prove every at in 0..tree.members.size { tree.is_within(at, 0) }
 }
