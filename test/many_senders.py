@@ -1,10 +1,10 @@
 #!/usr/bin/env python3
-"""Counting a month's unused figures mustn't be done again for each of many reports."""
+"""A month's unused figures mustn't hold up its reports, even if they fill the server's memory."""
 import time
 
 from harness import MONTH, Caller, running_server
 
-STRAYS, REPORTS, CALLERS = 20_000, 200, 20
+MEMORY, REPORTS, CALLERS, BATCH = "128M", 200, 20, 250
 REPORT = {"op": "report", "month": MONTH, "company": "hq", "currency": "EUR"}
 
 
@@ -13,12 +13,19 @@ def figures(company, amount):
     return {"op": "figures", "month": MONTH, "company": company, "currency": "EUR", "lines": lines}
 
 
-def load_strays(names):
-    callers = [Caller() for _ in range(CALLERS)]
-    for at, caller in enumerate(callers):
-        caller.send(*[figures(name, 1) for name in names[at::CALLERS]])
-    for at, caller in enumerate(callers):
-        assert all(caller.receive()["warning"] == "not_in_tree" for _ in names[at::CALLERS])
+def fill_with_strays():
+    """Sends figures under new names until there's no memory for more. Returns those accepted."""
+    callers, accepted = [Caller() for _ in range(CALLERS)], []
+    for batch in range(1_000):
+        for at, caller in enumerate(callers):
+            names = [f"{batch}.{at}.{each}".ljust(40, "_") for each in range(BATCH)]
+            caller.send(*[{**figures(name, 1), "id": name} for name in names])
+        replies = [caller.receive() for caller in callers for _ in range(BATCH)]
+        assert all(r.get("warning") == "not_in_tree" or r["error"] == "not_saved" for r in replies)
+        accepted += [reply["id"] for reply in replies if reply["type"] == "loaded"]
+        if any(reply["type"] == "error" for reply in replies):
+            return accepted
+    raise AssertionError("the memory never filled up")
 
 
 def time_report(caller, unused):
@@ -39,10 +46,9 @@ def check_later_reports_are_cheap(unused):
     raise AssertionError("later reports cost about as much as the first")
 
 
-with running_server():
+with running_server(STET_MEMORY=MEMORY):
     loader = Caller()
     loader.load(op="ownership", companies=[{"company": "hq"}])
     loader.load(op="figures", company="hq", currency="EUR", lines=[])
-    strays = [f"c{at}" for at in range(STRAYS)]
-    load_strays(strays)
-    check_later_reports_are_cheap({"count": STRAYS, "companies": sorted(strays)[:1_000]})
+    strays = fill_with_strays()
+    check_later_reports_are_cheap({"count": len(strays), "companies": sorted(strays)[:1_000]})
