@@ -70,7 +70,7 @@ Every report also has `unused`: the companies that aren't anywhere in the month'
 
 **Limits.** A tree has up to 2,000 companies on 50 levels, a company 10,000 lines a month, and a connection 5,000 waiting reports. A request takes up to 4 MiB. A name is up to 40 letters, digits, `.`, `-` or `_`. A line's amount is at most 10¹⁴ either way, a rate is at most 10⁶ with 12 places, and a share has 4 places.
 
-Every revision is kept for good, in memory as well as on disk, and loads get `not_saved` once either is nearly full. A request that doesn't fit in the memory that's left resets its connection. A report on a million lines took 0.4 s. On 20 million it took 6 s and the server used 3 GB, or 18 s and 9 GB with ten million different accounts.
+Every revision is kept for good, in memory as well as on disk, and loads get `not_saved` once either is nearly full. A request that doesn't fit in the memory that's left resets its connection. A report on a million lines took 0.4 s. On 20 million it took 6 s and the server used 3 GB, or 18 s and 9 GB with ten million different accounts. A connection's first report on a month after any load also looks at each name that has sent figures for it, which took 1.5 s for a million names.
 
 ## What's proved
 The proofs are about the calls that return, so they don't rule out a panic, which would close one connection. Reading a request and handing it to the proved functions is only tested. The proofs take the store's library and the big numbers at their word. They rely on saved trees having no repeated name, and saved figures having whole units and no trade with their own company. Every change is proved to keep that true, but it isn't checked when data is read back from disk.
@@ -90,12 +90,12 @@ The proofs are about the calls that return, so they don't rule out a panic, whic
 
 **Flags** (trades.stet)
 - Two sides agree exactly when their gap is less than half of each one's smallest unit, added together. So in one currency they have to cancel. In two, rounding each side's total once is never flagged, and a whole unit of the coarser currency always is. Lines that were rounded one by one can add up to a flag.
-- If the partner has no lines for a trade, the other side is disputed unless it comes to exactly zero. A trade whose lines in two of the report's companies cancel exactly is never flagged.
+- If a partner in the report has no lines for a trade, the other side is disputed unless it comes to exactly zero. A trade whose lines in two of the report's companies cancel exactly is never flagged.
 - Each side of a disputed trade is in just one flag, with the right reason and the sum of its lines, and no other side is in any. Showing the flags, with their differences, is only tested.
 
 **Unused figures** (unused.stet)
-- Of the companies that were found to have lines in the month, just those that its tree lacks are counted as unused, and the first 1,000 are listed. In the report on the top of the tree, each of the others has its latest figures used.
-- Finding those companies, and their order, are only tested. So are a connection's keeping the answer until the next load, and the `not_in_tree` warning's getting into the reply.
+- The report on the top of the tree uses every company's latest figures, unless the tree lacks the company. Each name that's listed as unused is one that the tree lacks, and whose latest figures have lines.
+- That every such name is found and counted once, in byte order, is only tested. So are a connection's keeping that answer until the next load, and putting the `not_in_tree` warning in a reply.
 
 **Replacing a revision** (state.stet)
 - A load that names any revision but the latest changes nothing. It's refused unless it repeats the latest, and no other good load is refused as a conflict.
@@ -117,7 +117,7 @@ The proofs are about the calls that return, so they don't rule out a panic, whic
 - **Orders of requests.** Random runs of loads, corrections, reports, hang-ups and power failures are compared with a model of who should hear what, and when, including conflicts, warnings and unused figures. Other tests have callers act at the same moment.
 - **That a confirmed load is never lost,** and that handles survive crashes and power failures. These run on a simulated network and disk, as do signing in and the wire format.
 - **Each currency's number of places,** which comes from the library.
-- **Sizes, memory and time,** by the scripts in test/, which run the built server. They send the largest tree, figures and number of waiting reports, and restart it with its memory full. They also check that waiting reports don't hold up other callers, that a list's later pages are quick, and that unused figures aren't counted again for each report.
+- **Sizes, memory and time,** by the scripts in test/, which run the built server. They send the largest tree, figures and number of waiting reports, and restart it with its memory full. They also check that waiting reports don't hold up other callers, that a list's later pages are quick, and that reports still come when unused figures fill the memory.
 
 ## The code
 main.stet starts the server, and talk.stet runs each connection, with requests.stet, replies.stet, waiting.stet and bookmark.stet. loading.stet saves figures, rates and trees in state.stet. books.stet gathers what a report needs, unused.stet finds the figures that it leaves out, totals.stet adds it up, and reports.stet shows it, with handles from handles.stet. src/proofs/ has the steps behind the proof of the sums, and proofs/found/ has the proofs that took a long search.

@@ -170,23 +170,17 @@ pub fn State.rates_of(self, month: YearMonth, as_of: Stamp? = none) -> Revision<
   none
 }
 
-// The companies whose latest figures for the month have any lines, in byte order. It jumps from
-// one company's latest row to the next one's, so corrections don't slow it down. That's only
-// tested, since a proof can't follow `before` on a key with a month either.
-pub fn State.companies_with_lines(self, month: YearMonth) -> List<Name> {
-  var found = List<Name>(), last_seen: (YearMonth, Name)? = none
-  while @figures.all().under(month).before(last_seen).reversed().first() is some(row) {
-    company = row.key().1
-    if row.read(revision => not revision.content.lines.is_empty()) { found.push(company) }
-    last_seen = (month, company)
-  }
-
-  found.reversed()
+// The next company in byte order that has sent figures for the month, or the first if `previous` is
+// none. It jumps over the corrections, which a proof can't follow, so it's only tested.
+pub fn State.next_sender(self, month: YearMonth, previous: Name?) -> Name? {
+  start = previous.map(company => (month, company))
+  row = try @figures.all().under(month).after(start).first()
+  row.key().1
 }
 
 // ## Loads
-// Each makes its content the latest, and returns the revision's number. If `replaces` is given and
-// isn't the latest revision, it fails instead.
+// Each makes its content the latest, and returns the revision's number. New content is refused if
+// `replaces` is given and isn't the latest revision.
 
 // Whether two states have just the same loads up to and including `limit`.
 pub spec fn State.agrees_through(self, other: State, limit: Stamp) -> Bool {

@@ -10,38 +10,49 @@ const max_listed = 1_000
 // `companies` has the first of them in byte order, and `count` is for them all.
 pub data Unused { count: Size, companies: List<Name> }
 
-// `books` have to come from this same state, or some figures could be in neither.
+// `books` have to come from this same state, or some figures could be in neither. The senders may
+// fill the server's memory, so this never makes a list of them all.
 pub fn find(state: State, books: Books) -> Unused {
-  spec all = companies_left_out(state, books)
+  claim every company in result.companies { is_unused(state, books, company) }
+  claim result.companies.size == min(result.count, 1_000)
 
-  claim result.count == all.size and result.companies == all[..min(all.size, 1_000)]
-
-  companies = companies_left_out(state, books)
-  Unused { count: companies.size, companies: companies.first_items(max_listed) }
-}
-
-fn companies_left_out(state: State, books: Books) -> List<Name> {
-  claim result
-    == state.companies_with_lines(books.query.month).filter(name => not books.whole_tree.has(name))
-
+  month = books.query.month
   in_tree = Set.of(books.whole_tree.members.map(member => member.name))
-  state.companies_with_lines(books.query.month).filter(company => not in_tree.has(company))
+  var found = Unused { count: 0, companies: [] }, previous: Name? = none
+  while state.next_sender(month, previous) is some(company) {
+    if not in_tree.has(company) and has_lines(state, month, company) {
+      if found.count < max_listed { found.companies.push(company) }
+      found.count += 1
+    }
+
+    previous = company
+  }
+
+  found
 }
 
-// **Nothing vanishes.** In the report on the top of the tree, a company that was found to have
-// lines either has its latest figures used or is counted as unused, and never both.
-pub proof fn figures_are_used_or_counted(state: State, query: Query, made: Books, company: Name) {
+fn has_lines(state: State, month: YearMonth, company: Name) -> Bool {
+  state.figures_of(month, company) is some(latest) and not latest.content.lines.is_empty()
+}
+
+spec fn is_unused(state: State, books: Books, company: Name) -> Bool {
+  not books.whole_tree.has(company)
+    and state.latest_figures(books.query.month, company, none) is some(latest)
+    and latest.content.lines.size > 0
+}
+
+// **Nothing vanishes.** If a company's latest figures have any lines, then either the report on the
+// top of the tree uses them or they're unused, and never both.
+pub proof fn figures_are_used_or_unused(state: State, query: Query, made: Books, company: Name) {
   require books.gather(state, query) returns :ready(gathered) and identical(gathered, made)
   require made.whole_tree.members[0].name == query.company
 
-  claim if state.companies_with_lines(query.month).has(company) {
+  claim if state.latest_figures(query.month, company, none) is some(latest)
+      and latest.content.lines.size > 0 {
     if made.position(company) is some(at) {
-      identical(
-        state.latest_figures(query.month, company, none)?.content,
-        some(made.filings[at].figures),
-      ) and not companies_left_out(state, made).has(company)
+      identical(made.filings[at].figures, latest.content) and not is_unused(state, made, company)
     } else {
-      companies_left_out(state, made).has(company)
+      is_unused(state, made, company)
     }
   }
 
