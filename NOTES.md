@@ -36,6 +36,7 @@ Each has a decision that the program follows until the owner says otherwise.
 - A load that repeats the latest one keeps its revision number.
 - A `replaces` is read like a load's other numbers, so `"1"` and `1.0` are 1. A null is `invalid`, and so is a number of 2⁶³ or more.
 - An expansion by company or account leaves out those that have no lines in the total.
+- A handle's flags follow today's rules, so one from an earlier version doesn't list a reversed invoice that its report flagged. That flag's own handles still open.
 - A handle that depends on a load which was lost in a restore from backup is refused.
 - Revisions are kept for good.
 - A small report may queue behind very large ones on other connections.
