@@ -2,7 +2,8 @@
 
 ## Open questions about the spec
 Each has a decision that the program follows until the owner says otherwise.
-- **What does `replaces` name after a restore from a backup?** The revision that has that number now. The numbers of lost loads are given out again, so a sender that remembers a lost revision 2 can replace a different revision 2.
+- **Does a period's byte order apply to a flag's two sides?** No. Flags are just those of each month, so the sides keep that month's order.
+- **Does a parent come first among the companies of its `eliminations`, in a period?** No. That total isn't a group, so they're all in byte order.
 
 ## Rules that must always hold
 1. The parts behind a total add up to it exactly, with rounding shown separately, and rounding never hides a real amount.
@@ -14,6 +15,8 @@ Each has a decision that the program follows until the owner says otherwise.
 7. A load that was confirmed is never lost, and all that was confirmed still fits in the same memory after a restart.
 8. A company's latest figures for a month, if they have any lines, are either in the report on the top of that month's tree or counted as unused in it.
 9. A load that names the revision it replaces never replaces any other, even when callers send at the same moment.
+10. Before rounding, a period's result is exactly the sum of its months' results as they all stood at one moment, for each account and each kind of owner. However the tree changes, no line counts twice or goes missing, in the report or in opening it.
+11. A period's handle keeps explaining the figures that it was made from, whatever is loaded later for any month, and after a restart.
 
 ## Other rules
 - Figures are a month's results, with no balance sheet. So a month has one rate for each currency, and there's no goodwill or unrealized profit in stock.
@@ -36,6 +39,12 @@ Each has a decision that the program follows until the owner says otherwise.
 - A load that repeats the latest one keeps its revision number.
 - A `replaces` is read like a load's other numbers, so `"1"` and `1.0` are 1. A null is `invalid`, and so is a number of 2⁶³ or more.
 - An expansion by company or account leaves out those that have no lines in the total.
+- A null `through` is `invalid`, so that a caller's slip can't turn a year into one month.
+- A waiting period is refused as soon as any of its months gets a tree that lacks the company.
+- A month's part has its total's `kind`, even if that `group` had no subsidiaries in that month.
+- A subsidiary's `months` include those in which it had no lines. One company's eliminations keep their total's `months`, even those in which it wasn't in the group.
+- For `clears`, a trade is the same two names and reference in any month. Only its flagged sides count, so a month in which it agreed, or had an unknown partner, makes no difference.
+- A `replaces` names the revision that has that number now, even after a restore from a backup.
 - A handle's flags follow today's rules, so one from an earlier version doesn't list a reversed invoice that its report flagged. That flag's own handles still open.
 - A handle that depends on a load which was lost in a restore from backup is refused.
 - Revisions are kept for good.
