@@ -1,4 +1,5 @@
 // Why a request wasn't carried out.
+import time { YearMonth }
 
 pub type Code =
   | invalid           // The request is malformed, or what it loads contradicts itself.
@@ -12,8 +13,9 @@ pub type Code =
   | unknown_handle    // The handle didn't come from the data that this server has.
   | too_many_waiting  // The connection has as many waiting reports as it may.
 
-// Only a conflict has a `revision`, which is the latest one, or 0 if there's none.
-pub data Refusal { error: Code, message: Text, revision: Int? = none }
+// Only a conflict has a `revision`, which is the latest one, or 0 if there's none. Only a
+// report on a period has a `month`, which is the earliest one at fault.
+pub data Refusal { error: Code, message: Text, revision: Int? = none, month: YearMonth? = none }
 
 pub fn invalid(message: Str) -> Refusal { Refusal { error: :invalid, message } }
 
