@@ -131,7 +131,7 @@ fn whole_part(books: Books, group_stakes: Stakes, total: Total) -> Part {
 }
 
 // Adds up a total's entries exactly, with a sum for each key that `key_of` gives.
-fn sum_by<K: Key + Copy + Owned>(
+pub fn sum_by<K: Key + Copy + Owned>(
   books: Books,
   group_stakes: Stakes,
   total: Total,

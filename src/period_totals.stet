@@ -1,0 +1,128 @@
+// Works out a total over several months, and the parts behind it. Each month is added up from its
+// own books, and nothing is rounded until the months have been added together.
+import big { Integer }
+import ./books { Books }
+import ./figures { Trade }
+import ./named_places { NamedPlace }
+import ./names { Name }
+import ./periods { max_months, Period }
+import ./places { Entry }
+import ./rounding { Breakdown }
+import ./scales { Scales }
+import ./stakes { Owners }
+import ./totals { Total }
+
+// Says which of a period's months a total covers, by their positions.
+pub type Months = [Bool; max_months]
+
+pub fn months_where(period: Period, is_covered: fn(Size) -> Bool) -> Months {
+  var months = [false; max_months]
+  for at in 0..period.books.size { months[at] = is_covered(at) }
+
+  months
+}
+
+// Says which amounts a total adds up, as a Total does for one month.
+pub data PeriodTotal {
+  place: NamedPlace,
+  months: Months,
+  account: Name? = none,
+  trade: Trade? = none,
+  owners: Owners = :all,
+}
+
+pub fn result_of_group(period: Period) -> PeriodTotal {
+  PeriodTotal { place: :group(period.question.company), months: months_where(period, _ => true) }
+}
+
+// What the total takes from one month, or none if it takes nothing.
+pub fn PeriodTotal.in_month(self, period: Period, at: Size) -> Total? {
+  if not @months[at] { return none }
+  place = try @place.place_in(period.books[at])
+  Total { place, account: @account, trade: @trade, owners: @owners }
+}
+
+// The ways to open a period's total.
+pub type PeriodSplit = account | owner | month
+
+// `amounts.parts` has the amount of each of `parts`.
+pub data Explanation { parts: List<PeriodTotal>, amounts: Breakdown }
+  where parts.size == amounts.parts.size
+
+pub fn explain(period: Period, total: PeriodTotal, split: PeriodSplit) -> Explanation {
+  common = Scales(period)
+  parts = match split {
+    :account => parts_by_account(period, common, total)
+    :owner => parts_by_owner(period, common, total)
+    :month => parts_by_month(period, common, total)
+  }
+
+  Explanation {
+    parts: parts.map(part => part.total),
+    amounts: rounding.break_down(parts.map(part => part.exact), common.divisor),
+  }
+}
+
+data Part { total: PeriodTotal, exact: Integer }
+
+fn parts_by_account(period: Period, common: Scales, total: PeriodTotal) -> List<Part> {
+  sums = sum_by(period, common, total, (_, _, account) => copy account)
+  sums
+    .map((account, exact) => Part { total: PeriodTotal { ..total, account }, exact })
+    .sorted_by(part => part.total.account else "")
+}
+
+fn parts_by_owner(period: Period, common: Scales, total: PeriodTotal) -> List<Part> {
+  kinds: List<Owners> = if total.owners is :all { [:group, :outside] } else { [total.owners] }
+  kinds.map(owners => whole_part(period, common, PeriodTotal { ..total, owners }))
+}
+
+fn parts_by_month(period: Period, common: Scales, total: PeriodTotal) -> List<Part> {
+  var parts = List<Part>()
+  for at in 0..period.books.size {
+    if not total.months[at] { continue }
+    months = months_where(period, other => other == at)
+    parts.push(whole_part(period, common, PeriodTotal { ..total, months }))
+  }
+
+  parts
+}
+
+fn whole_part(period: Period, common: Scales, total: PeriodTotal) -> Part {
+  sums = sum_by(period, common, total, (_, _, _) => true)
+  Part { total, exact: sums.get(true) else Integer.from_int(0) }
+}
+
+// Adds up a total's entries exactly, with a sum for each key that `key_of` gives.
+fn sum_by<K: Key + Copy + Owned>(
+  period: Period,
+  common: Scales,
+  total: PeriodTotal,
+  key_of: fn(Books, Entry, Name) -> K,
+) -> Map<K, Integer> {
+  var sums = Map<K, Integer>()
+  for at, month_books in period.books {
+    month_total = total.in_month(period, at) else continue
+    scale = common.months[at]
+    month_sums = totals.sum_by(
+      month_books,
+      scale.stakes,
+      month_total,
+      (entry, account) => key_of(month_books, entry, account),
+    )
+    add_scaled(edit sums, month_sums, scale.factor)
+  }
+
+  sums
+}
+
+fn add_scaled<K: Key + Copy + Owned>(
+  edit sums: Map<K, Integer>,
+  more: Map<K, Integer>,
+  factor: Integer,
+) {
+  for key, exact in more {
+    edit sum = sums.get_or_insert(key, Integer.from_int(0))
+    sum = sum.add(exact.mul(factor))
+  }
+}
