@@ -34,3 +34,31 @@ pub fn NamedPlace.place_in(self, books: Books) -> Place? {
     })
   }
 }
+
+pub fn name_of(books: Books, place: Place) -> NamedPlace {
+  match place {
+    :group(top) => :group(books.name(top))
+    :company(company) => :company(books.name(company))
+    :eliminations(parent) => :eliminations(books.name(parent))
+    :eliminations_of(parent, company) => :eliminations_of(books.name(parent), books.name(company))
+    :entry(entry) => :entry(NamedEntry {
+      month: books.query.month,
+      company: books.name(entry.company),
+      line: entry.line,
+      eliminated_at: entry.eliminated_at.map(parent => books.name(parent)),
+    })
+  }
+}
+
+// Returns the part of this place that one of a month's entries is in, or none if it isn't here.
+pub fn NamedPlace.part_with(self, books: Books, entry: Entry) -> NamedPlace? {
+  place = try @place_in(books)
+  name_of(books, try place.part_with(books.tree, entry))
+}
+
+// Whether `company` is one of `parent`'s own subsidiaries in this month.
+pub fn is_directly_under(books: Books, company: Name, parent: Name) -> Bool {
+  books.position(company) is some(at)
+    and at != 0
+    and books.name(books.tree.members[at].parent) == parent
+}

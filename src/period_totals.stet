@@ -43,7 +43,7 @@ pub fn PeriodTotal.in_month(self, period: Period, at: Size) -> Total? {
 }
 
 // The ways to open a period's total.
-pub type PeriodSplit = account | owner | month
+pub type PeriodSplit = company | account | owner | month
 
 // `amounts.parts` has the amount of each of `parts`.
 pub data Explanation { parts: List<PeriodTotal>, amounts: Breakdown }
@@ -52,6 +52,7 @@ pub data Explanation { parts: List<PeriodTotal>, amounts: Breakdown }
 pub fn explain(period: Period, total: PeriodTotal, split: PeriodSplit) -> Explanation {
   common = Scales(period)
   parts = match split {
+    :company => parts_by_company(period, common, total)
     :account => parts_by_account(period, common, total)
     :owner => parts_by_owner(period, common, total)
     :month => parts_by_month(period, common, total)
@@ -64,6 +65,64 @@ pub fn explain(period: Period, total: PeriodTotal, split: PeriodSplit) -> Explan
 }
 
 data Part { total: PeriodTotal, exact: Integer }
+
+fn parts_by_company(period: Period, common: Scales, total: PeriodTotal) -> List<Part> {
+  sums = sum_by(period, common, total, (books, entry, _) => total.place.part_with(books, entry))
+  parents = parents_in(period)
+  sums
+    .map((key, exact) => {
+      place = key else panic("each entry of a place is in one of its parts")
+      Part { total: part_at(period, parents, total, place), exact }
+    })
+    .sorted_by(part => listing_order(period, total.place, part.total.place))
+}
+
+// Each company that has subsidiaries, with the position of a month in which it has.
+fn parents_in(period: Period) -> Set<(Size, Name)> {
+  var parents = Set<(Size, Name)>()
+  for at, books in period.books {
+    for member in books.tree.members { parents.add((at, books.name(member.parent))) }
+  }
+
+  parents
+}
+
+// Narrows a total to one of the parts of its place, and to the months in which that's a part of it.
+fn part_at(
+  period: Period,
+  parents: Set<(Size, Name)>,
+  total: PeriodTotal,
+  place: NamedPlace,
+) -> PeriodTotal {
+  match (total.place, place) {
+    (:group(top), :group(subsidiary)) => {
+      months = months_where(period, at => {
+        total.months[at] and named_places.is_directly_under(period.books[at], subsidiary, top)
+      })
+
+      // A company with no subsidiaries would be the only part of its own group, so skip that level.
+      is_parent = months_where(period, at => months[at] and parents.has((at, subsidiary))).has(true)
+      PeriodTotal { ..total, months, place: if is_parent { place } else { :company(subsidiary) } }
+    }
+    (_, :entry(entry)) => PeriodTotal {
+      ..total,
+      place,
+      months: months_where(period, at => period.month(at) == entry.month),
+    }
+    else => PeriodTotal { ..total, place }
+  }
+}
+
+// Companies come in byte order, between a group's own company and its eliminations. Entries come by
+// month and then by number.
+fn listing_order(period: Period, whole: NamedPlace, part: NamedPlace) -> (Int, Str, Int) {
+  match part {
+    :company(company) if whole == :group(company) => (0, "", 0)
+    :group(company) | :company(company) | :eliminations_of(_, company) => (1, company, 0)
+    :eliminations(_) => (2, "", 0)
+    :entry(entry) => (period.month(0).months_until(entry.month), "", entry.line)
+  }
+}
 
 fn parts_by_account(period: Period, common: Scales, total: PeriodTotal) -> List<Part> {
   sums = sum_by(period, common, total, (_, _, account) => copy account)
