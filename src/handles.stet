@@ -20,7 +20,7 @@ pub fn write(books: Books, total: Total) -> Text {
   "{month}:{books.stamp}:{company}:{currency}:{selection}{write_trade(total.trade)}"
 }
 
-fn write_trade(trade: Trade?) -> Text {
+pub fn write_trade(trade: Trade?) -> Text {
   Trade { partner, reference } = trade else return ""
   ":{partner}:{reference.percent_encode()}"
 }
@@ -38,8 +38,7 @@ fn write_place(place: Place) -> Text {
 
 // Returns the books that a handle was made from, and the total that it names.
 pub fn open(state: State, handle: Str) -> (Books, Total) {
-  find(state, handle)
-    else fail Refusal { error: :unknown_handle, message: "that isn't one of this server's handles" }
+  find(state, handle) else fail refusal.unknown_handle()
 }
 
 fn find(state: State, handle: Str) -> (Books, Total)? {
@@ -88,7 +87,7 @@ fn read(handle: Str) -> (Query, Stamp, Total)? {
   (query, stamp, total)
 }
 
-fn read_trade(fields: [Str]) -> Trade? {
+pub fn read_trade(fields: [Str]) -> Trade? {
   [partner, encoded] = fields else return none
   Trade { partner: try Name.of(partner), reference: try Reference.of(try encoded.percent_decode()) }
 }
@@ -109,7 +108,7 @@ fn read_place(text: Str) -> Place? {
   }
 }
 
-fn exists(books: Books, total: Total) -> Bool {
+pub fn exists(books: Books, total: Total) -> Bool {
   count = books.filings.size
   match total.place {
     :group(at) | :company(at) | :eliminations(at) => at < count

@@ -22,6 +22,12 @@ pub fn months_where(period: Period, is_covered: fn(Size) -> Bool) -> Months {
   months
 }
 
+pub fn only_month(at: Size) -> Months {
+  var months = [false; max_months]
+  months[at] = true
+  months
+}
+
 // Says which amounts a total adds up, as a Total does for one month.
 pub data PeriodTotal {
   place: NamedPlace,
@@ -140,8 +146,7 @@ fn parts_by_month(period: Period, common: Scales, total: PeriodTotal) -> List<Pa
   var parts = List<Part>()
   for at in 0..period.books.size {
     if not total.months[at] { continue }
-    months = months_where(period, other => other == at)
-    parts.push(whole_part(period, common, PeriodTotal { ..total, months }))
+    parts.push(whole_part(period, common, PeriodTotal { ..total, months: only_month(at) }))
   }
 
   parts

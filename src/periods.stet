@@ -37,6 +37,11 @@ pub type Period {
 
 pub fn Period.month(self, at: Size) -> YearMonth { @books[at].query.month }
 
+// Returns none if the month isn't in this period.
+pub fn Period.position(self, month: YearMonth) -> Size? {
+  @books.find_where(each => each.query.month == month)
+}
+
 // `missing` is in order of month, and then of name.
 pub type Gathered = ready(Frozen<Period>) | missing(List<CompanyMonth>)
 

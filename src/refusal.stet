@@ -22,3 +22,7 @@ pub fn invalid(message: Str) -> Refusal { Refusal { error: :invalid, message } }
 pub fn conflict(latest: Int) -> Refusal {
   Refusal { error: :conflict, message: "that isn't the latest revision", revision: latest }
 }
+
+pub fn unknown_handle() -> Refusal {
+  Refusal { error: :unknown_handle, message: "that isn't one of this server's handles" }
+}
