@@ -19,6 +19,8 @@ pub data Question {
 
 pub fn Question.last_month(self) -> YearMonth { @through else @month }
 
+pub fn Question.ends(self) -> (YearMonth, YearMonth) { (@month, @last_month()) }
+
 pub fn Question.months(self) -> List<YearMonth> { @month.through(@last_month()) }
 
 pub fn Question.about(self, month: YearMonth) -> Query {

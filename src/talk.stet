@@ -8,9 +8,10 @@ import server/config
 import server/listener
 import server/store
 import ./bookmark { Bookmark, Subject }
-import ./books { Query }
+import ./books
 import ./handles
 import ./loading
+import ./periods { CompanyMonth, Question }
 import ./refusal { Refusal }
 import ./replies { Reply, Waiting }
 import ./reports
@@ -92,7 +93,7 @@ fn answer_waiters(
     // A report that still has to wait sends nothing, so nothing else here lets other callers in.
     if not tasks.yield_now() { fail listener.EndReason.aborted }
 
-    reply = try_report(edit room, edit cache, waiter.id, waiter.query) catch Refusal(problem) {
+    reply = try_report(edit room, edit cache, waiter.id, waiter.question) catch Refusal(problem) {
       Reply.error(problem)
     }
 
@@ -118,7 +119,10 @@ fn respond(
     :figures(load) => :loaded(loading.load_figures(load))
     :ownership(load) => :loaded(loading.load_tree(load))
     :rates(load) => :loaded(loading.load_rates(load))
-    :report(query) => try_report(edit room, edit cache, id, query)
+    :report(query) => {
+      question = Question { month: query.month, company: query.company, currency: query.currency }
+      try_report(edit room, edit cache, id, question)
+    }
     :expand(request) => show_page(edit bookmark, :parts(request.handle, request.by), request.offset)
     :flags(request) => show_page(edit bookmark, :flags(request.handle), request.offset)
   }
@@ -148,8 +152,9 @@ fn try_report(
   edit room: WaitingRoom,
   edit cache: unused.Cache,
   id: RequestId,
-  query: Query,
+  question: Question,
 ) -> Reply {
+  query = question.about(question.month)
   saved = database.state()
   match books.gather(saved, query) {
     :ready(gathered) => {
@@ -158,7 +163,8 @@ fn try_report(
       compute(() => reports.report(gathered, left_out))
     }
     :missing(missing) => {
-      room.add(saved, id, query, missing)
+      blocker = CompanyMonth { month: query.month, company: waiting.blocker_among(missing) }
+      room.add(saved, id, question, blocker)
       :waiting(Waiting { missing })
     }
   }

@@ -1,23 +1,34 @@
 // The reports that one connection has asked for, and whose figures haven't all arrived.
-import ./books { Query }
-import ./names { Name }
+import time { YearMonth }
+import ./books
+import ./periods { CompanyMonth, Question }
 import ./refusal { Refusal }
 import ./requests { RequestId }
 import ./state { Stamp, State }
 
 pub const max_waiting = 5_000
 
-// A report can't be ready until `blocker` sends its figures, or the tree is replaced.
-pub data Waiter { id: RequestId, query: Query, tree: Stamp, blocker: Name }
+// A report can't be ready until `blocker` sends its figures, or one of its months' trees is
+// replaced. `tree` is the newest of those.
+pub data Waiter { id: RequestId, question: Question, tree: Stamp, blocker: CompanyMonth }
 
 // `loads_seen` is how many loads there were when the waiters were last looked at.
 pub type WaitingRoom { waiters: List<Waiter> = [], loads_seen: Int = 0 }
 
 pub fn WaitingRoom.new() -> WaitingRoom { WaitingRoom {} }
 
-pub fn WaitingRoom.add(edit self, state: State, id: RequestId, query: Query, missing: [Name]) {
-  require not missing.is_empty()
-  proved require is_waiting_for(state, query, missing)
+// Any of the missing would do. With the middle one, a report is tried only a few times even if the
+// figures are sent in the order that they're listed in, or in its reverse.
+pub fn blocker_among<T: Copy>(missing: [T]) -> T { missing[missing.size / 2] }
+
+pub fn WaitingRoom.add(
+  edit self,
+  state: State,
+  id: RequestId,
+  question: Question,
+  blocker: CompanyMonth,
+) {
+  proved require is_waiting_for(state, question, blocker)
 
   claim fails == (old @waiters.size >= max_waiting)
   claim if fails { identical(self, old self) }
@@ -25,7 +36,7 @@ pub fn WaitingRoom.add(edit self, state: State, id: RequestId, query: Query, mis
     @waiters.last() is some(waiter)
       and identical(@waiters, old @waiters + [waiter])
       and waiter.id == id
-      and waiter.query == query
+      and waiter.question == question
       and waiter.has_reason(state)
       and waiter.stays_blocked(state)
   }
@@ -35,11 +46,7 @@ pub fn WaitingRoom.add(edit self, state: State, id: RequestId, query: Query, mis
     fail Refusal { error: :too_many_waiting, message }
   }
 
-  // Any missing company would do. With the middle one, a report is tried only a few times even if
-  // the companies send their figures in the tree's order, or in its reverse.
-  blocker = missing[missing.size / 2]
-  tree = state.tree_of(query.month) else panic("the missing companies came from a tree")
-  @waiters.push(Waiter { id, query, tree: tree.stamp, blocker })
+  @waiters.push(Waiter { id, question, tree: newest_tree(state, question), blocker })
 }
 
 pub fn WaitingRoom.has_news(self, state: State) -> Bool {
@@ -60,32 +67,62 @@ pub fn WaitingRoom.take_unblocked(edit self, state: State) -> List<Waiter> {
 
   if not @has_news(state) { return [] }
   @loads_seen = state.load_count()
-  unblocked = @waiters.filter(waiter => not waiter.is_blocked(state))
-  if not unblocked.is_empty() { @waiters.retain(waiter => waiter.is_blocked(state)) }
+  trees = newest_trees(state, @waiters)
+  unblocked = @waiters.filter(waiter => not waiter.is_blocked(state, trees))
+  if not unblocked.is_empty() { @waiters.retain(waiter => waiter.is_blocked(state, trees)) }
   unblocked
 }
 
-fn Waiter.is_blocked(self, state: State) -> Bool {
-  claim result == @stays_blocked(state)
+// The stamp of the latest tree that was loaded for any of the months. Replacing any of them changes
+// it.
+fn newest_tree(state: State, question: Question) -> Stamp {
+  var newest: Stamp = ""
+  for month in question.months() {
+    if state.tree_of(month) is some(tree) and tree.stamp > newest { newest = tree.stamp }
+  }
 
-  state.figures_of(@query.month, @blocker) is none and state.tree_of(@query.month)?.stamp == @tree
+  newest
+}
+
+// Each waiter's newest tree, by its first and last months. This runs after every load, and
+// thousands of waiters may share the same 24 months, so those are only looked up once.
+fn newest_trees(state: State, waiters: [Waiter]) -> Map<(YearMonth, YearMonth), Stamp> {
+  var trees = Map<(YearMonth, YearMonth), Stamp>()
+  for Waiter { question, .. } in waiters {
+    if not trees.has(question.ends()) { trees[question.ends()] = newest_tree(state, question) }
+  }
+
+  trees
+}
+
+fn Waiter.is_blocked(self, state: State, trees: Map<(YearMonth, YearMonth), Stamp>) -> Bool {
+  state.figures_of(@blocker.month, @blocker.company) is none and trees[@question.ends()] == @tree
 }
 
 spec fn Waiter.stays_blocked(self, state: State) -> Bool {
-  state.latest_figures(@query.month, @blocker, none) is none
-    and state.latest_tree(@query.month, none)?.stamp == @tree
+  state.latest_figures(@blocker.month, @blocker.company, none) is none
+    and is_newest_tree(state, @question, @tree)
 }
 
-spec fn is_waiting_for(state: State, query: Query, missing: [Name]) -> Bool {
-  books.group_for(state, query, none) is some(group)
-    and missing == books.missing_from(state, query.month, group, none)
+// Whether each month has a tree, and `stamp` is that of the latest of them.
+spec fn is_newest_tree(state: State, question: Question, stamp: Stamp) -> Bool {
+  (every month in question.months() {
+    state.latest_tree(month, none) is some(tree) and tree.stamp <= stamp
+  }) and any month in question.months() { state.latest_tree(month, none)?.stamp == stamp }
 }
 
-// Whether the blocker is one of the report's companies, in the latest tree.
+spec fn is_waiting_for(state: State, question: Question, blocker: CompanyMonth) -> Bool {
+  (every month in question.months() {
+    books.group_for(state, question.about(month), none) is not none
+  })
+    and question.months().has(blocker.month)
+    and books.group_for(state, question.about(blocker.month), none) is some(group)
+    and books.missing_from(state, blocker.month, group, none).has(blocker.company)
+}
+
+// Whether the blocker is one of the report's companies, in the latest trees.
 spec fn Waiter.has_reason(self, state: State) -> Bool {
-  state.latest_tree(@query.month, none)?.stamp == @tree
-    and books.group_for(state, @query, none) is some(group)
-    and group.has(@blocker)
+  is_newest_tree(state, @question, @tree) and is_waiting_for(state, @question, @blocker)
 }
 
 // **Waiting.** A report that's left blocked couldn't have been answered, or even refused.
@@ -93,5 +130,10 @@ pub proof fn a_blocked_report_must_wait(waiter: Waiter, asked: State, now: State
   require asked.is_valid() and now.is_valid() and now.agrees_through(asked, waiter.tree)
   require waiter.has_reason(asked) and waiter.stays_blocked(now)
 
-  claim books.gather(now, waiter.query) is :missing(missing) and missing.has(waiter.blocker)
+  claim if waiter.question.through is none {
+    books.gather(now, waiter.question.about(waiter.question.month)) is :missing(missing)
+      and missing.has(waiter.blocker.company)
+  }
+
+  claim periods.gather(now, waiter.question) is :missing(missing) and missing.has(waiter.blocker)
 }
