@@ -477,7 +477,7 @@ test "a report that races with corrections has handles that explain just what it
 
 // ## Figures that no report uses
 
-fn load_hq_and_us() { load([ownership("hq", [("us", "hq", "80")])]) }
+fn load_hq_and_us() { load([usual_tree()]) }
 
 const first_revision = `{"type":"loaded","id":"1","revision":1}`
 
@@ -797,6 +797,152 @@ test "a shutdown doesn't wait for a waiting report" {
     send_sigterm()
     expect since.exit_codes() == [0]
     expect checkpoint().at - since.at < 1000
+  })
+}
+
+// ## Periods
+
+const january = "2026-01"
+const february = "2026-02"
+const march = "2026-03"
+
+fn in_month(month: Str, request: Str) -> Text {
+  request.replace(`"month":"2026-12"`, "\"month\":\"{month}\"")
+}
+
+fn load_in(month: Str, loads: [Text]) { load(loads.map(request => in_month(month, request))) }
+
+fn period(first: Str, last: Str, company: Str = "hq") -> Text {
+  "{in_month(first, report(company))},\"through\":\"{last}\""
+}
+
+fn usual_tree() -> Text { ownership("hq", [("us", "hq", "80")]) }
+
+fn dollar_sales(company: Str, amount: Str) -> Text {
+  figures(company, "USD", [line("sales", amount)])
+}
+
+// How `missing` and `unused` list some months' companies.
+fn entries(listed: [(Str, Str)]) -> Text {
+  texts = listed.map(((month, company)) => "\{\"month\":\"{month}\",\"company\":\"{company}\"}")
+  "[{texts.join(",")}]"
+}
+
+// The error in a reply, and the month at fault.
+fn fault(reply: Str) -> Text { "{field(reply, "error")} {field(reply, "month")}" }
+
+test "a period is rounded once, and its months' rounding is shown" {
+  with_server(() => {
+    for month in [january, february, march] {
+      load_in(month, [ownership("hq", []), rates(`"EUR":1,"USD":0.4`), dollar_sales("hq", "0.01")])
+    }
+
+    reply = without_handles(send("a", period(january, march)))
+    expect field(reply, "total")
+      == `{"kind":"group","company":"hq","months":["2026-01","2026-02","2026-03"],"amount":"0.01"}`
+    expect field(reply, "by_month")
+      == `{"parts":[{"kind":"group","company":"hq","months":["2026-01"],"amount":"0.00"},`
+        + `{"kind":"group","company":"hq","months":["2026-02"],"amount":"0.00"},`
+        + `{"kind":"group","company":"hq","months":["2026-03"],"amount":"0.00"}],"rounding":"0.01"}`
+  })
+}
+
+test "a period waits for all of its months as one report, and then uses their newest loads" {
+  with_server(() => {
+    load_in(january, [usual_tree(), sales("hq", "100")])
+    load_in(february, [usual_tree()])
+    expect field(send("a", period(january, february)), "missing")
+      == entries([(january, "us"), (february, "hq"), (february, "us")])
+
+    load_in(january, [sales("us", "500")])
+    expect field(send("a", in_month(january, report("hq"))), "total.amount") == "600.00"
+    load_in(january, [sales("hq", "90")])
+    load_in(february, [sales("hq", "100")])
+    expect outline("a") == []
+
+    load_in(february, [ownership("hq", [])])
+    expect field(exchange("a", ""), "total.amount") == "690.00"
+  })
+}
+
+test "a period is refused at once for a tree, and for a rate only when its figures are in" {
+  with_server(() => {
+    load_in(january, [usual_tree()])
+    expect fault(send("a", period(january, february))) == "no_ownership 2026-02"
+    expect fault(send("a", in_month(february, report("hq")))) == "no_ownership null"
+
+    load_in(february, [usual_tree()])
+    load_in(january, [sales("hq", "100"), dollar_sales("us", "500")])
+    expect field(send("a", period(january, february)), "missing")
+      == entries([(february, "hq"), (february, "us")])
+
+    load_in(february, [sales("hq", "100"), dollar_sales("us", "500")])
+    expect fault(exchange("a", "")) == "missing_rate 2026-01"
+  })
+}
+
+test "a waiting period is refused as soon as a month that was ready loses the company" {
+  with_server(() => {
+    load_in(january, [usual_tree(), sales("us", "500")])
+    load_in(february, [usual_tree()])
+    expect outline("a", with_id("1", period(january, february, "us"))) == ["1 waiting"]
+    load_in(january, [ownership("hq", [])])
+    expect fault(exchange("a", "")) == "unknown_company 2026-01"
+  })
+}
+
+test "a period has 1 to 24 months, and may cross into a new year" {
+  with_server(() => {
+    for month in ["2026-12", "2027-01"] {
+      load_in(month, [usual_tree(), sales("hq", "100"), sales("us", "500")])
+    }
+
+    expect field(send("a", period("2026-12", "2027-01")), "total.amount") == "1200.00"
+    december = send("a", period("2026-12", "2026-12"))
+    expect field(december, "total.amount") == "600.00"
+    expect field(december, "by_month.parts") == "[{field(december, "total")}]"
+
+    expect fault(send("a", period("2026-12", "2028-11"))) == "no_ownership 2027-02"
+    expect fault(send("a", period("9999-11", "9999-12"))) == "no_ownership 9999-11"
+    for last in [`"2026-11"`, `"2028-12"`, `"2027-13"`, `"2027"`, `""`, "3", "null"] {
+      expect fault(send("a", "{report("hq")},\"through\":{last}")) == "invalid null"
+    }
+
+    expect fault(send("a", period("2027-01", "2026-12"))) == "invalid null"
+    plain = send("a", report("hq"))
+    expect not plain.contains("by_month") and not plain.contains("months")
+  })
+}
+
+test "an invoice that arrives a month late is flagged in both months, and clears" {
+  (amount, currency, difference, clears) = each(
+    ("-100", "EUR", "-100.00", "true"),
+    ("-90", "EUR", "-90.00", "false"),
+    ("-100", "USD", "-100.00", "false"),
+  )
+  with_server(() => {
+    for month in [january, february] { load_in(month, [usual_tree(), rates(`"EUR":1,"USD":1`)]) }
+    load_in(january, [
+      figures("hq", "EUR", [trade("sales", "100", "us", "hq-7")]),
+      figures("us", "EUR", []),
+    ])
+    load_in(february, [
+      figures("hq", "EUR", []),
+      figures("us", currency, [trade("sales", amount, "hq", "hq-7")]),
+    ])
+
+    reply = send("a", period(january, february))
+    expect field(reply, "total.amount") == "0.00"
+    expect disputes(reply) == ["one_sided 100.00", "one_sided {difference}"]
+    for at, month in [january, february] {
+      flag = field(reply, "flagged.flags.{at}")
+      expect field(flag, "month") == month and field(flag, "clears") == clears
+      expect field(flag, "sides.0.total.months") == "[\"{month}\"]"
+    }
+
+    plain = send("a", in_month(january, report("hq")))
+    expect disputes(plain) == ["one_sided 100.00"]
+    expect not plain.contains("month") and not plain.contains("clears")
   })
 }
 

@@ -1,5 +1,6 @@
 // Gathers all that a report on several months is made from: each month's books, as they all stood
 // at one moment.
+import json { Json }
 import time { YearMonth }
 import ./books { Books, Query }
 import ./money { Currency }
@@ -16,6 +17,9 @@ pub data Question {
   company: Name,
   currency: Currency,
 } where 0 <= month.months_until(through else month) < max_months, "a period has 1 to 24 months"
+
+// If a null `through` counted as none, a caller's slip would turn a year into one month.
+pub Question is Json { null_is_none = false }
 
 pub fn Question.last_month(self) -> YearMonth { @through else @month }
 

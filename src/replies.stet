@@ -2,23 +2,30 @@
 // caller's JSON reader rounds them.
 import format
 import json { Json }
+import time { YearMonth }
 import ./figures { Trade }
 import ./money { Currency }
 import ./names { Name }
+import ./periods { CompanyMonth }
 import ./refusal { Refusal }
 import ./requests { RequestId }
 import ./stakes { Owners }
 import ./trades { Reason }
-import ./unused { Unused }
 
 pub type Warning = not_in_tree
 
 pub data Loaded { revision: Int, warning: Warning? = none }
-pub data Waiting { missing: List<Name> }
+
+// A company whose figures are missing or unused. A period says which month they're for.
+pub type Listed = in_month(Name) | in_period(CompanyMonth)
+pub Listed is Json { tag = :untagged }
+
+pub data Waiting { missing: List<Listed> }
+pub data ShownUnused { count: Size, companies: List<Listed> }
 
 pub type Kind = group | company | line | eliminations | elimination
 
-// `at` is the parent where something is eliminated.
+// `at` is the parent where something is eliminated. Only a period's totals have `months`.
 pub data ShownTotal {
   kind: Kind,
   at: Name?,
@@ -27,6 +34,7 @@ pub data ShownTotal {
   account: Name?,
   trade: Trade?,
   owners: Owners?,
+  months: List<YearMonth>? = none,
   amount: Text,
   handle: Text,
 }
@@ -38,8 +46,16 @@ pub data Parts { parts: List<ShownTotal>, rounding: Text, next: Size? }
 // One company's side of a trade: `booked` is in its own currency, and `total` in the report's.
 pub data ShownSide { booked: Text, currency: Currency, total: ShownTotal }
 
-// The sides' totals and the rounding add up to `difference`.
-pub data ShownFlag { reason: Reason, difference: Text, sides: List<ShownSide>, rounding: Text }
+// The sides' totals and the rounding add up to `difference`. Only a period's flags have `month` and
+// `clears`.
+pub data ShownFlag {
+  month: YearMonth? = none,
+  reason: Reason,
+  difference: Text,
+  sides: List<ShownSide>,
+  rounding: Text,
+  clears: Bool? = none,
+}
 
 // One page of a report's flags. `count` is for all of the pages together.
 pub data Flags { count: Size, flags: List<ShownFlag>, next: Size? }
@@ -49,8 +65,9 @@ pub data Report {
   total: ShownTotal,
   by_account: Parts,
   by_owner: Parts,
+  by_month: Parts? = none,
   flagged: Flags,
-  unused: Unused,
+  unused: ShownUnused,
 }
 
 pub data Expanded { currency: Currency, total: ShownTotal, page: format.Flat<Parts> }

@@ -23,7 +23,10 @@ pub fn report(books: Books, unused: Unused) -> Reply {
     by_account: page_of_parts(books, by_account, 0),
     by_owner: page_of_parts(books, totals.explain(books, result_of_group, :owner), 0),
     flagged: page_of_flags(books, trades.flags(books), 0),
-    unused,
+    unused: replies.ShownUnused {
+      count: unused.count,
+      companies: unused.companies.map(company => :in_month(company)),
+    },
   })
 }
 
@@ -61,7 +64,7 @@ fn expansion(
 }
 
 // Shows one page of `count` items, and returns the next page's offset if there is one.
-fn page<T: Owned>(count: Size, offset: Size, show_item: fn(Size) -> T) -> (List<T>, Size?) {
+pub fn page<T: Owned>(count: Size, offset: Size, show_item: fn(Size) -> T) -> (List<T>, Size?) {
   // **Pages.** Following `next` skips no item, repeats none, and stops at the last.
   claim result.0.size == max(min(count - offset, 1_000), 0)
   claim result.1 == if offset + 1_000 < count { some(offset + result.0.size) } else { none }
@@ -92,11 +95,18 @@ fn page_of_parts(books: Books, explanation: Explanation, offset: Size) -> Parts 
 }
 
 fn page_of_flags(books: Books, flags: [Flag], offset: Size) -> Flags {
-  (shown, next) = page(flags.size, offset, at => show_flag(books, flags[at]))
+  (shown, next) = page(flags.size, offset, at => {
+    show_flag(books, flags[at], (total, amount) => show(books, total, amount))
+  })
+
   Flags { count: flags.size, flags: shown, next }
 }
 
-fn show_flag(books: Books, flag: Flag) -> ShownFlag {
+pub fn show_flag(
+  books: Books,
+  flag: Flag,
+  show_total: fn(Total, Integer) -> ShownTotal,
+) -> ShownFlag {
   (reason, sides): (trades.Reason, List<Side>) = match flag {
     :mismatch(one, other) => (:mismatch, [one, other])
     :one_sided(side) => (:one_sided, [side])
@@ -107,17 +117,20 @@ fn show_flag(books: Books, flag: Flag) -> ShownFlag {
   ShownFlag {
     reason,
     difference: amount_text(books, amounts.total),
-    sides: List.filled_by(sides.size, at => show_side(books, sides[at], amounts.parts[at])),
+    sides: List.filled_by(sides.size, at => {
+      total = Total { place: :company(sides[at].company), trade: sides[at].trade }
+      show_side(books, sides[at], show_total(total, amounts.parts[at]))
+    }),
     rounding: amount_text(books, amounts.rounding),
   }
 }
 
-fn show_side(books: Books, side: Side, amount: Integer) -> ShownSide {
+fn show_side(books: Books, side: Side, take total: ShownTotal) -> ShownSide {
   currency = books.filings[side.company].figures.currency
   ShownSide {
     booked: rounding.decimal_text(Integer.from_i128(side.units), money.places(currency)),
     currency,
-    total: show(books, Total { place: :company(side.company), trade: side.trade }, amount),
+    total,
   }
 }
 

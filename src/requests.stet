@@ -2,11 +2,11 @@
 import format
 import json { Json }
 import time { YearMonth }
-import ./books { Query }
 import ./figures { Line }
 import ./money { Currency }
 import ./names { Name }
 import ./ownership { Holding }
+import ./periods { Question }
 import ./rates { Rate }
 import ./refusal
 import ./totals { Split }
@@ -41,7 +41,7 @@ pub type Command =
   | figures(LoadFigures)
   | ownership(LoadTree)
   | rates(LoadRates)
-  | report(Query)
+  | report(Question)
   | expand(Expand)
   | flags(ListFlags)
 

@@ -8,15 +8,16 @@ import server/config
 import server/listener
 import server/store
 import ./bookmark { Bookmark, Subject }
-import ./books
+import ./books { Books }
 import ./handles
 import ./loading
+import ./period_reports
 import ./periods { CompanyMonth, Question }
 import ./refusal { Refusal }
 import ./replies { Reply, Waiting }
 import ./reports
 import ./requests { RequestId }
-import ./state { database }
+import ./state { database, State }
 import ./unused
 import ./waiting { WaitingRoom }
 
@@ -119,10 +120,7 @@ fn respond(
     :figures(load) => :loaded(loading.load_figures(load))
     :ownership(load) => :loaded(loading.load_tree(load))
     :rates(load) => :loaded(loading.load_rates(load))
-    :report(query) => {
-      question = Question { month: query.month, company: query.company, currency: query.currency }
-      try_report(edit room, edit cache, id, question)
-    }
+    :report(question) => try_report(edit room, edit cache, id, question)
     :expand(request) => show_page(edit bookmark, :parts(request.handle, request.by), request.offset)
     :flags(request) => show_page(edit bookmark, :flags(request.handle), request.offset)
   }
@@ -154,24 +152,58 @@ fn try_report(
   id: RequestId,
   question: Question,
 ) -> Reply {
-  query = question.about(question.month)
   saved = database.state()
-  match books.gather(saved, query) {
+  if question.through is not none {
+    return try_period(edit room, edit cache, saved, id, question)
+  }
+
+  match books.gather(saved, question.about(question.month)) {
     :ready(gathered) => {
-      left_out = cache.get(saved, query.month) else compute(() => unused.find(saved, gathered))
-      cache.put(saved, query.month, left_out)
+      left_out = find_unused(edit cache, saved, gathered)
       compute(() => reports.report(gathered, left_out))
     }
     :missing(missing) => {
-      blocker = CompanyMonth { month: query.month, company: waiting.blocker_among(missing) }
+      blocker = CompanyMonth { month: question.month, company: waiting.blocker_among(missing) }
       room.add(saved, id, question, blocker)
-      :waiting(Waiting { missing })
+      :waiting(Waiting { missing: missing.map(company => :in_month(company)) })
     }
   }
 }
 
-// Does the work on another thread, so that a large group doesn't hold up other connections.
-fn compute<T: Copy + Owned>(work: pure fn() -> T uses nothing) -> T {
+// Every month is read from `saved`, whatever is loaded while this is at work.
+fn try_period(
+  edit room: WaitingRoom,
+  edit cache: unused.Cache,
+  saved: State,
+  id: RequestId,
+  question: Question,
+) -> Reply {
+  match compute(() => periods.gather(saved, question)) {
+    :ready(period) => {
+      var left_out = unused.UnusedInPeriod {}
+      for gathered in period.books {
+        left_out.add(gathered.query.month, find_unused(edit cache, saved, gathered))
+      }
+
+      compute(() => period_reports.report(period, left_out))
+    }
+    :missing(missing) => {
+      room.add(saved, id, question, waiting.blocker_among(missing))
+      :waiting(Waiting { missing: missing.map(each => :in_period(each)) })
+    }
+  }
+}
+
+fn find_unused(edit cache: unused.Cache, saved: State, gathered: Books) -> unused.Unused {
+  month = gathered.query.month
+  found = cache.get(saved, month) else compute(() => unused.find(saved, gathered))
+  cache.put(saved, month, found)
+  found
+}
+
+// Does the work on another thread, so that a large group doesn't hold up other connections. Work
+// that reads saved rows stays on this one, and is paused to let them in.
+fn compute<T: Copy + Owned, E: Copy>(work: pure fn() -> T fails E uses nothing) -> T {
   cores.compute(work) else fail listener.EndReason.aborted
 }
 

@@ -3,12 +3,23 @@ import time { YearMonth }
 import ./books { Books, Query }
 import ./names { Name }
 import ./ownership
+import ./periods { CompanyMonth }
 import ./state { State }
 
 const max_listed = 1_000
 
 // `companies` has the first of them in byte order, and `count` is for them all.
 pub data Unused { count: Size, companies: List<Name> }
+
+// The same for a period, in order of month.
+pub data UnusedInPeriod { count: Size = 0, companies: List<CompanyMonth> = [] }
+
+// Call this for each month in order.
+pub fn UnusedInPeriod.add(edit self, month: YearMonth, found: Unused) {
+  listed = found.companies.first_items(max_listed - @companies.size)
+  @companies.append(listed.map(company => CompanyMonth { month, company }))
+  @count += found.count
+}
 
 // `books` have to come from this same state, or some figures could be in neither. The senders may
 // fill the server's memory, so this never makes a list of them all.

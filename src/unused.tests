@@ -15,3 +15,14 @@ test "the first 1,000 names are listed in byte order, and each is counted once" 
   expect found.count == 1_002
   expect found.companies == senders.sorted_by(name => copy name.bytes)[..1_000]
 }
+
+test "a period lists its first 1,000 entries, and counts them all" {
+  names = List.filled_by(600, at => Name(at.zero_pad(3)))
+  var found = UnusedInPeriod {}
+  for at in 0..3 {
+    found.add(helpers.nth_month(at), Unused { count: 600, companies: names })
+  }
+
+  expect (found.count, found.companies.size) == (1_800, 1_000)
+  expect found.companies[999] == CompanyMonth { month: helpers.nth_month(1), company: "399" }
+}

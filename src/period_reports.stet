@@ -1,0 +1,110 @@
+// Turns a period's books into the replies that callers see.
+import big { Integer }
+import time { YearMonth }
+import ./money
+import ./named_places
+import ./names { Name }
+import ./period_flags { MonthFlag, PeriodFlags }
+import ./period_handles
+import ./period_totals { Explanation, PeriodTotal }
+import ./periods { Period }
+import ./places { Entry }
+import ./replies { Flags, Kind, Parts, Reply, Report, ShownFlag, ShownTotal }
+import ./reports
+import ./rounding
+import ./unused { UnusedInPeriod }
+
+pub fn report(period: Period, unused: UnusedInPeriod) -> Reply {
+  group = period_totals.result_of_group(period)
+  by_month = period_totals.explain(period, group, :month)
+  :report(Report {
+    currency: period.question.currency,
+    total: show(period, group, by_month.amounts.total),
+    by_account: page_of_parts(period, period_totals.explain(period, group, :account), 0),
+    by_owner: page_of_parts(period, period_totals.explain(period, group, :owner), 0),
+    by_month: page_of_parts(period, by_month, 0),
+    flagged: page_of_flags(period, PeriodFlags(period), 0),
+    unused: replies.ShownUnused {
+      count: unused.count,
+      companies: unused.companies.map(each => :in_period(each)),
+    },
+  })
+}
+
+fn page_of_parts(period: Period, explanation: Explanation, offset: Size) -> Parts {
+  Explanation { parts, amounts } = explanation
+  (shown, next) = reports.page(parts.size, offset, at => show(period, parts[at], amounts.parts[at]))
+  Parts { parts: shown, rounding: amount_text(period, amounts.rounding), next }
+}
+
+fn page_of_flags(period: Period, found: PeriodFlags, offset: Size) -> Flags {
+  (shown, next) =
+    reports.page(found.flags.size, offset, at => show_flag(period, found, found.flags[at]))
+  Flags { count: found.flags.size, flags: shown, next }
+}
+
+fn show_flag(period: Period, found: PeriodFlags, flag: MonthFlag) -> ShownFlag {
+  books = period.books[flag.at]
+  shown = reports.show_flag(books, flag.flag, (side, amount) => {
+    place = named_places.name_of(books, side.place)
+    show(
+      period,
+      PeriodTotal { place, months: period_totals.only_month(flag.at), trade: side.trade },
+      amount,
+    )
+  })
+
+  ShownFlag { ..shown, month: books.query.month, clears: found.clears(period, flag) }
+}
+
+fn show(period: Period, total: PeriodTotal, amount: Integer) -> ShownTotal {
+  (kind, at, company, line): (Kind, Name?, Name?, Size?) = match total.place {
+    :group(top) => (:group, none, top, none)
+    :company(only) => (:company, none, only, none)
+    :eliminations(parent) => (:eliminations, parent, none, none)
+    :eliminations_of(parent, only) => (:eliminations, parent, only, none)
+    :entry(entry) => {
+      entry_kind: Kind = if entry.eliminated_at is none { :line } else { :elimination }
+      (entry_kind, entry.eliminated_at, entry.company, entry.line)
+    }
+  }
+
+  ShownTotal {
+    kind,
+    at,
+    company,
+    line,
+    account: account_of(period, total),
+    trade: total.trade,
+    owners: if total.owners is :all { none } else { total.owners },
+    months: months_of(period, total),
+    amount: amount_text(period, amount),
+    handle: period_handles.write(period, total),
+  }
+}
+
+fn account_of(period: Period, total: PeriodTotal) -> Name? {
+  (at, entry) = entry_of(period, total) else return total.account
+  period.books[at].lines(entry.company)[entry.line].account
+}
+
+// If the total is one line or one elimination, returns its month's position and its entry there.
+fn entry_of(period: Period, total: PeriodTotal) -> (Size, Entry)? {
+  :entry(named) = total.place else return none
+  at = period.position(named.month) else panic("an entry is in one of the months")
+  some(:entry(entry)) = total.place.place_in(period.books[at]) else panic("its month has it")
+  (at, entry)
+}
+
+fn months_of(period: Period, total: PeriodTotal) -> List<YearMonth> {
+  var months = List<YearMonth>()
+  for at, books in period.books {
+    if total.months[at] { months.push(books.query.month) }
+  }
+
+  months
+}
+
+fn amount_text(period: Period, amount: Integer) -> Text {
+  rounding.decimal_text(amount, money.places(period.question.currency))
+}
