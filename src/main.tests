@@ -831,6 +831,121 @@ fn entries(listed: [(Str, Str)]) -> Text {
 // The error in a reply, and the month at fault.
 fn fault(reply: Str) -> Text { "{field(reply, "error")} {field(reply, "month")}" }
 
+// Each part in a list, as its kind, its company or parent, its months' numbers and its amount.
+fn summary(listing: Str) -> List<Text> {
+  var parts = List<Text>()
+  loop {
+    part = field(listing, "parts.{parts.size}")
+    if part == "null" { return parts }
+    name = field(part, if field(part, "company") == "null" { "at" } else { "company" })
+    months = field(part, "months").replace("\"2026-0", "").replace("\"", "")
+    parts.push("{field(part, "kind")} {name} {months} {field(part, "amount")}")
+  }
+}
+
+const by_month = `,"by":"month"`
+
+test "a quarter counts each month at its own rates, and its handle outlasts a correction" {
+  with_server(() => {
+    for (month, rate) in [(january, "0.9"), (february, "0.8"), (march, "1")] {
+      load_in(month, [usual_tree(), sales("hq", "100"), dollar_sales("us", "500")])
+      load_in(month, [rates("\"EUR\":1,\"USD\":{rate}")])
+    }
+
+    first = send("a", period(january, march))
+    expect field(first, "total.amount") == "1650.00"
+    expect summary(field(first, "by_month"))
+      == ["group hq [1] 550.00", "group hq [2] 500.00", "group hq [3] 600.00"]
+    expect summary(field(first, "by_owner"))
+      == ["group hq [1,2,3] 1380.00", "group hq [1,2,3] 270.00"]
+
+    companies = expand(first, "total")
+    expect summary(companies) == ["company hq [1,2,3] 300.00", "company us [1,2,3] 1350.00"]
+    lines = expand(companies, "parts.1")
+    expect summary(lines) == ["line us [1] 450.00", "line us [2] 400.00", "line us [3] 500.00"]
+    expect field(expand(lines, "parts.1"), "source.rate") == "0.8"
+
+    load_in(february, [dollar_sales("us", "600")])
+    for _ in 0..2 {
+      expect field(send("a", period(january, march)), "total.amount") == "1730.00"
+      months = expand(first, "total", by_month)
+      expect field(months, "total") == field(first, "total")
+      expect field(months, "parts") == field(first, "by_month.parts")
+      restart()
+    }
+  })
+}
+
+test "a company that's bought counts from then on, at each month's share" {
+  with_server(() => {
+    load_in(january, [ownership("hq", [])])
+    load_in(february, [ownership("hq", [("us", "hq", "60")])])
+    load_in(march, [usual_tree()])
+    for month in [january, february, march] {
+      load_in(month, [sales("hq", "100"), sales("us", "500")])
+    }
+
+    quarter = send("a", period(january, march))
+    expect field(quarter, "total.amount") == "1300.00"
+    expect field(quarter, "by_owner.parts.1.amount") == "300.00"
+    expect summary(expand(quarter, "total"))[1] == "company us [2,3] 1000.00"
+    expect field(quarter, "unused") == "\{\"count\":1,\"companies\":{entries([(january, "us")])}}"
+    expect fault(send("a", period(january, march, "us"))) == "unknown_company 2026-01"
+  })
+}
+
+test "a company that moves is under both parents, and its trade is removed at each month's" {
+  with_server(() => {
+    for (month, parent, share, sold) in [(january, "a", "50", "10"), (february, "b", "100", "20")] {
+      load_in(month, [
+        ownership("hq", [("a", "hq", "100"), ("b", "hq", "100"), ("c", parent, share)]),
+        figures("hq", "EUR", []),
+        figures("b", "EUR", []),
+        figures("a", "EUR", [trade("sales", "-100", "c", "c-1")]),
+        figures("c", "EUR", [trade("sales", "100", "a", "c-1"), line("sales", sold)]),
+      ])
+    }
+
+    reply = send("a", period(january, february))
+    expect field(reply, "total.amount") == "30.00" and disputes(reply) == []
+    expect field(reply, "by_owner.parts.1.amount") == "55.00"
+
+    groups = expand(reply, "total")
+    expect summary(groups)
+      == ["group a [1,2] -90.00", "group b [1,2] 120.00", "eliminations hq [1,2] 0.00"]
+    expect summary(expand(groups, "parts.0"))
+      == ["company a [1,2] -200.00", "company c [1] 110.00", "eliminations a [1,2] 0.00"]
+    expect summary(expand(groups, "parts.1")) == ["company c [2] 120.00"]
+
+    // c wasn't in a's group in February, so that part is empty, and still opens.
+    from_c = expand(expand(expand(groups, "parts.0"), "parts.2"), "parts.1", by_month)
+    expect summary(from_c) == ["eliminations c [1] -100.00", "eliminations c [2] 0.00"]
+    expect field(expand(from_c, "parts.1"), "parts") == "[]"
+  })
+}
+
+test "a period's lines and flags come 1,000 at a time, and any of its handles lists every flag" {
+  with_server(() => {
+    lines = List.filled_by(600, at => trade("sales", "1", "nobody", "inv {at}"))
+    for month in [january, february] {
+      load_in(month, [ownership("hq", []), figures("hq", "EUR", lines)])
+    }
+
+    reply = send("a", period(january, february))
+    expect (field(reply, "flagged.count"), field(reply, "flagged.next")) == ("1200", "1000")
+
+    company = expand(reply, "total")
+    expect field(expand(company, "parts.0"), "next") == "1000"
+    last_line = expand(expand(company, "parts.0", `,"offset":1000`), "parts.199")
+    expect field(last_line, "total.line") == "599"
+    expect field(last_line, "total.months") == `["2026-02"]`
+
+    rest = flags_of(last_line, 1_000)
+    expect field(rest, "flags.0.sides.0.total.trade.reference") == "inv 400"
+    expect field(rest, "flags.0.month") == february and not rest.contains(`"next"`)
+  })
+}
+
 test "a period is rounded once, and its months' rounding is shown" {
   with_server(() => {
     for month in [january, february, march] {
@@ -911,6 +1026,7 @@ test "a period has 1 to 24 months, and may cross into a new year" {
     expect fault(send("a", period("2027-01", "2026-12"))) == "invalid null"
     plain = send("a", report("hq"))
     expect not plain.contains("by_month") and not plain.contains("months")
+    expect field(expand(plain, "total", by_month), "error") == "invalid"
   })
 }
 

@@ -1,12 +1,13 @@
 // Turns a period's books into the replies that callers see.
 import big { Integer }
+import format
 import time { YearMonth }
 import ./money
 import ./named_places
 import ./names { Name }
 import ./period_flags { MonthFlag, PeriodFlags }
 import ./period_handles
-import ./period_totals { Explanation, PeriodTotal }
+import ./period_totals { Explanation, PeriodSplit, PeriodTotal }
 import ./periods { Period }
 import ./places { Entry }
 import ./replies { Flags, Kind, Parts, Reply, Report, ShownFlag, ShownTotal }
@@ -29,6 +30,43 @@ pub fn report(period: Period, unused: UnusedInPeriod) -> Reply {
       companies: unused.companies.map(each => :in_period(each)),
     },
   })
+}
+
+// The whole of a list that's sent a page at a time.
+pub type Listing =
+  | parts(Frozen<Period>, PeriodTotal, PeriodSplit, Explanation)
+  | flags(Frozen<Period>, PeriodFlags)
+
+pub fn list_parts(period: Frozen<Period>, total: PeriodTotal, split: PeriodSplit) -> Listing {
+  :parts(period, total, split, period_totals.explain(period, total, split))
+}
+
+pub fn list_flags(period: Frozen<Period>) -> Listing { :flags(period, PeriodFlags(period)) }
+
+pub fn Listing.page_at(self, offset: Size) -> Reply {
+  match self {
+    :parts(period, total, split, explanation) =>
+      expansion(period, total, split, explanation, offset)
+    :flags(period, found) => :flags(page_of_flags(period, found, offset))
+  }
+}
+
+fn expansion(
+  period: Period,
+  total: PeriodTotal,
+  split: PeriodSplit,
+  explanation: Explanation,
+  offset: Size,
+) -> Reply {
+  currency = period.question.currency
+  shown = show(period, total, explanation.amounts.total)
+  if split is :company and entry_of(period, total) is some((at, entry)) {
+    source = reports.source_of(period.books[at], entry)
+    return :source(replies.Sourced { currency, total: shown, source })
+  }
+
+  parts = page_of_parts(period, explanation, offset)
+  :parts(replies.Expanded { currency, total: shown, page: format.Flat(parts) })
 }
 
 fn page_of_parts(period: Period, explanation: Explanation, offset: Size) -> Parts {

@@ -10,7 +10,7 @@ import ./places { Entry }
 import ./rounding { Breakdown }
 import ./scales { Scales }
 import ./stakes { Owners }
-import ./totals { Total }
+import ./totals { Split, Total }
 
 // Says which of a period's months a total covers, by their positions.
 pub type Months = [Bool; max_months]
@@ -50,6 +50,16 @@ pub fn PeriodTotal.in_month(self, period: Period, at: Size) -> Total? {
 
 // The ways to open a period's total.
 pub type PeriodSplit = company | account | owner | month
+
+// The same way of opening a total from a report on one month, if there is one.
+pub fn PeriodSplit.for_a_month(self) -> Split? {
+  match self {
+    :company => :company
+    :account => :account
+    :owner => :owner
+    :month => none
+  }
+}
 
 // `amounts.parts` has the amount of each of `parts`.
 pub data Explanation { parts: List<PeriodTotal>, amounts: Breakdown }

@@ -5,6 +5,7 @@ import ./books { Books }
 import ./handles
 import ./money
 import ./names { Name }
+import ./period_reports
 import ./places { Entry }
 import ./replies { Flags, Kind, Parts, Reply, Report, ShownFlag, ShownSide, ShownTotal, Source }
 import ./rounding
@@ -31,7 +32,10 @@ pub fn report(books: Books, unused: Unused) -> Reply {
 }
 
 // The whole of a list that's sent a page at a time.
-pub type Listing = parts(Books, Total, Split, Explanation) | flags(Books, List<Flag>)
+pub type Listing =
+  | parts(Books, Total, Split, Explanation)
+  | flags(Books, List<Flag>)
+  | of_period(period_reports.Listing)
 
 pub fn list_parts(books: Books, total: Total, split: Split) -> Listing {
   :parts(books, total, split, totals.explain(books, total, split))
@@ -43,6 +47,7 @@ pub fn Listing.page_at(self, offset: Size) -> Reply {
   match self {
     :parts(books, total, split, explanation) => expansion(books, total, split, explanation, offset)
     :flags(books, flags) => :flags(page_of_flags(books, flags, offset))
+    :of_period(listing) => listing.page_at(offset)
   }
 }
 
@@ -168,7 +173,7 @@ fn amount_text(books: Books, amount: Integer) -> Text {
   rounding.decimal_text(amount, money.places(books.query.currency))
 }
 
-fn source_of(books: Books, entry: Entry) -> Source {
+pub fn source_of(books: Books, entry: Entry) -> Source {
   filing = books.filings[entry.company]
   line = filing.figures.lines[entry.line]
   currency = filing.figures.currency

@@ -6,10 +6,10 @@ import ./figures { Line }
 import ./money { Currency }
 import ./names { Name }
 import ./ownership { Holding }
+import ./period_totals { PeriodSplit }
 import ./periods { Question }
 import ./rates { Rate }
 import ./refusal
-import ./totals { Split }
 
 pub type RequestId = Text where 1 <= it.size <= 64
 
@@ -34,7 +34,7 @@ pub LoadFigures is Json { null_is_none = false }
 pub LoadTree is Json { null_is_none = false }
 pub LoadRates is Json { null_is_none = false }
 
-pub data Expand { handle: Text, by: Split = :company, offset: Size = 0 }
+pub data Expand { handle: Text, by: PeriodSplit = :company, offset: Size = 0 }
 pub data ListFlags { handle: Text, offset: Size = 0 }
 
 pub type Command =

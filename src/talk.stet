@@ -11,6 +11,7 @@ import ./bookmark { Bookmark, Subject }
 import ./books { Books }
 import ./handles
 import ./loading
+import ./period_handles
 import ./period_reports
 import ./periods { CompanyMonth, Question }
 import ./refusal { Refusal }
@@ -134,13 +135,25 @@ fn show_page(edit bookmark: Bookmark, subject: Subject, offset: Size) -> Reply {
 }
 
 fn make_listing(subject: Subject) -> Frozen<reports.Listing> {
+  saved = database.state()
   match subject {
-    :parts(handle, split) => {
-      (gathered, total) = handles.open(database.state(), handle)
+    :parts(handle, by) if period_handles.is_for_a_period(handle) => {
+      (period, total) = compute(() => period_handles.open(saved, handle))
+      compute(
+        () => Frozen.of(reports.Listing.of_period(period_reports.list_parts(period, total, by)))
+      )
+    }
+    :flags(handle) if period_handles.is_for_a_period(handle) => {
+      (period, _) = compute(() => period_handles.open(saved, handle))
+      compute(() => Frozen.of(reports.Listing.of_period(period_reports.list_flags(period))))
+    }
+    :parts(handle, by) => {
+      split = by.for_a_month() else fail refusal.invalid("only a period's handle opens by month")
+      (gathered, total) = handles.open(saved, handle)
       compute(() => Frozen.of(reports.list_parts(gathered, total, split)))
     }
     :flags(handle) => {
-      (gathered, _) = handles.open(database.state(), handle)
+      (gathered, _) = handles.open(saved, handle)
       compute(() => Frozen.of(reports.list_flags(gathered)))
     }
   }
