@@ -15,28 +15,38 @@ type Balance = booked(currency: Currency, units: i128) | mixed_currencies
 // `at` is the position of the flag's month.
 pub data MonthFlag { at: Size, flag: Flag }
 
-pub type PeriodFlags { pub readonly flags: List<MonthFlag>, balances: Map<Deal, Balance> }
+// `flags` may be only the first of them, and `count` is for them all.
+pub type PeriodFlags {
+  pub readonly count: Size,
+  pub readonly flags: List<MonthFlag>,
+  balances: Map<Deal, Balance>,
+}
 
-pub fn PeriodFlags.new(period: Period) -> PeriodFlags {
-  var flags = List<MonthFlag>(), balances = Map<Deal, Balance>()
+// Keeps the first `max_kept` flags, or all of them if that's none. A report shows only one page,
+// and would take twice as long if it kept a balance for every deal.
+pub fn PeriodFlags.new(period: Period, max_kept: Size? = none) -> PeriodFlags {
+  var found = PeriodFlags { count: 0, flags: [], balances: Map() }
   for at, books in period.books {
     for flag in take trades.flags(books) {
-      match flag {
-        :mismatch(one, other) => {
-          edit balance = balances.get_or_insert(deal_of(books, one), nothing_in(books, one))
-          balance.add(books, one)
-          balance.add(books, other)
+      is_kept = max_kept != found.flags.size
+      if flag is :mismatch(side, _) | :one_sided(side) {
+        deal = deal_of(books, side)
+        if is_kept and not found.balances.has(deal) {
+          found.balances[deal] = nothing_in(books, side)
         }
-        :one_sided(side) =>
-          balances.get_or_insert(deal_of(books, side), nothing_in(books, side)).add(books, side)
-        :unknown_partner(_) => {}
+
+        if edit found.balances.get(deal) is some(balance) {
+          balance.add(books, side)
+          if flag is :mismatch(_, other) { balance.add(books, other) }
+        }
       }
 
-      flags.push(MonthFlag { at, flag })
+      found.count += 1
+      if is_kept { found.flags.push(MonthFlag { at, flag }) }
     }
   }
 
-  PeriodFlags { flags, balances }
+  found
 }
 
 // Whether all of the flagged sides of this flag's trade are in one currency, and come to zero.

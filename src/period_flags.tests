@@ -15,7 +15,16 @@ fn cleared(months: [(List<Line>, (Currency, List<Line>)?)]) -> List<(Size, Bool)
 
   period = office.period(months.size)
   found = PeriodFlags(period)
-  found.flags.map(flag => (flag.at, found.clears(period, flag)))
+  answers = found.flags.map(flag => (flag.at, found.clears(period, flag)))
+
+  // A flag that isn't kept still counts toward those that are.
+  for max_kept in 0..=found.count {
+    first = PeriodFlags(period, max_kept)
+    expect first.count == answers.size
+    expect first.flags.map(flag => (flag.at, first.clears(period, flag))) == answers[..max_kept]
+  }
+
+  answers
 }
 
 fn sale(amount: money.Amount, reference: Reference = "inv") -> List<Line> {

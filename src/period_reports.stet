@@ -24,7 +24,7 @@ pub fn report(period: Period, unused: UnusedInPeriod) -> Reply {
     by_account: page_of_parts(period, period_totals.explain(period, group, :account), 0),
     by_owner: page_of_parts(period, period_totals.explain(period, group, :owner), 0),
     by_month: page_of_parts(period, by_month, 0),
-    flagged: page_of_flags(period, PeriodFlags(period), 0),
+    flagged: page_of_flags(period, PeriodFlags(period, reports.page_size), 0),
     unused: replies.ShownUnused {
       count: unused.count,
       companies: unused.companies.map(each => :in_period(each)),
@@ -76,9 +76,8 @@ fn page_of_parts(period: Period, explanation: Explanation, offset: Size) -> Part
 }
 
 fn page_of_flags(period: Period, found: PeriodFlags, offset: Size) -> Flags {
-  (shown, next) =
-    reports.page(found.flags.size, offset, at => show_flag(period, found, found.flags[at]))
-  Flags { count: found.flags.size, flags: shown, next }
+  (shown, next) = reports.page(found.count, offset, at => show_flag(period, found, found.flags[at]))
+  Flags { count: found.count, flags: shown, next }
 }
 
 fn show_flag(period: Period, found: PeriodFlags, flag: MonthFlag) -> ShownFlag {

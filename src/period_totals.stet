@@ -74,10 +74,14 @@ pub fn explain(period: Period, total: PeriodTotal, split: PeriodSplit) -> Explan
     :month => parts_by_month(period, common, total)
   }
 
-  Explanation {
-    parts: parts.map(part => part.total),
-    amounts: rounding.break_down(parts.map(part => part.exact), common.divisor),
+  // There may be millions of accounts, so the parts are moved and not copied.
+  var part_totals = List<PeriodTotal>(), exact_parts = List<Integer>()
+  for Part { total: part_total, exact } in take parts {
+    part_totals.push(part_total)
+    exact_parts.push(exact)
   }
+
+  Explanation { parts: part_totals, amounts: rounding.break_down(exact_parts, common.divisor) }
 }
 
 data Part { total: PeriodTotal, exact: Integer }
@@ -142,9 +146,12 @@ fn listing_order(period: Period, whole: NamedPlace, part: NamedPlace) -> (Int, S
 
 fn parts_by_account(period: Period, common: Scales, total: PeriodTotal) -> List<Part> {
   sums = sum_by(period, common, total, (_, _, account) => copy account)
-  sums
-    .map((account, exact) => Part { total: PeriodTotal { ..total, account }, exact })
-    .sorted_by(part => part.total.account else "")
+  var parts = List<Part>()
+  for (account, exact) in take sums.into_list().sorted_by(sum => sum.0[..]) {
+    parts.push(Part { total: PeriodTotal { ..total, account }, exact })
+  }
+
+  parts
 }
 
 fn parts_by_owner(period: Period, common: Scales, total: PeriodTotal) -> List<Part> {

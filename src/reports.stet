@@ -14,7 +14,7 @@ import ./totals { Explanation, result_of_group, Split, Total }
 import ./trades { Flag, Side }
 import ./unused { Unused }
 
-const page_size = 1_000
+pub const page_size = 1_000
 
 pub fn report(books: Books, unused: Unused) -> Reply {
   by_account = totals.explain(books, result_of_group, :account)
