@@ -146,6 +146,11 @@ fn Model.disputed_sides(self) -> Set<(Text, Trade)> {
 
 pub fn random_model(scale: Scale, edit rng: random.Rng) -> Model {
   names = List.filled_by(1 + rng.below(scale.firms), at => if at == 0 { "hq" } else { "c{at}" })
+  random_model_of(names, scale, edit rng)
+}
+
+// The first of `names` is at the top, and each of the others is under an earlier one.
+pub fn random_model_of(names: [Text], scale: Scale, edit rng: random.Rng) -> Model {
   var firms = Map<Text, Firm>()
   reach = [2, 6, names.size][rng.below(3)]  // A parent is this near, so some trees are deep.
   for at, name in names {
