@@ -1062,6 +1062,52 @@ test "an invoice that arrives a month late is flagged in both months, and clears
   })
 }
 
+test "a period that races with corrections sees all of its months as they stood at one moment" {
+  with_server(() => {
+    for month in [january, february, march] {
+      load_in(month, [ownership("hq", []), sales("hq", "0")])
+    }
+
+    // The middle month is corrected first, so no order of reading could pass by luck.
+    corrections = [(february, "1"), (march, "10"), (january, "100")].map(
+      ((month, amount)) => with_id("1", in_month(month, sales("hq", amount)))
+    )
+    sent = [corrections.join("")] + List.filled(2, with_id("1", period(january, march)))
+    heard =
+      simulate(only: [], () => tasks.map_index(3, i => exchange(["loader", "a", "b"][i], sent[i])))
+
+    for reply in heard[1..] {
+      expect field(reply, "total.amount") is "0.00" | "1.00" | "11.00" | "111.00"
+      months = expand(reply, "total", by_month)
+      expect field(months, "total") == field(reply, "total")
+      expect field(months, "parts") == field(reply, "by_month.parts")
+    }
+  })
+}
+
+test "no period is left waiting when its months' last loads arrive at the same moment" {
+  with_server(() => {
+    load_in(january, [ownership("hq", [])])
+    load_in(february, [usual_tree(), sales("hq", "2")])
+    for i in 0..4 { connect("caller-{i}") }
+    simulate(only: [], () => {
+      asked = period(january, february)
+      sent = [
+        asked,
+        in_month(january, sales("hq", "1")),
+        asked,
+        in_month(february, ownership("hq", [])),
+      ]
+      heard = tasks.map_index(4, i => send("caller-{i}", sent[i]))
+      for i in [0, 2] {
+        answers = "{heard[i]}\n{exchange("caller-{i}", "")}".trim().lines()
+        expect answers.count(reply => field(reply, "type") == "report") == 1
+        expect field(answers[answers.size - 1], "total.amount") == "3.00"
+      }
+    })
+  })
+}
+
 // ## Any order of requests
 // A plain model says what each connection should hear after each step. It tries every waiting
 // report again after every load, and keeps a copy of what each handle first opened to.
@@ -1120,6 +1166,7 @@ data Question { id: Int, caller: Caller, firm: Firm }
 
 // `revisions` is keyed by "tree", "rates" or a company's name.
 data Ledger {
+  month: Text = "2026-12",
   shape: Shape? = none,
   market: Market? = none,
   filed: Map<Firm, Sales> = Map(),
@@ -1185,8 +1232,8 @@ fn Ledger.load(edit self, name: Str, is_new: Bool, aim: Aim, request: Str) -> Bo
     :first_load => 0
   }
 
-  reply =
-    send("loader", if named is some(number) { replacing("{number}", request) } else { request })
+  sent = if named is some(number) { replacing("{number}", request) } else { request }
+  reply = send("loader", in_month(@month, sent))
   if is_new and named is not none and named != latest {
     expect outcome(reply) == "conflict {latest}"
     return false
@@ -1283,6 +1330,81 @@ test "in any order of loads, corrections and reports, each is answered once, as 
         for reply in heard {
           if field(reply, "type") == "report" { opened.push((reply, drill_down(reply))) }
         }
+      }
+    }
+
+    for (reply, parts) in opened { expect drill_down(reply) == parts }
+  })
+}
+
+// What a period would be told now, in the form of `period_gist`, given what each month would be.
+fn period_answer(ledgers: [Ledger], head: Firm) -> Text {
+  answers = ledgers.map(
+    ledger => (copy ledger.month, ledger.answer(head).split(' ').map(word => Text(word)))
+  )
+  for (month, words) in answers {
+    if words[1] is "no_ownership" | "unknown_company" { return "error {words[1]} {month}" }
+  }
+
+  missing = entries_in(answers, "waiting", 1)
+  if not missing.is_empty() { return "waiting {json.encode(missing)}" }
+  for (month, words) in answers {
+    if words[0] == "error" { return "error {words[1]} {month}" }
+  }
+
+  euros = answers.sum(((_, words)) => words[1].trim_suffix(".00").to_int() else panic("not whole"))
+  unused = entries_in(answers, "report", 3)
+  "report {euros}.00 {unused.size} {json.encode(unused)}"
+}
+
+data MonthEntry is json.Json { month: Text, company: Text }
+
+// The names that the months' answers of one kind list in their word number `at`.
+fn entries_in(answers: [(Text, List<Text>)], kind: Str, at: Size) -> List<MonthEntry> {
+  answers.filter(((_, words)) => words[0] == kind).flat_map(((month, words)) => {
+    json.decode<List<Text>>(words[at]).sorted().map(company => MonthEntry { month, company })
+  })
+}
+
+fn period_gist(reply: Str) -> Text {
+  if field(reply, "type") == "error" {
+    "{gist(reply)} {field(reply, "month")}"
+  } else {
+    gist(reply)
+  }
+}
+
+test "in any order of loads for any of its months, a period is answered once, as soon as it can be" (
+  seed: u64,
+) {
+  set_time_limit(120s)
+  with_server(() => {
+    var rng = random.new(seed), opened = List<(Text, List<Text>)>()
+    var ledgers = [january, february, march].map(month => Ledger { month })
+    var waiting = List<(Int, Firm, Size, Size)>()
+    for id in 0..72 {
+      step = if id is 1 | 3 | 5 { Step.own(:regional) } else { random_step(edit rng) }
+      at = if id is 1 | 3 | 5 { id / 2 } else { rng.below(3) }
+      ledgers[at].take_step(step, :unsaid)
+      if step is :lose_power | :hang_up(:a) { waiting.clear() }
+
+      var request = "", expected = List<Text>()
+      if step is :ask(_, firm) {
+        last = at + rng.below(3 - at)
+        request = with_id("{id}", period(ledgers[at].month, ledgers[last].month, firm.name))
+        waiting.push((id, firm, at, last))
+      }
+
+      for (asked, firm, first, last) in waiting.split_off(0) {
+        answer = period_answer(ledgers[first..=last], firm)
+        if asked == id or not answer.starts_with("waiting") { expected.push("{asked} {answer}") }
+        if answer.starts_with("waiting") { waiting.push((asked, firm, first, last)) }
+      }
+
+      heard = write_bytes("a", request, 1s).bytes().utf8_lossy().lines().map(reply => Text(reply))
+      expect heard.map(reply => period_gist(reply)).sorted() == expected.sorted()
+      for reply in heard {
+        if field(reply, "type") == "report" { opened.push((reply, drill_down(reply))) }
       }
     }
 
