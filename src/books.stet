@@ -45,7 +45,12 @@ pub fn gather(state: State, query: Query, as_of: Stamp? = none) -> Gathered {
   }
 
   // Otherwise it's only refused for lack of a tree or a rate.
-  claim if group is none { fails }
+  claim if group is none {
+    fails Refusal { error: :no_ownership | :unknown_company, .. }
+  } else {
+    succeeds or fails Refusal { error: :missing_rate, .. }
+  }
+
   claim if group is some(tree) and has_rates(state, query, tree, as_of) { succeeds }
 
   // **Sources.** The books hold the right loads, and their stamp is that of the latest of them.
@@ -169,18 +174,28 @@ pub proof fn books_repeat(before: State, after: State, query: Query, made: Books
 
   claim gather(after, query, made.stamp) is :ready(again) and identical(again, made)
 
-  state.reads_repeat(before, after, query.month, made.stamp)
-
-  prove identical(made.rates_used(after, made.stamp), made.rates_used(before, none))
-  prove made.are_from(after, made.stamp)
-  prove missing_from(after, query.month, made.tree, made.stamp).size == 0
-  prove has_rates(after, query, made.tree, made.stamp)
+  loads_stay_the_latest(before, after, made, made.stamp)
   if gather(after, query, made.stamp) is :ready(again) {
     same_loads_give_same_books(after, made.stamp, again, made)
   }
 }
 
-proof fn same_loads_give_same_books(state: State, as_of: Stamp, one: Books, other: Books) {
+// `limit` is the books' own stamp, or a later one that had been reached by then, as a period's has.
+pub proof fn loads_stay_the_latest(before: State, after: State, made: Books, limit: Stamp) {
+  require before.is_valid() and after.is_valid() and after.agrees_through(before, limit)
+  require made.are_from(before, none) and made.has_stamp_from(before, none) and made.stamp <= limit
+
+  claim made.are_from(after, limit) and made.has_stamp_from(after, limit)
+  claim missing_from(after, made.query.month, made.tree, limit).size == 0
+  claim has_rates(after, made.query, made.tree, limit)
+
+  state.reads_repeat(before, after, made.query.month, limit)
+
+  prove identical(made.rates_used(after, limit), made.rates_used(before, none))
+  prove made.are_from(after, limit)
+}
+
+pub proof fn same_loads_give_same_books(state: State, as_of: Stamp, one: Books, other: Books) {
   require one.query == other.query
   require one.are_from(state, as_of) and one.has_stamp_from(state, as_of)
   require other.are_from(state, as_of) and other.has_stamp_from(state, as_of)

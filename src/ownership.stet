@@ -165,6 +165,7 @@ spec fn are_sorted_from(subsidiaries: Map<Name, List<(Name, Share)>>, holdings: 
 pub fn Tree.headed_by(self, head: Name) -> Tree? {
   claim (result is not none) == @has(head)
   claim if result is some(group) and @has_distinct_names() { group.has_distinct_names() }
+  claim if result is some(group) { group.members[0].name == head }
 
   // **Subgroups.** It has just the companies under the head, in their order, and each keeps its
   // parent and its share.

@@ -48,6 +48,22 @@ fn find(state: State, handle: Str) -> (Frozen<Period>, PeriodTotal)? {
   (found, total)
 }
 
+// **Handles.** The question and the stamp in a period's handles lead back to just the books that it
+// was made from, after any number of later loads for any month.
+pub proof fn a_handle_keeps_its_period(
+  before: State,
+  after: State,
+  question: Question,
+  made: Frozen<Period>,
+) {
+  require before.is_valid() and after.is_valid() and after.agrees_through(before, made.stamp)
+  require periods.gather(before, question) returns :ready(first) and identical(first, made)
+
+  claim identical(period_at(after, made.question, made.stamp), some(made))
+
+  periods.a_period_repeats(before, after, made)
+}
+
 fn period_at(state: State, question: Question, stamp: Stamp) -> Frozen<Period>? {
   gathered = periods.gather(state, question, stamp) catch Refusal(_) { return none }
   :ready(found) = gathered else return none

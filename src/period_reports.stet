@@ -3,7 +3,6 @@ import big { Integer }
 import format
 import time { YearMonth }
 import ./money
-import ./named_places
 import ./names { Name }
 import ./period_flags { MonthFlag, PeriodFlags }
 import ./period_handles
@@ -70,6 +69,18 @@ fn expansion(
 }
 
 fn page_of_parts(period: Period, explanation: Explanation, offset: Size) -> Parts {
+  // Each part is sent with its own amount and its own handle.
+  claim every at, shown in result.parts {
+    offset + at < explanation.parts.size
+      and shown.amount == amount_text(period, explanation.amounts.parts[offset + at])
+      and shown.handle == period_handles.write(period, explanation.parts[offset + at])
+  }
+
+  claim result.parts.size == max(min(explanation.parts.size - offset, 1_000), 0)
+  claim result.next
+    == if offset + 1_000 < explanation.parts.size { some(offset + 1_000) } else { none }
+  claim result.rounding == amount_text(period, explanation.amounts.rounding)
+
   Explanation { parts, amounts } = explanation
   (shown, next) = reports.page(parts.size, offset, at => show(period, parts[at], amounts.parts[at]))
   Parts { parts: shown, rounding: amount_text(period, amounts.rounding), next }
@@ -83,12 +94,13 @@ fn page_of_flags(period: Period, found: PeriodFlags, offset: Size) -> Flags {
 fn show_flag(period: Period, found: PeriodFlags, flag: MonthFlag) -> ShownFlag {
   books = period.books[flag.at]
   shown = reports.show_flag(books, flag.flag, (side, amount) => {
-    place = named_places.name_of(books, side.place)
-    show(
-      period,
-      PeriodTotal { place, months: period_totals.only_month(flag.at), trade: side.trade },
-      amount,
-    )
+    total = PeriodTotal {
+      place: :company(books.name(side.company)),
+      months: period_totals.only_month(flag.at),
+      trade: side.trade,
+    }
+
+    show(period, total, amount)
   })
 
   ShownFlag { ..shown, month: books.query.month, clears: found.clears(period, flag) }

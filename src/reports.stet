@@ -101,7 +101,9 @@ fn page_of_parts(books: Books, explanation: Explanation, offset: Size) -> Parts 
 
 fn page_of_flags(books: Books, flags: [Flag], offset: Size) -> Flags {
   (shown, next) = page(flags.size, offset, at => {
-    show_flag(books, flags[at], (total, amount) => show(books, total, amount))
+    show_flag(books, flags[at], (side, amount) => {
+      show(books, Total { place: :company(side.company), trade: side.trade }, amount)
+    })
   })
 
   Flags { count: flags.size, flags: shown, next }
@@ -110,7 +112,7 @@ fn page_of_flags(books: Books, flags: [Flag], offset: Size) -> Flags {
 pub fn show_flag(
   books: Books,
   flag: Flag,
-  show_total: fn(Total, Integer) -> ShownTotal,
+  show_total: fn(Side, Integer) -> ShownTotal,
 ) -> ShownFlag {
   (reason, sides): (trades.Reason, List<Side>) = match flag {
     :mismatch(one, other) => (:mismatch, [one, other])
@@ -122,10 +124,10 @@ pub fn show_flag(
   ShownFlag {
     reason,
     difference: amount_text(books, amounts.total),
-    sides: List.filled_by(sides.size, at => {
-      total = Total { place: :company(sides[at].company), trade: sides[at].trade }
-      show_side(books, sides[at], show_total(total, amounts.parts[at]))
-    }),
+    sides: List.filled_by(
+      sides.size,
+      at => show_side(books, sides[at], show_total(sides[at], amounts.parts[at])),
+    ),
     rounding: amount_text(books, amounts.rounding),
   }
 }

@@ -76,8 +76,18 @@ pub fn WaitingRoom.take_unblocked(edit self, state: State) -> List<Waiter> {
 // The stamp of the latest tree that was loaded for any of the months. Replacing any of them changes
 // it.
 fn newest_tree(state: State, question: Question) -> Stamp {
+  claim is_newest_tree(state, question, result)
+
+  months = question.months()
   var newest: Stamp = ""
-  for month in question.months() {
+  for done, month in months {
+    invariant every at in 0..done {
+      if state.latest_tree(months[at], none) is some(tree) { tree.stamp <= newest }
+    }
+
+    invariant newest == ""
+      or any at in 0..done { state.latest_tree(months[at], none)?.stamp == newest }
+
     if state.tree_of(month) is some(tree) and tree.stamp > newest { newest = tree.stamp }
   }
 
@@ -87,8 +97,15 @@ fn newest_tree(state: State, question: Question) -> Stamp {
 // Each waiter's newest tree, by its first and last months. This runs after every load, and
 // thousands of waiters may share the same 24 months, so those are only looked up once.
 fn newest_trees(state: State, waiters: [Waiter]) -> Map<(YearMonth, YearMonth), Stamp> {
+  claim every waiter in waiters { has_newest_tree(result, state, waiter.question) }
+
   var trees = Map<(YearMonth, YearMonth), Stamp>()
-  for Waiter { question, .. } in waiters {
+  for done, Waiter { question, .. } in waiters {
+    invariant every waiter in waiters[..done] { trees.has(waiter.question.ends()) }
+    invariant every asked: Question {
+      if trees.has(asked.ends()) { has_newest_tree(trees, state, asked) }
+    }
+
     if not trees.has(question.ends()) { trees[question.ends()] = newest_tree(state, question) }
   }
 
@@ -96,6 +113,8 @@ fn newest_trees(state: State, waiters: [Waiter]) -> Map<(YearMonth, YearMonth), 
 }
 
 fn Waiter.is_blocked(self, state: State, trees: Map<(YearMonth, YearMonth), Stamp>) -> Bool {
+  claim if has_newest_tree(trees, state, @question) { result == @stays_blocked(state) }
+
   state.figures_of(@blocker.month, @blocker.company) is none and trees[@question.ends()] == @tree
 }
 
@@ -104,20 +123,28 @@ spec fn Waiter.stays_blocked(self, state: State) -> Bool {
     and is_newest_tree(state, @question, @tree)
 }
 
-// Whether each month has a tree, and `stamp` is that of the latest of them.
+// Whether `stamp` is that of the latest tree for any of the months, or is empty if they have none.
 spec fn is_newest_tree(state: State, question: Question, stamp: Stamp) -> Bool {
-  (every month in question.months() {
-    state.latest_tree(month, none) is some(tree) and tree.stamp <= stamp
-  }) and any month in question.months() { state.latest_tree(month, none)?.stamp == stamp }
+  (every month: YearMonth {
+    if question.covers(month) and state.latest_tree(month, none) is some(tree) {
+      tree.stamp <= stamp
+    }
+  })
+    and (stamp == "" or any month: YearMonth {
+      question.covers(month) and state.latest_tree(month, none)?.stamp == stamp
+    })
+}
+
+spec fn has_newest_tree(
+  trees: Map<(YearMonth, YearMonth), Stamp>,
+  state: State,
+  question: Question,
+) -> Bool {
+  trees.get(question.ends()) is some(stamp) and is_newest_tree(state, question, stamp)
 }
 
 spec fn is_waiting_for(state: State, question: Question, blocker: CompanyMonth) -> Bool {
-  (every month in question.months() {
-    books.group_for(state, question.about(month), none) is not none
-  })
-    and question.months().has(blocker.month)
-    and books.group_for(state, question.about(blocker.month), none) is some(group)
-    and books.missing_from(state, blocker.month, group, none).has(blocker.company)
+  question.has_groups(state, none) and question.lacks(state, blocker, none)
 }
 
 // Whether the blocker is one of the report's companies, in the latest trees.
@@ -136,4 +163,13 @@ pub proof fn a_blocked_report_must_wait(waiter: Waiter, asked: State, now: State
   }
 
   claim periods.gather(now, waiter.question) is :missing(missing) and missing.has(waiter.blocker)
+
+  prove every month: YearMonth {
+    if waiter.question.covers(month) {
+      identical(now.latest_tree(month, none), asked.latest_tree(month, none))
+    }
+  }
+
+  prove waiter.question.has_groups(now, none)
+  prove waiter.question.lacks(now, waiter.blocker, none)
 }

@@ -16,7 +16,7 @@ spec fn sum_with_key<K: Key>(
   })
 }
 
-spec fn has_key<K: Key>(
+pub spec fn has_key<K: Key>(
   books: Books,
   total: Total,
   key_of: fn(Entry, Name) -> K,
@@ -39,7 +39,7 @@ spec fn are_parts_of(parts: [Part], books: Books, group_stakes: Stakes, total: T
     }
 }
 
-spec fn sum_at<K: Key>(sums: Map<K, Integer>, key: K) -> Int {
+pub spec fn sum_at<K: Key>(sums: Map<K, Integer>, key: K) -> Int {
   if sums.get(key) is some(sum) { sum.value() } else { 0 }
 }
 
