@@ -192,7 +192,6 @@ pub proof fn loads_stay_the_latest(before: State, after: State, made: Books, lim
   state.reads_repeat(before, after, made.query.month, limit)
 
   prove identical(made.rates_used(after, limit), made.rates_used(before, none))
-  prove made.are_from(after, limit)
 }
 
 pub proof fn same_loads_give_same_books(state: State, as_of: Stamp, one: Books, other: Books) {

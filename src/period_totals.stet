@@ -93,9 +93,6 @@ pub fn explain(period: Period, total: PeriodTotal, split: PeriodSplit) -> Explan
   }
 
   prove exact_parts.sum(exact => exact.value()) == exact_sum(period, common, total)
-  prove if period.is_valid() {
-    all_parts.sum(part => exact_sum(period, common, part.total)) == exact_sum(period, common, total)
-  }
 
   Explanation { parts: part_totals, amounts: rounding.break_down(exact_parts, common.divisor) }
 }
@@ -269,9 +266,6 @@ fn sum_by<K: Key + Copy + Owned>(
   var sums = Map<K, Integer>()
   for at, month_books in period.books {
     invariant sums.values().sum(sum => sum.value()) == sum_before(period, common, total, at)
-    invariant every key: K {
-      if sums.has(key) { is_used(period, total, key_of, key) }
-    }
 
     invariant every key: K, part: PeriodTotal {
       if is_part_for(period, total, key_of, key, part) {
@@ -300,8 +294,6 @@ fn sum_by<K: Key + Copy + Owned>(
       prove every entry in places.all_entries(month_books) {
         part.counts(period, at, entry) == has_key(period, total, key_of, key, at, entry)
       }
-
-      cases part.in_month(period, at) is none
     }
 
     add_scaled(edit sums, month_sums, scale.factor)
@@ -346,8 +338,6 @@ pub proof fn a_period_is_the_sum_of_its_months(
   claim exact_sum(period, common, whole)
     == range_list(0, period.books.size).sum(at => scaled_sum(period, common, monthly, at))
 
-  prove every each in period.books { each.tree.members[0].name == period.question.company }
-  prove every at in 0..period.books.size { whole.in_month(period, at) == monthly }
   months_add_up(period, common, whole, monthly, period.books.size)
 }
 

@@ -36,11 +36,7 @@ pub fn Scales.new(period: Period) -> Scales {
       and divisors[at].value() > 0
   }
 
-  for own in divisors {
-    invariant divisor.value() > 0
-
-    divisor = least_common_multiple(divisor, own)
-  }
+  for own in divisors { divisor = least_common_multiple(divisor, own) }
 
   months = List.filled_by(divisors.size, at => MonthScale {
     stakes: month_stakes[at],

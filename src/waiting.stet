@@ -85,9 +85,6 @@ fn newest_tree(state: State, question: Question) -> Stamp {
       if state.latest_tree(months[at], none) is some(tree) { tree.stamp <= newest }
     }
 
-    invariant newest == ""
-      or any at in 0..done { state.latest_tree(months[at], none)?.stamp == newest }
-
     if state.tree_of(month) is some(tree) and tree.stamp > newest { newest = tree.stamp }
   }
 

@@ -65,7 +65,6 @@ proof fn skip_month<K: Key>(
       month_sum(period, common, part, at) == 0
     }
   } by {
-    prove every entry in places.all_entries(period.books[at]) { not part.counts(period, at, entry) }
     nothing_sums_to_zero(period, common, part, at)
   }
 }
