@@ -148,7 +148,7 @@ fn make_listing(subject: Subject) -> Frozen<reports.Listing> {
       compute(() => Frozen.of(reports.Listing.of_period(period_reports.list_flags(period))))
     }
     :parts(handle, by) => {
-      split = by.for_a_month() else fail refusal.invalid("only a period's handle opens by month")
+      split = by.for_a_month() else fail refusal.invalid(`"by": must be company, account or owner`)
       (gathered, total) = handles.open(saved, handle)
       compute(() => Frozen.of(reports.list_parts(gathered, total, split)))
     }

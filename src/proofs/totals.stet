@@ -16,7 +16,7 @@ spec fn sum_with_key<K: Key>(
   })
 }
 
-pub spec fn has_key<K: Key>(
+spec fn has_key<K: Key>(
   books: Books,
   total: Total,
   key_of: fn(Entry, Name) -> K,
