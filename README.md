@@ -1,5 +1,5 @@
 # Group results with drilldown
-A reporting server that combines subsidiaries' monthly figures across currencies and ownership. It removes internal trade at the lowest shared parent, separates outside owners' shares, and flags trades whose two sides disagree. Every total comes with a handle that opens it up, down to the lines as they were loaded. A handle keeps working after corrections and restarts.
+A reporting server that combines subsidiaries' monthly figures across currencies and ownership. It removes internal trade at the lowest shared parent, separates outside owners' shares, and flags trades whose two sides disagree. A report covers one month, or a period such as a quarter or a year. Every total comes with a handle that opens it up, down to the lines as they were loaded. A handle keeps working after corrections and restarts.
 
 ## Running it
     stet build
@@ -37,8 +37,8 @@ Each request and each reply is one line of JSON over TCP. A request has an `op`,
 | `ownership` | `month`, `companies`: a list of `company`, `parent` and `share` (a percentage). The one at the top has only `company`. | `loaded` |
 | `rates` | `month`, `rates`: what one unit of each currency is worth in some common one | `loaded` |
 | `figures` | `month`, `company`, `currency`, `lines`: a list of `account`, `amount` and optionally `trade` | `loaded` |
-| `report` | `month`, `company`, `currency` | `report`, perhaps after `waiting` |
-| `expand` | `handle`, and optionally `by` (`company`, `account` or `owner`) and `offset` | `parts` or `source` |
+| `report` | `month`, `company`, `currency`, and optionally `through` | `report`, perhaps after `waiting` |
+| `expand` | `handle`, and optionally `by` (`company`, `account`, `owner`, or for a period `month`) and `offset` | `parts` or `source` |
 | `flags` | `handle` (any from the report), and optionally `offset` | `flags` |
 
 **Loads** can come in any order, but a report is refused if a rate is missing when its figures are in, even if it was waiting. Each load replaces the whole of the month's tree, its rates, or that company's figures, and `loaded` gives the `revision` once it's on disk. Income is positive and costs are negative. Send numbers as text or as JSON numbers. An internal line's `trade` has the other company as `partner`, and a `reference` that both sides use.
@@ -46,6 +46,8 @@ Each request and each reply is one line of JSON over TCP. A request has an `op`,
 One reference between two companies is one trade, since the input can't tell a credit note from a sale the other way. If sales in both directions share a reference, errors in them can cancel with no flag. So start each reference with the seller's name, as in `hq-1001`.
 
 Any load may have `replaces`: the revision that you mean to replace, or 0 for none. If that isn't the latest, the load is refused with `conflict`, the error has the latest `revision` (0 for none), and nothing changes. A good load that repeats the latest one is confirmed with that revision, whichever it names, so trying again is safe. A bad load is `invalid` whatever it replaces, and so is a `replaces` that isn't a whole number from 0 up. Without `replaces` the last to arrive wins, so an old load that's sent again can undo a correction.
+
+**After a restore from a backup,** the revision numbers of the loads that were lost are given out again, and `replaces` names whichever revision has that number now. So a sender that remembers a lost revision 2 can replace someone else's revision 2 with no `conflict`. Tell senders of a restore, so that they check what's there before they replace it.
 
 Figures are accepted for any name, since their tree may come later. But if the month has a tree that lacks the company, `loaded` has `"warning":"not_in_tree"`.
 
@@ -66,11 +68,22 @@ Every report also has `unused`: the companies that aren't anywhere in the month'
 
 **A flag** has the trade's `sides`, each with what was `booked` and a total to open, and their `difference`. Its `reason` is `mismatch`, `one_sided` if the partner has no such trade and the side doesn't come to exactly zero, or `unknown_partner`, whatever the amount, if the partner isn't in the month's tree.
 
+**A period** runs from a report's `month` through its `through`, and has 1 to 24 months. Anything else is `invalid`. Each month counts by its own tree, rates and figures, as they all stood at one moment. So a company that's bought, sold or moved counts only while it's in the group, at each month's share. Every total is rounded once from its exact value, so it may differ from the sum of the monthly reports. A period's replies differ from a month's in these ways:
+
+- The report also has `by_month`, and every total has `months`, the list of those that it covers. Expanding by `month` gives a part for each of them, even an empty one.
+- A part keeps its total's `months`, but a month's part, a line or an elimination has just its own. A subsidiary has those in which it was directly under that parent, so one that moved is under both. It's a `group` if it had subsidiaries in any of them, and otherwise a `company`.
+- Companies come in byte order, except that a group's own company is first and its eliminations are last. Lines and eliminations come by month, and then by number.
+- It's refused at once if any month has no tree, or a tree without the company. Otherwise it waits for every month's figures, as one waiting report, and only then can be refused for a missing rate. These errors have the earliest `month` at fault.
+- Each entry of `missing` and of `unused.companies` is like `{"month":"2026-01","company":"us"}`, in order of month and then of name. `unused` lists the first 1,000 entries, and counts them all.
+- Its flags are those of each month in turn, each with its `month` and `clears`. That's true if all of the trade's `mismatch` and `one_sided` sides in the period were booked in one currency, and together come to exactly zero, as when an invoice arrives a month late. **A trade booked in two currencies never clears,** and nor does an `unknown_partner`.
+
 **An `error`** has a `message`, and one of the codes that src/refusal.stet explains. The connection is closed after `denied`, and after a line that's too long or has no id.
 
 **Limits.** A tree has up to 2,000 companies on 50 levels, a company 10,000 lines a month, and a connection 5,000 waiting reports. A request takes up to 4 MiB. A name is up to 40 letters, digits, `.`, `-` or `_`. A line's amount is at most 10¹⁴ either way, a rate is at most 10⁶ with 12 places, and a share has 4 places.
 
 Every revision is kept for good, in memory as well as on disk, and loads get `not_saved` once either is nearly full. A request that doesn't fit in the memory that's left resets its connection. A report on a million lines took 0.4 s. On 20 million it took 6 s and the server used 3 GB, or 18 s and 9 GB with ten million different accounts. A connection's first report on a month after any load also looks at each name that has sent figures for it, which took 1.5 s for a million names.
+
+A period takes about a quarter longer than its months' reports together, and needs the memory for all of them at once. On 24 months with 19 million lines in all it took 7 s and the server used 5 GB, while other callers waited 5 ms at most. If every line has an account of its own, it takes half as long again as the months do.
 
 ## What's proved
 The proofs are about the calls that return, so they don't rule out a panic, which would close one connection. Reading a request and handing it to the proved functions is only tested. The proofs take the store's library and the big numbers at their word. They rely on saved trees having no repeated name, and saved figures having whole units and no trade with their own company. Every change is proved to keep that true, but it isn't checked when data is read back from disk.
@@ -112,12 +125,20 @@ The proofs are about the calls that return, so they don't rule out a panic, whic
 - A load that changes anything changes the count that waiting reports watch. When they're looked at, each either stays or is handed back once to be tried again, and one that stays couldn't have been answered.
 - That a connection wakes up, looks at them and sends the answers is only tested.
 
+**Periods** (periods.stet, scales.stet, named_places.stet, period_totals.stet, period_reports.stet, period_handles.stet)
+- A period has each of its months once, each with the books that a report on it alone would have, all from one state of the store.
+- Before rounding, its result is the sum of those months' results, for any account and any kind of owner. That the months' common divisor is a multiple of each one's is checked on every call.
+- Each total and each part is rounded once from its exact value. However the tree changes, the parts make up the whole total before rounding, and opening a part in any way gives the amount that was shown for it. The pages have every part once.
+- Its stamp leads back to just the same books for every month after any number of later loads, given the store's promise about stamps.
+- It's refused at once if any month lacks a tree or the company. Otherwise it's missing exactly the figures that haven't come, and with none missing it's ready, unless a month lacks a rate that it needs. One that stays waiting couldn't have been answered or refused.
+- The rest is only tested: each part's `kind` and `months`, the order of every list, the `month` in an error, `unused`, the flags with `clears`, and writing and reading handles.
+
 ## What's only tested
-- **Replies, from end to end.** Totals, flags and sources are compared with a plain model on random groups, whose trees, figures and rates are loaded in any order and later replaced. That covers every total in reach for up to 5 companies, and one random way down for up to 40.
-- **Orders of requests.** Random runs of loads, corrections, reports, hang-ups and power failures are compared with a model of who should hear what, and when, including conflicts, warnings and unused figures. Other tests have callers act at the same moment.
+- **Replies, from end to end.** Totals, flags and sources are compared with a plain model on random groups, whose trees, figures and rates are loaded in any order and later replaced. That covers every total in reach for up to 5 companies, and one random way down for up to 40. Periods are compared in the same ways, with a new tree each month: every total in reach for up to 3 months, and one way down for 24.
+- **Orders of requests.** Random runs of loads, corrections, reports, hang-ups and power failures are compared with a model of who should hear what, and when, including conflicts, warnings and unused figures, for months and for periods. Other tests have callers act at the same moment.
 - **That a confirmed load is never lost,** and that handles survive crashes and power failures. These run on a simulated network and disk, as do signing in and the wire format.
 - **Each currency's number of places,** which comes from the library.
-- **Sizes, memory and time,** by the scripts in test/, which run the built server. They send the largest tree, figures and number of waiting reports, and restart it with its memory full. They also check that waiting reports don't hold up other callers, that a list's later pages are quick, and that reports still come when unused figures fill the memory.
+- **Sizes, memory and time,** by the scripts in test/, which run the built server. They send the largest tree, figures and number of waiting reports, and restart it with its memory full. They also check that waiting reports don't hold up other callers, that a list's later pages are quick, and that reports still come when unused figures fill the memory. One runs 24 months of the largest tree, and checks that the period takes less than twice as long as its months and that others are answered meanwhile.
 
 ## The code
-main.stet starts the server, and talk.stet runs each connection, with requests.stet, replies.stet, waiting.stet and bookmark.stet. loading.stet saves figures, rates and trees in state.stet. books.stet gathers what a report needs, unused.stet finds the figures that it leaves out, totals.stet adds it up, and reports.stet shows it, with handles from handles.stet. src/proofs/ has the steps behind the proof of the sums, and proofs/found/ has the proofs that took a long search.
+main.stet starts the server, and talk.stet runs each connection, with requests.stet, replies.stet, waiting.stet and bookmark.stet. loading.stet saves figures, rates and trees in state.stet. books.stet gathers what a report needs, unused.stet finds the figures that it leaves out, totals.stet adds it up, and reports.stet shows it, with handles from handles.stet. For a period, periods.stet gathers each month's books, period_totals.stet adds them up with scales.stet and named_places.stet, period_flags.stet finds what clears, and period_reports.stet shows it, with handles from period_handles.stet. src/proofs/ has the steps behind the proof of the sums, and proofs/found/ has the proofs that took a long search.
