@@ -134,7 +134,12 @@ pub fn gather(state: State, question: Question, as_of: Stamp? = none) -> Gathere
     match take gathered {
       :ready(found) => {
         if found.stamp > stamp { stamp = found.stamp }
+        spec earlier = ready
         ready.push(found)
+
+        // The stamp is this month's, or still that of an earlier one.
+        prove ready[earlier.size].stamp == stamp
+          or any at in 0..earlier.size { ready[at].stamp == stamp }
       }
       :missing(companies) =>
         missing.append(companies.sorted().map(company => CompanyMonth { month, company }))
