@@ -6,7 +6,7 @@ import ./ownership { CheckedTree }
 import ./rates { Rates }
 import ./refusal { Refusal }
 import ./replies { Loaded }
-import ./requests { LoadFigures, LoadRates, LoadTree }
+import ./requests { LoadFigures, LoadRates, LoadTolerance, LoadTree }
 import ./state { database, Stamp, State }
 import ./unused
 
@@ -29,6 +29,13 @@ pub fn load_rates(load: LoadRates) -> Loaded {
   content = Frozen.of(Rates { by_currency: load.rates })
   save((state, stamp) => Loaded {
     revision: state.load_rates(load.month, stamp, content, load.replaces?.units),
+  })
+}
+
+pub fn load_tolerance(load: LoadTolerance) -> Loaded {
+  content = Frozen.of(load.percent)
+  save((state, stamp) => Loaded {
+    revision: state.load_tolerance(stamp, content, load.replaces?.units),
   })
 }
 

@@ -84,6 +84,8 @@ fn ownership(head: Str, subsidiaries: [(Str, Str, Str)]) -> Text {
 
 fn rates(entries: Str) -> Text { `"op":"rates","month":"2026-12","rates":{` + entries + "}" }
 
+fn tolerance(percent: Str) -> Text { `"op":"tolerance","percent":` + percent }
+
 fn report(company: Str, currency: Str = "EUR") -> Text {
   `"op":"report","month":"2026-12",` + "\"company\":\"{company}\",\"currency\":\"{currency}\""
 }
@@ -190,6 +192,27 @@ test "rates have revisions too, and each currency has one rate, which is positiv
   })
 }
 
+test "a tolerance has revisions too, and is just a percent from 0 to 10 with up to four places" {
+  with_server(() => {
+    for percent in ["-1", "-0.0001", "10.0001", "0.00001", "1e30", "null", "true", `""`, `"1%"`] {
+      expect outcome(send("a", tolerance(percent))) == "invalid"
+    }
+
+    expect outcome(send("a", `"op":"tolerance"`)) == "invalid"
+    for month in [`"2026-12"`, "null"] {
+      expect outcome(send("a", "{tolerance("1")},\"month\":{month}")) == "invalid"
+    }
+
+    expect send("a", replacing("0", tolerance(`"1"`))) == first_revision
+    expect outcome(send("a", tolerance("1.0"))) == "loaded 1"
+    expect outcome(send("a", replacing("0", tolerance("2")))) == "conflict 1"
+    expect outcome(send("a", replacing("1", tolerance("2")))) == "loaded 2"
+    for at, percent in ["0", "0.0001", `"10.0000"`] {
+      expect outcome(send("a", tolerance(percent))) == "loaded {3 + at}"
+    }
+  })
+}
+
 test "a line that isn't a request closes the connection, and the lines after it aren't run" {
   with_server(() => {
     reply = write_bytes("b", "HELLO\n{with_id("1", sales("de", "1"))}", 1s)
@@ -262,7 +285,12 @@ test "a bad `replaces` is invalid even on a repeat, and so is a bad load, whatev
       }
     }
 
-    bad_loads = [sales("us", "0.001"), rates(`"USD":0`), ownership("hq", [("us", "uk", "80")])]
+    bad_loads = [
+      sales("us", "0.001"),
+      rates(`"USD":0`),
+      ownership("hq", [("us", "uk", "80")]),
+      tolerance("11"),
+    ]
     for request in bad_loads {
       for revision in ["0", "1", "2"] {
         expect outcome(send("a", replacing(revision, request))) == "invalid"
@@ -297,7 +325,7 @@ test "of two trees that replace the same revision at the same moment, one is ref
   })
 }
 
-type LoadKind = figures | rates | tree
+type LoadKind = figures | rates | tree | tolerance
 
 // A load whose content is different for each `version`.
 fn version_of(kind: LoadKind, version: Int) -> Text {
@@ -305,6 +333,7 @@ fn version_of(kind: LoadKind, version: Int) -> Text {
     :figures => sales("us", "{version}")
     :rates => rates("\"USD\":{version}")
     :tree => ownership("hq", [("us", "hq", "{version}")])
+    :tolerance => tolerance("{version}")
   }
 }
 

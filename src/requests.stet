@@ -10,6 +10,7 @@ import ./period_totals { PeriodSplit }
 import ./periods { Question }
 import ./rates { Rate }
 import ./refusal
+import ./tolerance { Tolerance }
 
 pub type RequestId = Text where 1 <= it.size <= 64
 
@@ -28,11 +29,13 @@ pub data LoadFigures {
 
 pub data LoadTree { month: YearMonth, companies: List<Holding>, replaces: Replaced? }
 pub data LoadRates { month: YearMonth, rates: Map<Currency, Rate>, replaces: Replaced? }
+pub data LoadTolerance { percent: Tolerance, replaces: Replaced? }
 
 // If a null `replaces` counted as none, a sender's slip would turn off the check.
 pub LoadFigures is Json { null_is_none = false }
 pub LoadTree is Json { null_is_none = false }
 pub LoadRates is Json { null_is_none = false }
+pub LoadTolerance is Json { null_is_none = false }
 
 pub data Expand { handle: Text, by: PeriodSplit = :company, offset: Size = 0 }
 pub data ListFlags { handle: Text, offset: Size = 0 }
@@ -41,6 +44,7 @@ pub type Command =
   | figures(LoadFigures)
   | ownership(LoadTree)
   | rates(LoadRates)
+  | tolerance(LoadTolerance)
   | report(Question)
   | expand(Expand)
   | flags(ListFlags)

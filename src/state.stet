@@ -8,6 +8,7 @@ import ./names { Name }
 import ./ownership { CheckedTree, Tree }
 import ./rates { Rates }
 import ./refusal
+import ./tolerance { Tolerance }
 
 // Identifies a load. A later load's stamp sorts after an earlier one's, and no stamp is ever given
 // out twice, even after the data is restored from a backup.
@@ -20,6 +21,7 @@ pub type State {
   figures: store.Table<(YearMonth, Name, Stamp), Revision<Figures>> = store.Table(),
   trees: store.Table<(YearMonth, Stamp), Revision<Tree>> = store.Table(),
   rates: store.Table<(YearMonth, Stamp), Revision<Rates>> = store.Table(),
+  tolerances: store.Table<Stamp, Revision<Tolerance>> = store.Table(),
 }
 
 pub State is store.Tables
@@ -39,6 +41,11 @@ pub State is saved_state.Stored {
     rates_are_kept = after.rates.all_old_rows(before.rates, _ => false)
     rates_rule_holds = tx.keeps_rule("rates are never changed or removed", rates_are_kept)
     proved require rates_rule_holds
+
+    tolerances_are_kept = after.tolerances.all_old_rows(before.tolerances, _ => false)
+    tolerances_rule_holds =
+      tx.keeps_rule("a tolerance is never changed or removed", tolerances_are_kept)
+    proved require tolerances_rule_holds
 
     proved require if before.is_valid() { after.is_valid() }
   }
@@ -61,10 +68,15 @@ pub spec fn State.is_valid(self) -> Bool {
     and (every key: (YearMonth, Stamp) {
       if @rates.row(key) is some(row) { row.stamp == key.1 }
     })
+    and (every key: Stamp {
+      if @tolerances.row(key) is some(row) { row.stamp == key }
+    })
 }
 
 // This goes up with each new revision, since no row is ever removed.
-pub fn State.load_count(self) -> Int { @figures.size() + @trees.size() + @rates.size() }
+pub fn State.load_count(self) -> Int {
+  @figures.size() + @trees.size() + @rates.size() + @tolerances.size()
+}
 
 // ## Reads
 // Each returns the latest revision that was loaded at or before `as_of`, or the latest of all. It
@@ -135,6 +147,16 @@ pub spec fn State.latest_rates(self, month: YearMonth, as_of: Stamp?) -> Revisio
   entries[at].1
 }
 
+pub spec fn State.latest_tolerance(self, as_of: Stamp?) -> Revision<Tolerance>? {
+  opaque
+
+  claim if @is_valid() { is_latest(result, as_of, stamp => @tolerances.row(stamp)) }
+
+  entries = @tolerances.entries()
+  at = try entries.find_last_where(((_, row)) => is_by(row.stamp, as_of))
+  entries[at].1
+}
+
 pub fn State.figures_of(
   self,
   month: YearMonth,
@@ -170,6 +192,16 @@ pub fn State.rates_of(self, month: YearMonth, as_of: Stamp? = none) -> Revision<
   none
 }
 
+pub fn State.tolerance(self, as_of: Stamp? = none) -> Revision<Tolerance>? {
+  claim identical(result, @latest_tolerance(as_of))
+
+  for row in @tolerances.all().reversed() {
+    if row.read(revision => is_by(revision.stamp, as_of)) { return row.value() }
+  }
+
+  none
+}
+
 // The next company in byte order that has sent figures for the month, or the first if `previous` is
 // none. It jumps over the corrections, which a proof can't follow, so it's only tested.
 pub fn State.next_sender(self, month: YearMonth, previous: Name?) -> Name? {
@@ -192,6 +224,9 @@ pub spec fn State.agrees_through(self, other: State, limit: Stamp) -> Bool {
     })
     and (every key: (YearMonth, Stamp) {
       key.1 > limit or identical(@rates.row(key), other.rates.row(key))
+    })
+    and (every key: Stamp {
+      key > limit or identical(@tolerances.row(key), other.tolerances.row(key))
     })
 }
 
@@ -242,6 +277,13 @@ pub proof fn reads_repeat(before: State, after: State, month: YearMonth, limit: 
   claim if before.latest_rates(month, none) is some(found) and found.stamp <= limit {
     identical(after.latest_rates(month, limit), some(found))
   }
+
+  claim if before.latest_tolerance(none) is some(found) and found.stamp <= limit {
+    identical(after.latest_tolerance(limit), some(found))
+  }
+
+  // A report can be made before any tolerance is loaded, and a later one isn't found in its place.
+  claim if before.latest_tolerance(none) is none { after.latest_tolerance(limit) is none }
 }
 
 pub fn State.load_figures(
@@ -313,6 +355,29 @@ pub fn State.load_rates(
 
   revision = revise(@rates_of(month), stamp, content, replaces)
   if revision.stamp == stamp { @rates.insert((month, stamp), revision) }
+  revision.number
+}
+
+pub fn State.load_tolerance(
+  edit self,
+  stamp: Stamp,
+  content: Frozen<Tolerance>,
+  replaces: Int? = none,
+) -> Int {
+  spec previous = (old self).latest_tolerance(none)
+
+  claim @only_adds_at(old self, stamp) and @counts_any_change(old self)
+  claim fails == is_conflict(previous, content, replaces)
+  claim if fails { identical(self, old self) }
+  claim if (old self).is_valid() and names_another(previous, replaces) { identical(self, old self) }
+  claim if succeeds and (old self).is_valid() and comes_before(previous, stamp) {
+    @latest_tolerance(none) is some(latest)
+      and latest.content == content
+      and latest.number == result
+  }
+
+  revision = revise(@tolerance(), stamp, content, replaces)
+  if revision.stamp == stamp { @tolerances.insert(stamp, revision) }
   revision.number
 }
 

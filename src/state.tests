@@ -8,6 +8,7 @@ fn is_allowed(make_edit: fn(edit State)) -> Bool {
   _ = before.load_figures(month, "1", CheckedFigures("hq", "EUR", []))
   _ = before.load_tree(month, "2", CheckedTree([Holding { company: "hq" }]))
   _ = before.load_rates(month, "3", Frozen.of(Rates { by_currency: Map() }))
+  _ = before.load_tolerance("4", Frozen.of(Tolerance(1)))
 
   var after = copy before, tx = saved_state.fake_tx("", Moment.epoch())
   make_edit(edit after)
@@ -22,4 +23,6 @@ test "what was loaded can't be changed or removed" {
   expect not is_allowed(state => {
     _ = state.rates.update((month, "3"), row => { row.number = 9 })
   })
+
+  expect not is_allowed(state => { state.tolerances.remove("4") })
 }

@@ -121,6 +121,7 @@ fn respond(
     :figures(load) => :loaded(loading.load_figures(load))
     :ownership(load) => :loaded(loading.load_tree(load))
     :rates(load) => :loaded(loading.load_rates(load))
+    :tolerance(load) => :loaded(loading.load_tolerance(load))
     :report(question) => try_report(edit room, edit cache, id, question)
     :expand(request) => show_page(edit bookmark, :parts(request.handle, request.by), request.offset)
     :flags(request) => show_page(edit bookmark, :flags(request.handle), request.offset)
