@@ -1,4 +1,5 @@
-// Gathers all that one report is made from: a group's tree, its companies' figures and their rates.
+// Gathers all that one report is made from: a group's tree, its companies' figures, their rates and
+// the tolerance.
 import big { Integer }
 import time { YearMonth }
 import ./figures { Figures, Line }
@@ -8,6 +9,7 @@ import ./ownership { Tree }
 import ./rates { Rate, Rates }
 import ./refusal { Refusal }
 import ./state { Revision, Stamp, State }
+import ./tolerance { Tolerance }
 
 // Asks for the results of `company` and everything under it, shown in `currency`.
 pub data Query { month: YearMonth, company: Name, currency: Currency }
@@ -25,6 +27,7 @@ pub type Books {
   pub readonly rate: Rate,  // The rate of the report's currency.
   pub readonly tree_revision: Int,
   pub readonly rates_revision: Int?,  // None if there was nothing to convert.
+  pub readonly tolerance: Tolerance,
   positions: Map<Name, Size>,
 } where filings.size == tree.members.size
   claim are_positions_in(@positions, @tree)
@@ -88,13 +91,17 @@ pub fn gather(state: State, query: Query, as_of: Stamp? = none) -> Gathered {
 
   needs_rates = found.any(revision => revision.content.currency != query.currency)
   month_rates = if needs_rates { state.rates_of(query.month, as_of) } else { none }
+  tolerance = state.tolerance(as_of)
   var stamp = copy whole_tree.stamp, filings = List<Filing>()
   if month_rates is some(used) and used.stamp > stamp { stamp = used.stamp }
+  if tolerance is some(used) and used.stamp > stamp { stamp = used.stamp }
   for done, revision in found {
     invariant filings.size == done
     invariant stamp >= whole_tree.stamp and if month_rates is some(used) { stamp >= used.stamp }
+    invariant if tolerance is some(used) { stamp >= used.stamp }
     invariant stamp == whole_tree.stamp
       or month_rates?.stamp == stamp
+      or tolerance?.stamp == stamp
       or any at in 0..done { found[at].stamp == stamp }
     invariant every at in 0..done {
       found[at].stamp <= stamp
@@ -117,6 +124,7 @@ pub fn gather(state: State, query: Query, as_of: Stamp? = none) -> Gathered {
     rate: if needs_rates { rate_of(month_rates, query.currency) } else { 1 },
     tree_revision: whole_tree.number,
     rates_revision: month_rates?.number,
+    tolerance: if tolerance is some(used) { used.content.value } else { 0 },
     positions: positions_in(tree),
   })
 }
@@ -270,7 +278,8 @@ pub spec fn Books.rates_used(self, state: State, as_of: Stamp?) -> Revision<Rate
   if @converts() { state.latest_rates(@query.month, as_of) } else { none }
 }
 
-// Whether the tree, each company's figures and each rate are the latest up to `as_of`.
+// Whether the tree, each company's figures, each rate and the tolerance are the latest up to
+// `as_of`.
 pub spec fn Books.are_from(self, state: State, as_of: Stamp?) -> Bool {
   month_rates = @rates_used(state, as_of)
   state.latest_tree(@query.month, as_of) is some(whole_tree)
@@ -280,6 +289,7 @@ pub spec fn Books.are_from(self, state: State, as_of: Stamp?) -> Bool {
     and positions_in(@tree) returns _
     and identical(@positions, positions_in(@tree))
     and @rates_revision == month_rates?.number
+    and @tolerance == (state.latest_tolerance(as_of)?.content.value else 0)
     and is_rate(@rate, @converts(), month_rates, @query.currency)
     and every at, filing in @filings {
       state.latest_figures(@query.month, @tree.members[at].name, as_of) is some(loaded)
@@ -293,14 +303,19 @@ pub spec fn Books.are_from(self, state: State, as_of: Stamp?) -> Bool {
 pub spec fn Books.has_stamp_from(self, state: State, as_of: Stamp?) -> Bool {
   tree_stamp = state.latest_tree(@query.month, as_of)?.stamp
   rates_stamp = @rates_used(state, as_of)?.stamp
+  tolerance_stamp = state.latest_tolerance(as_of)?.stamp
   (if tree_stamp is some(used) { used <= @stamp })
     and (if rates_stamp is some(used) { used <= @stamp })
+    and (if tolerance_stamp is some(used) { used <= @stamp })
     and (every member in @tree.members {
       if state.latest_figures(@query.month, member.name, as_of) is some(used) {
         used.stamp <= @stamp
       }
     })
-    and (tree_stamp == @stamp or rates_stamp == @stamp or any member in @tree.members {
-      state.latest_figures(@query.month, member.name, as_of)?.stamp == @stamp
-    })
+    and (tree_stamp == @stamp
+      or rates_stamp == @stamp
+      or tolerance_stamp == @stamp
+      or any member in @tree.members {
+        state.latest_figures(@query.month, member.name, as_of)?.stamp == @stamp
+      })
 }

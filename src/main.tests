@@ -1137,6 +1137,160 @@ test "no period is left waiting when its months' last loads arrive at the same m
   })
 }
 
+// ## Exchange differences
+
+// hq's side of a trade with us.
+fn sale_to_us(dollar_rate: Str = "0.8") -> List<Text> {
+  [
+    usual_tree(),
+    rates("\"EUR\":1,\"USD\":{dollar_rate}"),
+    figures("hq", "EUR", [trade("sales", "1000", "us", "hq-1")]),
+  ]
+}
+
+fn purchase(amount: Str, currency: Str = "USD") -> Text {
+  figures("us", currency, [trade("costs", amount, "hq", "hq-1")])
+}
+
+test "a tolerance accepts an exchange difference, changes no amount and outlasts a restart" {
+  with_server(() => {
+    load(sale_to_us() + [purchase("-1240")])
+    first = without_handles(send("a", report("hq")))
+    expect field(first, "total.amount") == "0.00"
+    expect field(first, "by_owner.parts.1.amount") == "-198.40"
+    expect disputes(first) == ["mismatch 8.00"] and not first.contains("tolerance")
+
+    expect send("b", tolerance("1")) == first_revision
+    for _ in 0..2 {
+      reply = without_handles(send("a", report("hq")))
+      expect field(reply, "flagged") == `{"count":0,"tolerance":"1.0000","flags":[]}`
+      for path in ["total", "by_account", "by_owner"] {
+        expect field(reply, path) == field(first, path)
+      }
+
+      restart()
+    }
+  })
+}
+
+test "a gap may be just the tolerance's share of the larger side, in any report's currency" {
+  with_server(() => {
+    load(sale_to_us() + [tolerance("1")])
+    for (amount, in_euros, in_dollars) in [
+      ("-1237.50", "", ""),
+      ("-1262.62", "", ""),
+      ("-1237.49", "mismatch 10.01", "mismatch 12.51"),
+      ("-1262.63", "mismatch -10.10", "mismatch -12.63"),
+    ] {
+      load([purchase(amount)])
+      expect disputes(send("a", report("hq"))).join(",") == in_euros
+      expect disputes(send("a", report("hq", "USD"))).join(",") == in_dollars
+    }
+  })
+}
+
+test "no tolerance accepts a gap in one currency, a wrong sign or a missing side" {
+  with_server(() => {
+    load(sale_to_us() + [tolerance("10")])
+    for (booked, flag) in [
+      (purchase("-999.99", "EUR"), "mismatch 0.01"),
+      (purchase("1250"), "mismatch 2000.00"),
+      (figures("us", "USD", []), "one_sided 1000.00"),
+    ] {
+      load([booked])
+      reply = send("a", report("hq"))
+      expect disputes(reply) == [flag] and field(reply, "flagged.tolerance") == "10.0000"
+    }
+  })
+}
+
+test "a tolerance applies between two currencies that have the same rate" {
+  with_server(() => {
+    load(sale_to_us("1") + [purchase("-990"), tolerance("1")])
+    expect disputes(send("a", report("hq"))) == []
+  })
+}
+
+test "rounding is still forgiven where it's more than the tolerance" {
+  with_server(() => {
+    load([usual_tree(), rates(`"EUR":1,"JPY":0.006`), tolerance("0.0001")])
+    load([figures("hq", "EUR", [trade("sales", "1", "us", "hq-1")]), purchase("-167", "JPY")])
+    expect field(send("a", report("hq")), "flagged")
+      == `{"count":0,"tolerance":"0.0001","flags":[]}`
+  })
+}
+
+test "the newest tolerance applies to every month of a period" {
+  with_server(() => {
+    load_in(january, sale_to_us("0.8") + [purchase("-1240")])
+    load_in(february, sale_to_us("0.75") + [purchase("-1240")])
+    load([tolerance("1")])
+    reply = send("a", period(january, february))
+    expect disputes(reply) == ["mismatch 70.00"] and field(reply, "flagged.tolerance") == "1.0000"
+    expect field(reply, "flagged.flags.0.month") == february
+    expect field(reply, "flagged.flags.0.clears") == "false"
+
+    load([tolerance("7")])
+    expect disputes(send("a", period(january, february))) == []
+
+    load([tolerance("0")])
+    strict = send("a", period(january, february))
+    expect disputes(strict) == ["mismatch 8.00", "mismatch 70.00"]
+    expect not strict.contains("tolerance")
+  })
+}
+
+test "a waiting report goes on waiting after a tolerance, and then uses it" {
+  asked = each(report("hq"), period("2026-12", "2026-12"))
+  with_server(() => {
+    load(sale_to_us())
+    expect outline("a", with_id("1", asked)) == ["1 waiting"]
+    load([tolerance("1")])
+    expect outline("a") == []
+    load([purchase("-1240")])
+    expect disputes(exchange("a", "")) == []
+  })
+}
+
+test "a handle keeps its report's flags, whatever tolerance comes later and after a restart" {
+  asked = each(report("hq"), period("2026-12", "2026-12"))
+  with_server(() => {
+    load(sale_to_us() + [purchase("-1240")])
+    var given: List<Text> = [send("a", asked)]
+    for percent in ["1", "0.5", "0", "1"] {
+      load([tolerance(percent)])
+      given.push(send("a", asked))
+      restart(clock_change: -1h)
+      for reply in given {
+        expect flags_of(reply, 0).replace(`"type":"flags","id":"1",`, "") == field(reply, "flagged")
+      }
+    }
+
+    expect given.map(reply => disputes(reply).size) == [1, 0, 1, 1, 0]
+  })
+}
+
+test "a tolerance that's loaded between two pages of flags makes neither skip one" {
+  asked = each(report("hq"), period("2026-12", "2026-12"))
+  with_server(() => {
+    // Only the last invoice is out by more than 1%.
+    sold = List.filled_by(1_001, at => trade("sales", "1000", "us", "hq-{at}"))
+    bought = List.filled_by(
+      1_001,
+      at => trade("costs", if at < 1_000 { "-1240" } else { "-124" }, "hq", "hq-{at}"),
+    )
+    load([usual_tree(), rates(`"EUR":1,"USD":0.8`), tolerance("0.5")])
+    load([figures("hq", "EUR", sold), figures("us", "USD", bought)])
+    reply = send("a", asked)
+    expect field(reply, "flagged.next") == "1000"
+
+    load([tolerance("1")])
+    rest = flags_of(reply, 1_000)
+    expect field(rest, "flags.0.difference") == "900.80" and field(rest, "tolerance") == "0.5000"
+    expect disputes(send("a", asked)) == ["mismatch 900.80"]
+  })
+}
+
 // ## Any order of requests
 // A plain model says what each connection should hear after each step. It tries every waiting
 // report again after every load, and keeps a copy of what each handle first opened to.

@@ -88,7 +88,8 @@ fn page_of_parts(period: Period, explanation: Explanation, offset: Size) -> Part
 
 fn page_of_flags(period: Period, found: PeriodFlags, offset: Size) -> Flags {
   (shown, next) = reports.page(found.count, offset, at => show_flag(period, found, found.flags[at]))
-  Flags { count: found.count, flags: shown, next }
+  tolerance = reports.show_tolerance(period.books[0])  // Every month has the same one.
+  Flags { count: found.count, tolerance, flags: shown, next }
 }
 
 fn show_flag(period: Period, found: PeriodFlags, flag: MonthFlag) -> ShownFlag {

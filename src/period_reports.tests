@@ -210,12 +210,12 @@ fn trade_of(flag: ShownFlag) -> (Set<Name>, Text) {
 }
 
 fn Trial.check_flags(self) {
-  Flags { count, flags, next } = @report.flagged
+  Flags { count, tolerance, flags, next } = @report.flagged
   expect count == flags.size and next is none
   expect flags.map(flag => flag.month else panic("a flag has a month")).is_sorted()
   for at, model in @models {
     own = flags.filter(flag => flag.month == nth_month(at))
-    plain.check_flags(model, Flags { count: own.size, flags: own, next: none })
+    plain.check_flags(model, Flags { count: own.size, tolerance, flags: own, next: none })
     expect own.all(flag => flag.sides.all(side => months_in(side.total) == [nth_month(at)]))
   }
 

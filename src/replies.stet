@@ -57,8 +57,9 @@ pub data ShownFlag {
   clears: Bool? = none,
 }
 
-// One page of a report's flags. `count` is for all of the pages together.
-pub data Flags { count: Size, flags: List<ShownFlag>, next: Size? }
+// One page of a report's flags. `count` is for all of the pages together. `tolerance` is the
+// percentage that was applied, unless that's 0.
+pub data Flags { count: Size, tolerance: Text?, flags: List<ShownFlag>, next: Size? }
 
 pub data Report {
   currency: Currency,

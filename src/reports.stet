@@ -106,7 +106,11 @@ fn page_of_flags(books: Books, flags: [Flag], offset: Size) -> Flags {
     })
   })
 
-  Flags { count: flags.size, flags: shown, next }
+  Flags { count: flags.size, tolerance: show_tolerance(books), flags: shown, next }
+}
+
+pub fn show_tolerance(books: Books) -> Text? {
+  if books.tolerance == 0 { none } else { books.tolerance.text() }
 }
 
 pub fn show_flag(

@@ -4,6 +4,8 @@ import ./books { Books, Filing }
 import ./figures { Line, Trade }
 import ./money
 import ./names { Name }
+import ./ownership { Percent }
+import ./tolerance { Tolerance }
 
 // All of one company's lines that name the same partner and reference. `units` counts the smallest
 // unit of its currency, and `unit_value` is what one of those is worth at the month's rate.
@@ -20,8 +22,15 @@ pub fn Side.value(self) -> Integer {
   Integer.from_i128(@units).mul(Integer.from_i128(@unit_value))
 }
 
+fn sides_agree(books: Books, one: Side, other: Side) -> Bool {
+  currencies_differ =
+    books.filings[one.company].figures.currency != books.filings[other.company].figures.currency
+  is_within_rounding(one, other)
+    or (currencies_differ and is_within_tolerance(one, other, books.tolerance))
+}
+
 // Each side may have been rounded by less than half of its smallest unit.
-fn sides_agree(one: Side, other: Side) -> Bool {
+fn is_within_rounding(one: Side, other: Side) -> Bool {
   spec net = one.units * one.unit_value + other.units * other.unit_value
   spec gap = max(net, -net)
 
@@ -46,6 +55,15 @@ fn sides_agree(one: Side, other: Side) -> Bool {
 
   allowance = Integer.from_i128(one.unit_value).add(Integer.from_i128(other.unit_value))
   one.value().add(other.value()).abs().mul_int(2).compare(allowance) < 0
+}
+
+// Each side may have been booked at its own day's rate.
+fn is_within_tolerance(one: Side, other: Side, tolerance: Tolerance) -> Bool {
+  claim result == tolerates(tolerance, one.units * one.unit_value, other.units * other.unit_value)
+
+  (ours, theirs) = (one.value(), other.value())
+  larger = if ours.abs().compare(theirs.abs()) > 0 { ours.abs() } else { theirs.abs() }
+  ours.add(theirs).abs().mul_int(Percent(100).units).compare(larger.mul_int(tolerance.units)) <= 0
 }
 
 // A trade with a company of the tree that's outside this report isn't internal to it, and isn't
@@ -151,7 +169,7 @@ fn flag_from(books: Books, sides: [Map<Trade, i128>], in_tree: Set<Name>, side: 
     dispute(books, partner, other.trade) == dispute(books, side.company, side.trade)
   }
 
-  if sides_agree(side, other) { none } else { :mismatch(side, other) }
+  if sides_agree(books, side, other) { none } else { :mismatch(side, other) }
 }
 
 fn units_by_trade(books: Books, company: Size) -> Map<Trade, i128> {
@@ -199,10 +217,20 @@ pub proof fn a_settled_trade_is_never_flagged(books: Books, company: Size, trade
 proof fn agreeing_sides_cancel(books: Books, one: Side, other: Side) {
   require one.is_in(books) and other.is_in(books)
 
-  claim sides_agree(one, other)
-    == cancel(books.filings[one.company], one.trade, books.filings[other.company], other.trade)
-  claim sides_agree(one, other)
-    == cancel(books.filings[other.company], other.trade, books.filings[one.company], one.trade)
+  claim sides_agree(books, one, other) == cancel(
+    books.tolerance,
+    books.filings[one.company],
+    one.trade,
+    books.filings[other.company],
+    other.trade,
+  )
+  claim sides_agree(books, one, other) == cancel(
+    books.tolerance,
+    books.filings[other.company],
+    other.trade,
+    books.filings[one.company],
+    one.trade,
+  )
 
   prove one.units * one.unit_value
     == booked(books.filings[one.company].figures.lines, one.trade)
@@ -238,13 +266,31 @@ pub spec fn other_side(books: Books, company: Int, trade: Trade) -> (Int, Trade)
   (partner, Trade { partner: member.name, reference: trade.reference })
 }
 
-// Whether a trade's two sides cancel at the month's rates, to within half of each one's unit.
-pub spec fn cancel(one: Filing, trade: Trade, other: Filing, reverse_trade: Trade) -> Bool {
-  net = booked(one.figures.lines, trade) * one.rate.units
-    + booked(other.figures.lines, reverse_trade) * other.rate.units
+// Whether a trade's two sides cancel at the month's rates, to within half of each one's unit, or
+// to within the tolerance if they're in different currencies.
+pub spec fn cancel(
+  tolerance: Tolerance,
+  one: Filing,
+  trade: Trade,
+  other: Filing,
+  reverse_trade: Trade,
+) -> Bool {
+  ours = booked(one.figures.lines, trade) * one.rate.units
+  theirs = booked(other.figures.lines, reverse_trade) * other.rate.units
+  if one.figures.currency != other.figures.currency and tolerates(tolerance, ours, theirs) {
+    return true
+  }
+
+  net = ours + theirs
   2 * max(net, -net)
     < money.unit_size(one.figures.currency) * one.rate.units
       + money.unit_size(other.figures.currency) * other.rate.units
+}
+
+// **Tolerance.** The gap is at most that percentage of the larger side, leaving out their signs. A
+// tolerance's units are millionths.
+pub spec fn tolerates(tolerance: Tolerance, ours: Int, theirs: Int) -> Bool {
+  1_000_000 * (ours + theirs).abs() <= tolerance.units * max(ours.abs(), theirs.abs())
 }
 
 // Why a company's side of a trade should be flagged, if it should.
@@ -259,7 +305,7 @@ pub spec fn dispute(books: Books, company: Int, trade: Trade) -> Reason? {
     return if booked(books.filings[company].figures.lines, trade) == 0 { none } else { :one_sided }
   }
 
-  if cancel(books.filings[company], trade, books.filings[partner], reverse_trade) {
+  if cancel(books.tolerance, books.filings[company], trade, books.filings[partner], reverse_trade) {
     none
   } else {
     :mismatch
