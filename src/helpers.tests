@@ -8,6 +8,7 @@ import ./ownership { CheckedTree, Holding, Share }
 import ./periods { Period, Question }
 import ./rates { Rate, Rates }
 import ./state { Stamp, State }
+import ./tolerance { Tolerance }
 
 pub const month = YearMonth { year: 2026, month: 12 }
 
@@ -47,6 +48,11 @@ pub fn Office.set_rates(edit self, entries: [(Currency, Rate)]) {
     @last_stamp(),
     Frozen.of(Rates { by_currency: Map.of_pairs(entries) }),
   )
+}
+
+pub fn Office.set_tolerance(edit self, percent: Tolerance) {
+  @loads += 1
+  @last_revision = @state.load_tolerance(@last_stamp(), Frozen.of(percent))
 }
 
 pub fn Office.file(edit self, company: Name, currency: Currency, take lines: List<Line>) {

@@ -21,7 +21,9 @@ pub table Coin | code: Str | unit: Int | usual_rate: Int {
 
 // `share` is in hundredths of a percent.
 pub data Firm { parent: Text?, share: Int, coin: Coin, lines: List<Line> = [] }
-pub data Model { firms: Map<Text, Firm>, rates: List<Int>, head: Text, coin: Coin }
+
+// `tolerance` is in millionths of the larger side.
+pub data Model { firms: Map<Text, Firm>, rates: List<Int>, tolerance: Int, head: Text, coin: Coin }
 
 // The revision that each load was given.
 pub data Receipts { figures: Map<Text, Int> = Map(), ownership: Int = 0, rates: Int = 0 }
@@ -120,8 +122,13 @@ fn Model.is_disputed(self, company: Str, trade: Trade) -> Bool {
   ours = @side(company, trade) else panic("the company has this trade")
   theirs = @side(trade.partner, Trade { ..trade, partner: company }) else return ours != 0
   (one, other) = (@firms[company].coin, @firms[trade.partner].coin)
-  2 * (ours * @rate(one) + theirs * @rate(other)).abs()
-    >= one.unit * @rate(one) + other.unit * @rate(other)
+  values = [i128(ours) * @rate(one), i128(theirs) * @rate(other)]
+  gap = (values[0] + values[1]).abs()
+  if one != other and values.any(value => gap <= value.abs() * @tolerance / 1_000_000) {
+    return false
+  }
+
+  2 * gap >= one.unit * @rate(one) + other.unit * @rate(other)
 }
 
 fn Model.reason(self, company: Str, trade: Trade) -> trades.Reason {
@@ -146,11 +153,15 @@ fn Model.disputed_sides(self) -> Set<(Text, Trade)> {
 
 pub fn random_model(scale: Scale, edit rng: random.Rng) -> Model {
   names = List.filled_by(1 + rng.below(scale.firms), at => if at == 0 { "hq" } else { "c{at}" })
-  random_model_of(names, scale, edit rng)
+  random_model_of(names, scale, random_tolerance(edit rng), edit rng)
+}
+
+pub fn random_tolerance(edit rng: random.Rng) -> Int {
+  if rng.below(2) == 0 { 0 } else { [1, 10_000, 100_000, rng.below(100_000)][rng.below(4)] }
 }
 
 // The first of `names` is at the top, and each of the others is under an earlier one.
-pub fn random_model_of(names: [Text], scale: Scale, edit rng: random.Rng) -> Model {
+pub fn random_model_of(names: [Text], scale: Scale, tolerance: Int, edit rng: random.Rng) -> Model {
   var firms = Map<Text, Firm>()
   reach = [2, 6, names.size][rng.below(3)]  // A parent is this near, so some trees are deep.
   for at, name in names {
@@ -165,9 +176,15 @@ pub fn random_model_of(names: [Text], scale: Scale, edit rng: random.Rng) -> Mod
 
   // Round rates make ties, and gaps that are just at the limit.
   rates = Coin.all.map(coin => [coin.usual_rate, 500_000, 1 + rng.below(3_000_000)][rng.below(3)])
-  for _ in 0..rng.below(scale.dealings + 1) { add_dealing(edit firms, rates, edit rng) }
+  for _ in 0..rng.below(scale.dealings + 1) { add_dealing(edit firms, rates, tolerance, edit rng) }
 
-  Model { firms, rates, head: names[rng.below(names.size) / 2], coin: Coin.all[rng.below(4)] }
+  Model {
+    firms,
+    rates,
+    tolerance,
+    head: names[rng.below(names.size) / 2],
+    coin: Coin.all[rng.below(4)],
+  }
 }
 
 // How many of the shares from the top down to a company are under 100%.
@@ -178,8 +195,9 @@ fn part_owned_links(firms: Map<Text, Firm>, company: Text?) -> Int {
 }
 
 // Adds an outside sale or an internal one, whose other side may be right, nearly right or missing.
-// The seller may have reversed it, in full or all but one unit.
-fn add_dealing(edit firms: Map<Text, Firm>, rates: [Int], edit rng: random.Rng) {
+// The seller may have reversed it, in full or all but one unit. The buyer's rate may be as far off
+// as the tolerance allows, either way.
+fn add_dealing(edit firms: Map<Text, Firm>, rates: [Int], tolerance: Int, edit rng: random.Rng) {
   names = firms.keys()
   (seller, buyer) =
     (names[rng.below(names.size)], (names + ["stranger"])[rng.below(names.size + 1)])
@@ -197,8 +215,11 @@ fn add_dealing(edit firms: Map<Text, Firm>, rates: [Int], edit rng: random.Rng) 
   if trade is none or rng.below(if is_reversed { 2 } else { 5 }) == 0 { return }
 
   edit other = firms.get(buyer) else return
-  count = units * rates[Int(coin)] / rates[Int(other.coin)] / other.coin.unit
-    + [0, 0, 1, -1][rng.below(4)]
+  worth = i128(units) * rates[Int(coin)]
+  (least, most) =
+    (worth * (1_000_000 - tolerance) / 1_000_000, worth * 1_000_000 / (1_000_000 - tolerance))
+  booked_worth = [worth, worth, least, most][rng.below(4)]
+  count = Int(booked_worth) / rates[Int(other.coin)] / other.coin.unit + [0, 0, 1, -1][rng.below(4)]
   other.lines.push(Line {
     account: "costs",
     amount: Money.units(-count * other.coin.unit),
@@ -206,11 +227,12 @@ fn add_dealing(edit firms: Map<Text, Firm>, rates: [Int], edit rng: random.Rng) 
   })
 }
 
-type Load = tree | rates | figures(Text)
+type Load = tree | rates | tolerance | figures(Text)
 
 // The loads come in any order, so that any of them may be the one whose stamp a handle has.
 pub fn Model.load_into(self, edit office: Office, edit rng: random.Rng) -> Receipts {
   var loads = @firms.keys().map(name => Load.figures(name)) + [:tree, :rates]
+  if @tolerance > 0 or office.state.tolerance() is not none { loads.push(:tolerance) }
   rng.shuffle(edit loads)
 
   var receipts = Receipts {}
@@ -226,6 +248,7 @@ pub fn Model.load_into(self, edit office: Office, edit rng: random.Rng) -> Recei
         )
         receipts.rates = office.last_revision
       }
+      :tolerance => office.set_tolerance(Percent.units(@tolerance))
       :figures(name) => {
         office.file(name, @firms[name].coin.code, @firms[name].lines)
         receipts.figures[name] = office.last_revision
@@ -270,6 +293,9 @@ fn scaled(number: Str, places: Size) -> i128 {
 }
 
 pub fn check_flags(model: Model, flagged: Flags) {
+  percent = "{model.tolerance / 10_000}.{(model.tolerance % 10_000).zero_pad(4)}"
+  expect flagged.tolerance == if model.tolerance == 0 { none } else { some(percent) }
+
   var sides = List<(Text, Trade)>()
   for flag in flagged.flags {
     expect units_of(flag.difference)

@@ -15,9 +15,10 @@ fn random_names(scale: Scale, edit rng: random.Rng) -> List<Text> {
 }
 
 fn random_months(scale: Scale, count: Size, edit rng: random.Rng) -> List<Model> {
+  tolerance = plain.random_tolerance(edit rng)
   var models = List<Model>()
   for _ in 0..count {
-    models.push(plain.random_model_of(random_names(scale, edit rng), scale, edit rng))
+    models.push(plain.random_model_of(random_names(scale, edit rng), scale, tolerance, edit rng))
   }
 
   kept = models[0].firms.keys().filter(name => models.all(model => model.firms.has(name)))
