@@ -1,4 +1,5 @@
 import ./helpers { line, Office, trade }
+import ./tolerance { Tolerance }
 
 fn office() -> Office {
   var made = Office()
@@ -42,6 +43,17 @@ test "a handle that names nothing is refused" {
     "2026-12:000003:hq:EUR:all::c.1.0:hq:inv",
   )
   expect open(office().state, handle) fails Refusal { error: :unknown_handle, .. }
+}
+
+test "a handle is refused if its tolerance was lost in a restore, even once there's another" {
+  var original = office(), restored = office()
+  original.set_tolerance(1)
+  handle = write(original.books("hq"), totals.result_of_group)
+  expect open(original.state, handle).0.tolerance == 1
+  expect open(restored.state, handle) fails Refusal { error: :unknown_handle, .. }
+
+  _ = restored.state.load_tolerance("000005", Frozen.of(Tolerance(2)))
+  expect open(restored.state, handle) fails Refusal { error: :unknown_handle, .. }
 }
 
 test "a stamp that's too long to be a key is refused too" {

@@ -1291,6 +1291,27 @@ test "a tolerance that's loaded between two pages of flags makes neither skip on
   })
 }
 
+test "a period that races with tolerances uses just one, says which, and keeps it in its handles" {
+  with_server(() => {
+    for month in [january, february] { load_in(month, sale_to_us() + [purchase("-1240")]) }
+    asked = period(january, february)
+    sent = [asked, tolerance("1"), asked, tolerance("0.5")]
+    heard = simulate(only: [], () => tasks.map_index(4, i => send(usual_callers[i], sent[i])))
+
+    expect [outcome(heard[1]), outcome(heard[3])].sorted() == ["loaded 1", "loaded 2"]
+    afterward = send("a", asked)
+    expect field(afterward, "flagged.tolerance")
+      == if outcome(heard[1]) == "loaded 2" { "1.0000" } else { "0.5000" }
+    for reply in [heard[0], heard[2], afterward] {
+      applied = field(reply, "flagged.tolerance")
+      expect disputes(reply).size == if applied == "1.0000" { 0 } else { 2 }
+      listed = flags_of(reply, 0)
+      expect field(listed, "tolerance") == applied
+      expect field(listed, "flags") == field(reply, "flagged.flags")
+    }
+  })
+}
+
 // ## Any order of requests
 // A plain model says what each connection should hear after each step. It tries every waiting
 // report again after every load, and keeps a copy of what each handle first opened to.

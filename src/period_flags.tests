@@ -1,10 +1,15 @@
 import ./figures { Line }
 import ./helpers { Office, trade }
+import ./tolerance { Tolerance }
 
 // Each month is given as hq's lines, and us's currency and lines. It has no us if that's none.
 // Returns each flag's month and whether it clears.
-fn cleared(months: [(List<Line>, (Currency, List<Line>)?)]) -> List<(Size, Bool)> {
+fn cleared(
+  months: [(List<Line>, (Currency, List<Line>)?)],
+  tolerance: Tolerance? = none,
+) -> List<(Size, Bool)> {
   var office = Office()
+  if tolerance is some(percent) { office.set_tolerance(percent) }
   for at, (hq_lines, us) in months {
     office.turn_to(at)
     office.own(if us is none { [] } else { [("us", "hq", 100)] })
@@ -57,4 +62,14 @@ test "a month in which the trade agreed, or had an unknown partner, makes no dif
   expect cleared([(sale(100), none), ([], cost(-100))]) == [(0, false), (1, false)]
   expect cleared([(sale(0), none), (sale(100), idle), ([], cost(-100))])
     == [(0, false), (1, true), (2, true)]
+}
+
+test "nor does a month in which it agreed only because of the tolerance" {
+  months: List<(List<Line>, (Currency, List<Line>)?)> = [
+    (sale(100), cost(-99, "USD")),
+    (sale(5), idle),
+    ([], cost(-5)),
+  ]
+  expect cleared(months) == [(0, false), (1, false), (2, false)]
+  expect cleared(months, tolerance: 1) == [(1, true), (2, true)]
 }

@@ -5,6 +5,7 @@ import ./figures { Line, Trade }
 import ./helpers { nth_month, Office }
 import ./model as plain { large, Model, Receipts, Scale, small, units_of }
 import ./money { Money }
+import ./ownership { Percent }
 import ./stakes { Owners }
 
 // The names don't sort as any tree has them.
@@ -292,5 +293,42 @@ test "in a long period or a large group, so does each total on a random way down
     trial.check_amount(total)
     split: PeriodSplit = if rng.below(5) == 0 { PeriodSplit.all[rng.below(4)] } else { :company }
     parts = trial.check_expansion(copy total, split)
+  }
+}
+
+// The amounts in a report, and each flag's month, trade and difference.
+fn amounts_and_flags(reply: Reply) -> (List<Text>, List<(YearMonth?, (Set<Name>, Text), Text)>) {
+  :report(shown) = reply else panic("not a report")
+  parts = shown.by_account.parts + shown.by_owner.parts + (shown.by_month?.parts else [])
+  flags = shown.flagged.flags.map(flag => (flag.month, trade_of(flag), copy flag.difference))
+  ([shown.total.amount] + parts.map(part => copy part.amount), flags)
+}
+
+test "a larger tolerance changes no amount and adds no flag, in a period or in a month" (
+  seed: u64,
+) {
+  var rng = random.new(seed), office = Office()
+  models = random_months(small, 3, edit rng)
+  for at, model in models {
+    office.turn_to(at)
+    _ = model.load_into(edit office, edit rng)
+  }
+
+  is_for_a_period = rng.below(2) == 0
+  seen = List.filled_by(4, _ => plain.random_tolerance(edit rng)).sorted().map(millionths => {
+    office.set_tolerance(Percent.units(millionths))
+    period = office.period(3, models[0].head, models[0].coin.code)
+    amounts_and_flags(
+      if is_for_a_period {
+        report(period, UnusedInPeriod {})
+      } else {
+        reports.report(period.books[0], unused.find(office.state, period.books[0]))
+      }
+    )
+  })
+
+  for at in 1..seen.size {
+    ((amounts, flags), (earlier_amounts, earlier_flags)) = (seen[at], seen[at - 1])
+    expect amounts == earlier_amounts and flags.all(flag => earlier_flags.has(flag))
   }
 }
