@@ -23,10 +23,10 @@ pub fn Side.value(self) -> Integer {
 }
 
 fn sides_agree(books: Books, one: Side, other: Side) -> Bool {
-  currencies_differ =
-    books.filings[one.company].figures.currency != books.filings[other.company].figures.currency
-  is_within_rounding(one, other)
-    or (currencies_differ and is_within_tolerance(one, other, books.tolerance))
+  if is_within_rounding(one, other) { return true }
+  if books.tolerance == 0 { return false }  // This only saves time.
+  books.filings[one.company].figures.currency != books.filings[other.company].figures.currency
+    and is_within_tolerance(one, other, books.tolerance)
 }
 
 // Each side may have been rounded by less than half of its smallest unit.
