@@ -214,6 +214,19 @@ pub proof fn same_loads_give_same_books(state: State, as_of: Stamp, one: Books, 
   }
 }
 
+// **Tolerance.** Loading one changes nothing else that a report is made from.
+pub proof fn a_tolerance_leaves_the_books_alone(
+  before: State,
+  after: State,
+  query: Query,
+  made: Books,
+) {
+  require before.is_valid() and after.is_valid() and after.differs_only_in_tolerance(before)
+  require gather(before, query) returns :ready(first) and identical(first, made)
+
+  claim gather(after, query) is :ready(again) and again.differ_only_in_tolerance(made)
+}
+
 // ## Terms for claims
 
 spec fn are_positions_in(positions: Map<Name, Size>, tree: Tree) -> Bool {
@@ -225,6 +238,11 @@ spec fn are_positions_in(positions: Map<Name, Size>, tree: Tree) -> Bool {
 pub spec fn Books.is_valid(self) -> Bool {
   @tree.has_distinct_names()
     and every at, filing in @filings { filing.figures.are_valid_for(@tree.members[at].name) }
+}
+
+// The stamp may be the tolerance's, so that can differ too.
+pub spec fn Books.differ_only_in_tolerance(self, other: Books) -> Bool {
+  identical(self, Books { ..other, tolerance: @tolerance, stamp: @stamp })
 }
 
 // The companies that a report covers.

@@ -85,6 +85,11 @@ pub fn gather(state: State, question: Question, as_of: Stamp? = none) -> Gathere
     period.question == question and period.is_from(state, as_of)
   }
 
+  // So the first month's tolerance is that of them all.
+  claim if succeeds and result is :ready(period) {
+    every each in period.books { each.tolerance == period.books[0].tolerance }
+  }
+
   claim if succeeds and result is :ready(period) and state.is_valid() { period.is_valid() }
 
   months = question.months()

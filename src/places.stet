@@ -121,6 +121,25 @@ pub proof fn a_leaf_is_its_group(books: Books, leaf: Size, entry: Entry) {
   }
 }
 
+pub proof fn entries_ignore_the_tolerance(one: Books, other: Books, end: Size) {
+  require one.differ_only_in_tolerance(other)
+
+  claim entries_of_companies(one, end) == entries_of_companies(other, end)
+
+  if one.filings.get(end - 1) is some(filing) {
+    entries_ignore_the_tolerance(one, other, end - 1)
+    lines_ignore_the_tolerance(one, other, end - 1, filing.figures.lines.size)
+  }
+}
+
+proof fn lines_ignore_the_tolerance(one: Books, other: Books, company: Size, end: Size) {
+  require one.differ_only_in_tolerance(other)
+
+  claim entries_of_lines(one, company, end) == entries_of_lines(other, company, end)
+
+  if end > 0 { lines_ignore_the_tolerance(one, other, company, end - 1) }
+}
+
 // ## Terms for claims
 
 pub spec fn Place.holds(self, tree: Tree, entry: Entry) -> Bool {

@@ -237,6 +237,11 @@ pub spec fn State.only_adds_at(self, before: State, stamp: Stamp) -> Bool {
   }
 }
 
+// Whether two states have just the same loads, apart from their tolerances.
+pub spec fn State.differs_only_in_tolerance(self, other: State) -> Bool {
+  identical(self, State { ..other, tolerances: @tolerances })
+}
+
 spec fn comes_before<T: Owned>(latest: Revision<T>?, stamp: Stamp) -> Bool {
   if latest is some(revision) { revision.stamp < stamp } else { true }
 }
@@ -366,6 +371,7 @@ pub fn State.load_tolerance(
 ) -> Int {
   spec previous = (old self).latest_tolerance(none)
 
+  claim @differs_only_in_tolerance(old self)
   claim @only_adds_at(old self, stamp) and @counts_any_change(old self)
   claim fails == is_conflict(previous, content, replaces)
   claim if fails { identical(self, old self) }

@@ -255,6 +255,24 @@ pub proof fn owners_share_each_total(books: Books, group_stakes: Stakes, total: 
   }
 }
 
+// **Tolerance.** No total's amount depends on it.
+pub proof fn a_tolerance_changes_no_amount(
+  one: Books,
+  other: Books,
+  group_stakes: Stakes,
+  total: Total,
+) {
+  require one.differ_only_in_tolerance(other)
+
+  claim exact_sum(one, group_stakes, total) == exact_sum(other, group_stakes, total)
+  claim amount_of(one, group_stakes, total) == amount_of(other, group_stakes, total)
+
+  places.entries_ignore_the_tolerance(one, other, one.filings.size)
+  prove every entry in places.all_entries(one) {
+    total.takes(one, group_stakes, entry) == total.takes(other, group_stakes, entry)
+  }
+}
+
 // ## Terms for claims
 
 // **Sums.** The total and each part are the rounded sums of their own entries, and before rounding,

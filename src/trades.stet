@@ -5,6 +5,7 @@ import ./figures { Line, Trade }
 import ./money
 import ./names { Name }
 import ./ownership { Percent }
+import ./state { Stamp, State }
 import ./tolerance { Tolerance }
 
 // All of one company's lines that name the same partner and reference. `units` counts the smallest
@@ -59,7 +60,14 @@ fn is_within_rounding(one: Side, other: Side) -> Bool {
 
 // Each side may have been booked at its own day's rate.
 fn is_within_tolerance(one: Side, other: Side, tolerance: Tolerance) -> Bool {
+  spec one_size = size_of(one.units * one.unit_value)
+  spec other_size = size_of(other.units * other.unit_value)
+
   claim result == tolerates(tolerance, one.units * one.unit_value, other.units * other.unit_value)
+
+  // No tolerance hides a side with the wrong sign, or one that's over a tenth short of the other.
+  claim if one.units != 0 and one.units.sign() == other.units.sign() { not result }
+  claim if 10 * min(one_size, other_size) < 9 * max(one_size, other_size) { not result }
 
   (ours, theirs) = (one.value(), other.value())
   larger = if ours.abs().compare(theirs.abs()) > 0 { ours.abs() } else { theirs.abs() }
@@ -214,6 +222,89 @@ pub proof fn a_settled_trade_is_never_flagged(books: Books, company: Size, trade
   }
 }
 
+// **One currency.** Whatever the tolerance, two sides in one currency are flagged unless they
+// cancel exactly.
+pub proof fn a_gap_in_one_currency_is_always_flagged(
+  state: State,
+  as_of: Stamp?,
+  books: Books,
+  company: Size,
+  trade: Trade,
+) {
+  require books.is_valid() and books.are_from(state, as_of) and has_side(books, company, trade)
+
+  claim if other_side(books, company, trade) is some((partner, reverse_trade))
+      and has_side(books, partner, reverse_trade)
+      and books.filings[company].figures.currency == books.filings[partner].figures.currency
+      and worth(books, company, trade) + worth(books, partner, reverse_trade) != 0
+      and flags(books) returns found {
+    found.count(flag => flag.shows(company, trade)) == 1
+  }
+
+  (partner, reverse_trade) = other_side(books, company, trade) else return
+  (one, other) = (books.filings[company], books.filings[partner])
+  if one.figures.currency != other.figures.currency { return }
+  prove one.rate == other.rate
+  unit = money.unit_size(one.figures.currency)
+  (ours, theirs) = (booked(one.figures.lines, trade), booked(other.figures.lines, reverse_trade))
+  a_side_has_whole_units(one.figures.lines, trade, unit)
+  a_side_has_whole_units(other.figures.lines, reverse_trade, unit)
+  a_gap_is_a_whole_unit(ours, theirs, unit, one.rate.units)
+  prove if ours + theirs != 0 {
+    not cancel(books.tolerance, one, trade, other, reverse_trade)
+  }
+
+  prove if ours + theirs == 0 {
+    worth(books, company, trade) + worth(books, partner, reverse_trade) == 0
+  }
+
+  prove if ours + theirs != 0 and has_side(books, partner, reverse_trade) {
+    is_disputed(books, company, trade)
+  }
+}
+
+proof fn a_side_has_whole_units(lines: [Line], trade: Trade, unit: Int) {
+  require unit > 0 and every line in lines { line.amount.units % unit == 0 }
+
+  claim booked(lines, trade) % unit == 0
+
+  if lines.size > 0 { a_side_has_whole_units(lines[..lines.size - 1], trade, unit) }
+}
+
+proof fn a_gap_is_a_whole_unit(ours: Int, theirs: Int, unit: Int, rate: Int) {
+  require unit > 0 and rate > 0 and ours % unit == 0 and theirs % unit == 0
+
+  claim if ours + theirs != 0 { size_of(ours * rate + theirs * rate) >= unit * rate }
+}
+
+// **A larger tolerance** never flags a side that a smaller one accepts on the same figures.
+pub proof fn a_larger_tolerance_flags_no_more(
+  strict: Books,
+  lenient: Books,
+  company: Size,
+  trade: Trade,
+) {
+  require lenient.differ_only_in_tolerance(strict) and strict.tolerance <= lenient.tolerance
+  require strict.is_valid() and company < strict.filings.size
+
+  claim if flags(lenient) returns fewer and flags(strict) returns more {
+    fewer.count(flag => flag.shows(company, trade))
+      <= more.count(flag => flag.shows(company, trade))
+  }
+
+  prove lenient.is_valid()
+  prove other_side(lenient, company, trade) == other_side(strict, company, trade)
+
+  if other_side(strict, company, trade) is some((partner, reverse_trade)) {
+    (one, other) = (strict.filings[company], strict.filings[partner])
+    prove if cancel(strict.tolerance, one, trade, other, reverse_trade) {
+      cancel(lenient.tolerance, one, trade, other, reverse_trade)
+    }
+  }
+
+  prove if is_disputed(lenient, company, trade) { is_disputed(strict, company, trade) }
+}
+
 proof fn agreeing_sides_cancel(books: Books, one: Side, other: Side) {
   require one.is_in(books) and other.is_in(books)
 
@@ -290,8 +381,10 @@ pub spec fn cancel(
 // **Tolerance.** The gap is at most that percentage of the larger side, leaving out their signs. A
 // tolerance's units are millionths.
 pub spec fn tolerates(tolerance: Tolerance, ours: Int, theirs: Int) -> Bool {
-  1_000_000 * (ours + theirs).abs() <= tolerance.units * max(ours.abs(), theirs.abs())
+  1_000_000 * size_of(ours + theirs) <= tolerance.units * max(size_of(ours), size_of(theirs))
 }
+
+spec fn size_of(amount: Int) -> Int { max(amount, -amount) }
 
 // Why a company's side of a trade should be flagged, if it should.
 pub spec fn dispute(books: Books, company: Int, trade: Trade) -> Reason? {
