@@ -37,11 +37,12 @@ Each request and each reply is one line of JSON over TCP. A request has an `op`,
 | `ownership` | `month`, `companies`: a list of `company`, `parent` and `share` (a percentage). The one at the top has only `company`. | `loaded` |
 | `rates` | `month`, `rates`: what one unit of each currency is worth in some common one | `loaded` |
 | `figures` | `month`, `company`, `currency`, `lines`: a list of `account`, `amount` and optionally `trade` | `loaded` |
+| `tolerance` | `percent`: from 0 to 10, with up to four places. It has no `month`. | `loaded` |
 | `report` | `month`, `company`, `currency`, and optionally `through` | `report`, perhaps after `waiting` |
 | `expand` | `handle`, and optionally `by` (`company`, `account`, `owner`, or for a period `month`) and `offset` | `parts` or `source` |
 | `flags` | `handle` (any from the report), and optionally `offset` | `flags` |
 
-**Loads** can come in any order, but a report is refused if a rate is missing when its figures are in, even if it was waiting. Each load replaces the whole of the month's tree, its rates, or that company's figures, and `loaded` gives the `revision` once it's on disk. Income is positive and costs are negative. Send numbers as text or as JSON numbers. An internal line's `trade` has the other company as `partner`, and a `reference` that both sides use.
+**Loads** can come in any order, but a report is refused if a rate is missing when its figures are in, even if it was waiting. Each load replaces the whole of the month's tree, its rates, that company's figures or the tolerance, and `loaded` gives the `revision` once it's on disk. Income is positive and costs are negative. Send numbers as text or as JSON numbers. An internal line's `trade` has the other company as `partner`, and a `reference` that both sides use.
 
 One reference between two companies is one trade, since the input can't tell a credit note from a sale the other way. If sales in both directions share a reference, errors in them can cancel with no flag. So start each reference with the seller's name, as in `hq-1001`.
 
@@ -67,6 +68,10 @@ Every report also has `unused`: the companies that aren't anywhere in the month'
 `parts` and `rounding` always add up to the total. Lists of parts and flags come 1,000 at a time. If there's a `next`, send it as `offset`, which is quickest on the same connection within 10 seconds. The `rounding` is for all of the pages together.
 
 **A flag** has the trade's `sides`, each with what was `booked` and a total to open, and their `difference`. Its `reason` is `mismatch`, `one_sided` if the partner has no such trade and the side doesn't come to exactly zero, or `unknown_partner`, whatever the amount, if the partner isn't in the month's tree.
+
+**The tolerance** allows for invoices that are booked at the day's rate. Two sides in different currencies agree if their gap is only rounding, or is at most that percentage of the larger side, at the month's rates and before any rounding. Sides in one currency have to cancel exactly. It changes no amount, and no `one_sided` or `unknown_partner` flag.
+
+There's one for the whole server, which is 0 until it's loaded. Once it's confirmed, every report uses it, on any month, even one that was already waiting. **A handle keeps its report's tolerance,** so that its pages of flags always fit together. To see the flags under a new one, ask for the report again. Each page of flags, including a report's `flagged`, has the `tolerance` that was applied, such as `"1.0000"`, unless that's 0. After a tolerance has been loaded, a build from before tolerances won't start on the data.
 
 **A period** runs from a report's `month` through its `through`, and has 1 to 24 months. Anything else is `invalid`. Each month counts by its own tree, rates and figures, as they all stood at one moment. So a company that's bought, sold or moved counts only while it's in the group, at each month's share. Every total is rounded once from its exact value, so it may differ from the sum of the monthly reports. A period's replies differ from a month's in these ways:
 
@@ -102,9 +107,15 @@ The proofs are about the calls that return, so they don't rule out a panic, whic
 - The group's stake in a company is its stake in the parent times the parent's share, and nobody's stake is negative. Before rounding, the group's owners and the outside owners together get the whole of any total.
 
 **Flags** (trades.stet)
-- Two sides agree exactly when their gap is less than half of each one's smallest unit, added together. So in one currency they have to cancel. In two, rounding each side's total once is never flagged, and a whole unit of the coarser currency always is. Lines that were rounded one by one can add up to a flag.
+- Two sides agree exactly when their gap is less than half of each one's smallest unit, added together, or they're in different currencies and it's at most the tolerance's percentage of the larger side. So in one currency they have to cancel, whatever the tolerance. In two, rounding each side's total once is never flagged, and a whole unit of the coarser currency always is, unless it's within the tolerance. Lines that were rounded one by one can add up to a flag.
 - If a partner in the report has no lines for a trade, the other side is disputed unless it comes to exactly zero. A trade whose lines in two of the report's companies cancel exactly is never flagged.
 - Each side of a disputed trade is in just one flag, with the right reason and the sum of its lines, and no other side is in any. Showing the flags, with their differences, is only tested.
+
+**The tolerance** (trades.stet, state.stet, books.stet, totals.stet, periods.stet)
+- Loading one changes none of the figures, rates or trees that a report is made from, and no month's total depends on it, before rounding or after. That the amounts in a period's report stay the same is only tested.
+- On the same figures, a larger tolerance never flags a trade that a smaller one accepts, in any month.
+- Two sides with the same sign are never within it, and nor is one that's over a tenth short of the other.
+- All of a period's months have the same one. Showing it on a page of flags is only tested.
 
 **Unused figures** (unused.stet)
 - The report on the top of the tree uses every company's latest figures, unless the tree lacks the company. Each name that's listed as unused is one that the tree lacks, and whose latest figures have lines.
@@ -116,8 +127,8 @@ The proofs are about the calls that return, so they don't rule out a panic, whic
 
 **Handles** (state.stet, books.stet, handles.stet)
 - No load changes or removes an earlier one. That's also checked at each save.
-- A report is made from the latest tree, figures and rates, and its stamp is that of the last of those loads.
-- That stamp leads back to just the same figures, rates and tree after any number of later loads. This needs each load's stamp to sort after all earlier ones, which is the store's promise for its ids. That the loads use those ids is only tested, with the clock set back.
+- A report is made from the latest tree, figures, rates and tolerance, and its stamp is that of the last of those loads.
+- That stamp leads back to just the same figures, rates, tree and tolerance after any number of later loads. This needs each load's stamp to sort after all earlier ones, which is the store's promise for its ids. That the loads use those ids is only tested, with the clock set back.
 - Writing a handle as text, reading it back, and accepting each total that was given out are only tested.
 
 **Waiting** (ownership.stet, books.stet, waiting.stet)
@@ -134,11 +145,11 @@ The proofs are about the calls that return, so they don't rule out a panic, whic
 - The rest is only tested: each part's `kind` and `months`, the order of every list, the `month` in an error, `unused`, the flags with `clears`, and writing and reading handles.
 
 ## What's only tested
-- **Replies, from end to end.** Totals, flags and sources are compared with a plain model on random groups, whose trees, figures and rates are loaded in any order and later replaced. That covers every total in reach for up to 5 companies, and one random way down for up to 40. Periods are compared in the same ways, with a new tree each month: every total in reach for up to 3 months, and one way down for 24.
+- **Replies, from end to end.** Totals, flags and sources are compared with a plain model on random groups, whose trees, figures, rates and tolerances are loaded in any order and later replaced. That covers every total in reach for up to 5 companies, and one random way down for up to 40. Periods are compared in the same ways, with a new tree each month: every total in reach for up to 3 months, and one way down for 24.
 - **Orders of requests.** Random runs of loads, corrections, reports, hang-ups and power failures are compared with a model of who should hear what, and when, including conflicts, warnings and unused figures, for months and for periods. Other tests have callers act at the same moment.
 - **That a confirmed load is never lost,** and that handles survive crashes and power failures. These run on a simulated network and disk, as do signing in and the wire format.
 - **Each currency's number of places,** which comes from the library.
 - **Sizes, memory and time,** by the scripts in test/, which run the built server. They send the largest tree, figures and number of waiting reports, and restart it with its memory full. They also check that waiting reports don't hold up other callers, that a list's later pages are quick, and that reports still come when unused figures fill the memory. One runs 24 months of the largest tree, and checks that the period takes less than twice as long as its months and that others are answered meanwhile.
 
 ## The code
-main.stet starts the server, and talk.stet runs each connection, with requests.stet, replies.stet, waiting.stet and bookmark.stet. loading.stet saves figures, rates and trees in state.stet. books.stet gathers what a report needs, unused.stet finds the figures that it leaves out, totals.stet adds it up, and reports.stet shows it, with handles from handles.stet. For a period, periods.stet gathers each month's books, period_totals.stet adds them up with scales.stet and named_places.stet, period_flags.stet finds what clears, and period_reports.stet shows it, with handles from period_handles.stet. src/proofs/ has the steps behind the proof of the sums, and proofs/found/ has the proofs that took a long search.
+main.stet starts the server, and talk.stet runs each connection, with requests.stet, replies.stet, waiting.stet and bookmark.stet. loading.stet saves figures, rates, trees and tolerances in state.stet. books.stet gathers what a report needs, unused.stet finds the figures that it leaves out, totals.stet adds it up, trades.stet finds its flags, and reports.stet shows it, with handles from handles.stet. For a period, periods.stet gathers each month's books, period_totals.stet adds them up with scales.stet and named_places.stet, period_flags.stet finds what clears, and period_reports.stet shows it, with handles from period_handles.stet. src/proofs/ has the steps behind the proof of the sums, and proofs/found/ has the proofs that took a long search.
