@@ -98,7 +98,6 @@ pub fn gather(state: State, query: Query, as_of: Stamp? = none) -> Gathered {
   for done, revision in found {
     invariant filings.size == done
     invariant stamp >= whole_tree.stamp and if month_rates is some(used) { stamp >= used.stamp }
-    invariant if tolerance is some(used) { stamp >= used.stamp }
     invariant stamp == whole_tree.stamp
       or month_rates?.stamp == stamp
       or tolerance?.stamp == stamp

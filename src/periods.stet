@@ -113,6 +113,7 @@ pub fn gather(state: State, question: Question, as_of: Stamp? = none) -> Gathere
       every at, each in ready { each.query == question.about(months[at]) }
     }
 
+    // Each month so far has its books from this one state.
     invariant every each in ready {
       each.are_from(state, as_of) and each.has_stamp_from(state, as_of) and each.stamp <= stamp
     }

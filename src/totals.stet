@@ -268,9 +268,6 @@ pub proof fn a_tolerance_changes_no_amount(
   claim amount_of(one, group_stakes, total) == amount_of(other, group_stakes, total)
 
   places.entries_ignore_the_tolerance(one, other, one.filings.size)
-  prove every entry in places.all_entries(one) {
-    total.takes(one, group_stakes, entry) == total.takes(other, group_stakes, entry)
-  }
 }
 
 // ## Terms for claims

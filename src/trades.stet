@@ -250,13 +250,6 @@ pub proof fn a_gap_in_one_currency_is_always_flagged(
   a_side_has_whole_units(one.figures.lines, trade, unit)
   a_side_has_whole_units(other.figures.lines, reverse_trade, unit)
   a_gap_is_a_whole_unit(ours, theirs, unit, one.rate.units)
-  prove if ours + theirs != 0 {
-    not cancel(books.tolerance, one, trade, other, reverse_trade)
-  }
-
-  prove if ours + theirs == 0 {
-    worth(books, company, trade) + worth(books, partner, reverse_trade) == 0
-  }
 
   prove if ours + theirs != 0 and has_side(books, partner, reverse_trade) {
     is_disputed(books, company, trade)
@@ -292,9 +285,6 @@ pub proof fn a_larger_tolerance_flags_no_more(
       <= more.count(flag => flag.shows(company, trade))
   }
 
-  prove lenient.is_valid()
-  prove other_side(lenient, company, trade) == other_side(strict, company, trade)
-
   if other_side(strict, company, trade) is some((partner, reverse_trade)) {
     (one, other) = (strict.filings[company], strict.filings[partner])
     prove if cancel(strict.tolerance, one, trade, other, reverse_trade) {
@@ -322,13 +312,6 @@ proof fn agreeing_sides_cancel(books: Books, one: Side, other: Side) {
     books.filings[one.company],
     one.trade,
   )
-
-  prove one.units * one.unit_value
-    == booked(books.filings[one.company].figures.lines, one.trade)
-      * books.filings[one.company].rate.units
-  prove other.units * other.unit_value
-    == booked(books.filings[other.company].figures.lines, other.trade)
-      * books.filings[other.company].rate.units
 }
 
 // ## Terms for claims
