@@ -91,13 +91,17 @@ Every revision is kept for good, in memory as well as on disk, and loads get `no
 A period takes about a quarter longer than its months' reports together, and needs the memory for all of them at once. On 24 months with 19 million lines in all it took 7 s and the server used 5 GB, while other callers waited 5 ms at most. If every line has an account of its own, it takes half as long again as the months do.
 
 ## What's proved
-The proofs are about the calls that return, so they don't rule out a panic, which would close one connection. Reading a request and handing it to the proved functions is only tested. The proofs take the store's library and the big numbers at their word. They rely on saved trees having no repeated name, and saved figures having whole units and no trade with their own company. Every change is proved to keep that true, but it isn't checked when data is read back from disk.
+These gaps apply to all of the rules below:
+- **Requests and replies are only tested.** That covers reading a request, handing it to the proved code, and putting the reply together, with its labels, its amounts as text, the order of its lists and a line's `source`.
+- **The store's library and the big numbers are taken at their word.** Each load gets an id from the store, which promises that it sorts after all earlier ones. Every rule about the latest load, a handle or waiting depends on that. That loads use those ids is only tested, with the clock set back.
+- **Restarts are only tested.** The proofs rely on saved trees having no repeated name, and saved figures having whole units and no trade with their own company. Every load is proved to keep that true, but it isn't checked when data is read back from disk.
+- **A panic isn't ruled out.** It would close one connection.
 
-**Parts add up** (totals.stet, places.stet, rounding.stet, reports.stet)
+**Parts add up,** in a month or a period (totals.stet, period_totals.stet, places.stet, named_places.stet, rounding.stet, reports.stet, period_reports.stet)
 - A total is the sum of the lines and eliminations that it covers, each at its company's rate and its owners' stake, rounded once with ties going away from zero. So is each of its parts, and opening a part in any way gives the amount that was shown for it.
 - Before rounding, the parts make up the whole total. After it, the parts and the rounding do, and the rounding is at most half a unit for the total and for each part.
-- The pages of an expansion have every part once, each with its own amount and handle. That a later page comes from the right list is only tested.
-- This stops at the amounts as numbers. Splitting a total in the way that was asked for, writing amounts as text, labeling them, the order of the parts and putting a reply together are only tested.
+- The pages of an expansion have every part once, each with its own amount and handle.
+- That a total is split in the way that was asked for, and that a later page comes from the right list, are only tested.
 
 **Internal trade** (totals.stet, places.stet, ownership.stet)
 - A line adds nothing to the result of a group that holds both of its companies, and its whole worth to any other group that holds its own. Its elimination is in exactly the groups that hold both. This is about the whole result: an internal sale does move some of it between the group's owners and the outside owners.
@@ -106,43 +110,43 @@ The proofs are about the calls that return, so they don't rule out a panic, whic
 - A tree that's accepted has just the companies that were listed, each once, with their parents and shares. That a good tree is accepted is only tested.
 - The group's stake in a company is its stake in the parent times the parent's share, and nobody's stake is negative. Before rounding, the group's owners and the outside owners together get the whole of any total.
 
-**Flags** (trades.stet)
-- Two sides agree exactly when their gap is less than half of each one's smallest unit, added together, or they're in different currencies and it's at most the tolerance's percentage of the larger side. So in one currency they have to cancel, whatever the tolerance. In two, rounding each side's total once is never flagged, and a whole unit of the coarser currency always is, unless it's within the tolerance. Lines that were rounded one by one can add up to a flag.
-- If a partner in the report has no lines for a trade, the other side is disputed unless it comes to exactly zero. A trade whose lines in two of the report's companies cancel exactly is never flagged.
-- Each side of a disputed trade is in just one flag, with the right reason and the sum of its lines, and no other side is in any. Showing the flags, with their differences, is only tested.
+**A month's flags** (trades.stet)
+- A trade between two of the report's companies is flagged if its sides disagree, and never if they cancel exactly. If only one company has lines for it, it's flagged unless those come to zero.
+- Sides in one currency agree only if they cancel exactly, whatever the tolerance.
+- Sides in two currencies agree if their gap at the month's rates is within the tolerance, or is less than half of each currency's smallest unit, added together. Any other gap is flagged. That allows for rounding each side's total once, but lines that were rounded one by one can add up to a flag.
+- A trade whose partner isn't in the tree is always flagged. One whose partner is in the tree but outside the report never is.
+- A flagged side is in just one flag, with the right reason and the sum of its lines. A flag's `difference` and the pages of flags are only tested.
 
 **The tolerance** (trades.stet, state.stet, books.stet, totals.stet, periods.stet)
 - Loading one changes none of the figures, rates or trees that a report is made from, and no month's total depends on it, before rounding or after. That the amounts in a period's report stay the same is only tested.
 - On the same figures, a larger tolerance never flags a trade that a smaller one accepts, in any month.
-- Two sides with the same sign are never within it, and nor is one that's over a tenth short of the other.
-- All of a period's months have the same one. Showing it on a page of flags is only tested.
+- It never excuses two sides with the same sign, or a side that's over a tenth short of the other.
+- All of a period's months use the same one.
 
 **Unused figures** (unused.stet)
-- The report on the top of the tree uses every company's latest figures, unless the tree lacks the company. Each name that's listed as unused is one that the tree lacks, and whose latest figures have lines.
-- That every such name is found and counted once, in byte order, is only tested. So are a connection's keeping that answer until the next load, and putting the `not_in_tree` warning in a reply.
+- If a company's latest figures have any lines, the report on the top of the tree uses them, unless the tree lacks the company. A name is only found to be unused if the tree lacks it and its latest figures have lines.
+- That every such name is found and counted once, that the list is brought up to date after each load, and that `loaded` has its `not_in_tree` warning are only tested.
 
 **Replacing a revision** (state.stet)
-- A load that names any revision but the latest changes nothing. It's refused unless it repeats the latest, and no other good load is refused as a conflict.
-- That's about one load at a time. That callers who send at the same moment take turns is the store's promise, and is tested. The `revision` in a `conflict` is only tested.
+- A load whose `replaces` isn't the latest revision's number changes nothing. It's refused unless it repeats the latest, and no other good load is refused as a conflict.
+- So two senders can't both replace the same revision, but that also needs two things that are only tested: each correction gets a new number, and callers who send at the same moment take turns.
+- That a repeat keeps its number, and the `revision` in a `conflict`, are only tested too.
 
-**Handles** (state.stet, books.stet, handles.stet)
+**Handles,** for a month or a period (state.stet, books.stet, handles.stet, periods.stet, period_handles.stet)
 - No load changes or removes an earlier one. That's also checked at each save.
-- A report is made from the latest tree, figures, rates and tolerance, and its stamp is that of the last of those loads.
-- That stamp leads back to just the same figures, rates, tree and tolerance after any number of later loads. This needs each load's stamp to sort after all earlier ones, which is the store's promise for its ids. That the loads use those ids is only tested, with the clock set back.
-- Writing a handle as text, reading it back, and accepting each total that was given out are only tested.
+- A report is made from the latest tree, figures, rates and tolerance.
+- Its handles lead back to just those, after any number of later loads. Writing a handle as text, reading it back, and accepting each one that was given out are only tested.
 
 **Waiting** (ownership.stet, books.stet, waiting.stet)
-- A report covers just the companies under its head, with their parents and shares. It's missing exactly those that have no figures. With none missing it's ready, unless the month lacks a rate that it needs.
-- A load that changes anything changes the count that waiting reports watch. When they're looked at, each either stays or is handed back once to be tried again, and one that stays couldn't have been answered.
-- That a connection wakes up, looks at them and sends the answers is only tested.
+- A report covers just its company and all that's under it, with their parents and shares. It waits for exactly those that have no figures. With none missing it's ready, unless the month lacks a rate that it needs.
+- When a connection checks its waiting reports after a load, it loses none and takes none up twice. A report that it leaves waiting, for a month or a period, couldn't have been answered or refused.
+- That the connection wakes up, makes that check and sends the answers is only tested.
 
-**Periods** (periods.stet, scales.stet, named_places.stet, period_totals.stet, period_reports.stet, period_handles.stet)
-- A period has each of its months once, each with the books that a report on it alone would have, all from one state of the store.
-- Before rounding, its result is the sum of those months' results, for any account and any kind of owner. That the months' common divisor is a multiple of each one's is checked on every call.
-- Each total and each part is rounded once from its exact value. However the tree changes, the parts make up the whole total before rounding, and opening a part in any way gives the amount that was shown for it. The pages have every part once.
-- Its stamp leads back to just the same books for every month after any number of later loads, given the store's promise about stamps.
-- It's refused at once if any month lacks a tree or the company. Otherwise it's missing exactly the figures that haven't come, and with none missing it's ready, unless a month lacks a rate that it needs. One that stays waiting couldn't have been answered or refused.
-- The rest is only tested: each part's `kind` and `months`, the order of every list, the `month` in an error, `unused`, the flags with `clears`, and writing and reading handles.
+**Periods** (periods.stet, scales.stet, period_totals.stet)
+- A period has each of its months once, as they all stood at one moment. Each has the tree, figures and rates that a report on it alone would have.
+- Before rounding, its result is the sum of those months' results, for any account and any kind of owner, however the tree changes. One step in that, putting the months over a common divisor, is checked on every call.
+- It's refused at once if any month lacks a tree or the company. Otherwise it waits for exactly the figures that haven't come. With none missing it's ready, unless a month lacks a rate that it needs.
+- Each part's `kind` and `months`, the `month` in an error, a period's `unused`, and its list of flags with `clears` are only tested.
 
 ## What's only tested
 - **Replies, from end to end.** Totals, flags and sources are compared with a plain model on random groups, whose trees, figures, rates and tolerances are loaded in any order and later replaced. That covers every total in reach for up to 5 companies, and one random way down for up to 40. Periods are compared in the same ways, with a new tree each month: every total in reach for up to 3 months, and one way down for 24.
