@@ -1,8 +1,7 @@
 # Notes
 
 ## Open questions about the spec
-Each has a decision that the program follows until the owner says otherwise.
-- **Does a new tolerance change the flags of a handle that was already given out?** No. The ticket applies the newest to every month, but rules 4 and 11 outrank it, and a list that changed between two pages could skip a real error. So it applies to every report that's answered from then on, and a handle keeps its report's.
+None.
 
 ## Rules that must always hold
 1. The parts behind a total add up to it exactly, with rounding shown separately, and rounding never hides a real amount.
