@@ -4,6 +4,7 @@
 The year that each company asks for has COMPANIES companies, or 500 by default.
 """
 import os
+import random
 import resource
 import tempfile
 import threading
@@ -112,6 +113,50 @@ def check_each_company_asks_for_its_year(companies):
     )
 
 
+def check_any_way_of_waiting():
+    """Whoever asks for what, and in whatever order the figures come.
+
+    These take about a second, so the factor leaves more room for a busy machine.
+    """
+    for name, months, companies, heads, connections in [
+        ("each company's month", YEAR[:1], 2_000, range(2_000), 2_000),
+        ("the group's month", YEAR[:1], 2_000, [0] * 200, 200),
+        ("the group's quarter", YEAR[:3], 500, [0] * 200, 200),
+        ("ten years on each connection", YEAR, 500, range(500), 50),
+    ]:
+        loads = figures(months, companies)
+        orders = {"in order": loads, "in reverse": loads[::-1], "shuffled": random.Random(1).sample(loads, len(loads))}
+        for order, sent in orders.items():
+            check_time(
+                f"{name}, {order}",
+                3,
+                lambda is_early: seconds_to_close(is_early, months, companies, sent, heads, connections),
+            )
+
+
+def check_bystanders_cost_nothing():
+    """A load takes no longer for the connections that don't need it, whatever they're doing."""
+
+    def seconds_to_load(has_bystanders):
+        with new_group(YEAR, 500) as loader:
+            lines = [{"account": f"a{at}", "amount": 1} for at in range(1_001)]
+            load_all(loader, [{**figures(YEAR[:1], 500)[-1], "lines": lines}])
+            handle = loader.ask(**report_of(499, YEAR[:1]))["total"]["handle"]
+
+            # They're idle, or partway through a list, or waiting for c498, which sends nothing.
+            callers = [Caller() for _ in range(2_000 if has_bystanders else 0)]
+            ask_early((caller, report_of(498, YEAR[:1])) for caller in callers[0::4])
+            ask_early((caller, report_of(498, YEAR)) for caller in callers[1::4])
+            for caller in callers[2::4]:
+                assert "next" in caller.ask(op="expand", handle=handle, by="account")
+
+            started = time.monotonic()
+            load_all(loader, figures(YEAR, 498))
+            return time.monotonic() - started
+
+    check_time("loads among bystanders", 2, seconds_to_load)
+
+
 def check_one_company_is_late():
     with new_group(YEAR, 500) as loader:
         callers = {f"c{company}": Caller() for company in range(500)}
@@ -139,3 +184,5 @@ assert [results(YEAR, 500)[name] for name in ["c0", "c1", "c499"]] == ["6000.00"
 assert results(YEAR, 2_000)["c0"] == "24000.00"
 check_one_company_is_late()
 check_each_company_asks_for_its_year(int(os.environ.get("COMPANIES", 500)))
+check_bystanders_cost_nothing()
+check_any_way_of_waiting()
