@@ -807,6 +807,38 @@ test "no report is left waiting when its figures arrive at the same moment" {
   })
 }
 
+test "a report comes before the reply to any request that follows its last figures" {
+  with_server(() => {
+    load_tree_only()
+    expect outline("a", with_id("de", report("de"))) == ["de waiting"]
+    sent = [sales("us", "1"), sales("de", "2"), sales("de", "3")].map(each => with_id("1", each))
+    heard = exchange("a", sent.join(""))
+    expect heard.lines().map(reply => field(reply, "total.amount"))
+      == ["null", "null", "2.00", "null"]
+  })
+}
+
+test "whatever fails as the last figures are saved, each waiting connection hears once" {
+  with_server(() => {
+    load_tree_only()
+    for (caller, asked) in [("a", report("de")), ("b", period("2026-12", "2026-12", "de"))] {
+      expect outline(caller, with_id("1", asked)) == ["1 waiting"]
+    }
+
+    load([sales("us", "1")])
+    _ = simulate(() => send("loader", sales("de", "2")))
+
+    // The load may have been saved though it wasn't confirmed, and then the repeat saves nothing.
+    connect("afterward")
+    expect outcome(send("afterward", sales("de", "2"))) == "loaded 1"
+    for caller in ["a", "b"] {
+      heard = write_bytes(caller, "", 10s)
+      amounts = heard.bytes().utf8_lossy().lines().map(reply => field(reply, "total.amount"))
+      expect amounts == ["2.00"] or (amounts.is_empty() and heard.is_closed())
+    }
+  })
+}
+
 test "a report can wait for a day, and its connection stays open afterward" {
   with_server(() => {
     load_tree_only()

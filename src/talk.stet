@@ -6,7 +6,7 @@ import tasks
 import server/auth_throttle
 import server/config
 import server/listener
-import server/store
+import server/saved_state { Watch }
 import ./bookmark { Bookmark, Subject }
 import ./books { Books }
 import ./handles
@@ -56,21 +56,21 @@ fn deny(edit connection: listener.Connection, id: RequestId?, message: Str) {
 
 fn serve_requests(edit connection: listener.Connection) {
   var room = WaitingRoom(), bookmark = Bookmark(), cache = unused.Cache()
+  var news = watch(_ => false)
   loop {
-    answer_waiters(edit connection, edit room, edit cache)
+    if news.is_due() {
+      answer_waiters(edit connection, edit room, edit cache)
+      news = watch(state => room.has_unblocked(state))
+    }
+
     connection.mark_idle()  // A shutdown doesn't wait for a connection that is between requests.
     if bookmark.time_left() is some(left) {
       has_run_out = left <= 0s
-        or connection.wait_for_input_or(store.on_sync, left, () => room.has_news(database.state()))
-          is :timed_out
+        or connection.wait_for_input_or(news.key, left, () => news.is_due()) is :timed_out
       if has_run_out { bookmark.clear() }
     }
 
-    line = connection.read_line_or(
-      max_line_size,
-      store.on_sync,
-      () => room.has_news(database.state()),
-    ) else continue
+    line = connection.read_line_or(max_line_size, news.key, () => news.is_due()) else continue
 
     // The caller may be speaking another protocol, so its later lines mustn't run as requests.
     id = requests.id_of(line) else {
@@ -82,8 +82,16 @@ fn serve_requests(edit connection: listener.Connection) {
       Reply.error(problem)
     }
 
+    // A caller may ask for thousands of reports in a row, so what they all wait for is only looked
+    // up after the next load.
+    if reply is :waiting(_) { news = watch(state => room.has_news(state)) }
     send(edit connection, id, reply)
   }
+}
+
+// Only a load that changes what `test` read wakes the connection. Thousands may be waiting.
+fn watch(test: pure fn(State) -> Bool) -> Watch {
+  database.watch(test) catch _ { fail listener.EndReason.aborted }
 }
 
 fn answer_waiters(

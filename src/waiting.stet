@@ -53,6 +53,14 @@ pub fn WaitingRoom.has_news(self, state: State) -> Bool {
   not @waiters.is_empty() and state.load_count() != @loads_seen
 }
 
+// While this is false, it reads only the rows that could make it true.
+pub fn WaitingRoom.has_unblocked(self, state: State) -> Bool {
+  claim result == any waiter in @waiters { not waiter.stays_blocked(state) }
+
+  trees = newest_trees(state, @waiters)
+  @waiters.any(waiter => not waiter.is_blocked(state, trees))
+}
+
 // Removes and returns the reports that are worth trying again.
 pub fn WaitingRoom.take_unblocked(edit self, state: State) -> List<Waiter> {
   // Once there's been a load, just the blocked waiters stay, and none is lost or returned twice.
@@ -91,8 +99,8 @@ fn newest_tree(state: State, question: Question) -> Stamp {
   newest
 }
 
-// Each waiter's newest tree, by its first and last months. This runs after every load, and
-// thousands of waiters may share the same 24 months, so those are only looked up once.
+// Each waiter's newest tree, by its first and last months. Thousands of waiters may share the same
+// 24 months, so those are only looked up once.
 fn newest_trees(state: State, waiters: [Waiter]) -> Map<(YearMonth, YearMonth), Stamp> {
   claim every waiter in waiters { has_newest_tree(result, state, waiter.question) }
 
