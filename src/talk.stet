@@ -185,8 +185,9 @@ fn try_report(
       compute(() => reports.report(gathered, left_out))
     }
     :missing(missing) => {
-      blocker = CompanyMonth { month: question.month, company: waiting.blocker_among(missing) }
-      room.add(saved, id, question, blocker)
+      blockers = waiting.blockers_among(missing)
+        .map(company => CompanyMonth { month: question.month, company })
+      room.add(saved, id, question, blockers)
       :waiting(Waiting { missing: missing.map(company => :in_month(company)) })
     }
   }
@@ -210,7 +211,7 @@ fn try_period(
       compute(() => period_reports.report(period, left_out))
     }
     :missing(missing) => {
-      room.add(saved, id, question, waiting.blocker_among(missing))
+      room.add(saved, id, question, waiting.blockers_among(missing))
       :waiting(Waiting { missing: missing.map(each => :in_period(each)) })
     }
   }

@@ -7,28 +7,33 @@ import ./requests { RequestId }
 import ./state { Stamp, State }
 
 pub const max_waiting = 5_000
+const max_blockers = 8
 
-// A report can't be ready until `blocker` sends its figures, or one of its months' trees is
-// replaced. `tree` is the newest of those.
-pub data Waiter { id: RequestId, question: Question, tree: Stamp, blocker: CompanyMonth }
+// A report can't be ready until all of its `blockers` have sent their figures, or one of its
+// months' trees is replaced. `tree` is the newest of those.
+pub data Waiter { id: RequestId, question: Question, tree: Stamp, blockers: List<CompanyMonth> }
 
 // `loads_seen` is how many loads there were when the waiters were last looked at.
 pub type WaitingRoom { waiters: List<Waiter> = [], loads_seen: Int = 0 }
 
 pub fn WaitingRoom.new() -> WaitingRoom { WaitingRoom {} }
 
-// Any of the missing would do. With the middle one, a report is tried only a few times even if the
-// figures are sent in the order that they're listed in, or in its reverse.
-pub fn blocker_among<T: Copy>(missing: [T]) -> T { missing[missing.size / 2] }
+// Any of the missing would do, but each try at a report looks up all of its figures, and keeping
+// them all could take gigabytes. With a few that are spread out, it's tried only a few times in
+// whatever order they're sent. The two ends come first, since one of them is usually sent last.
+pub fn blockers_among<T: Copy + Owned>(missing: [T]) -> List<T> {
+  count = min(missing.size, max_blockers)
+  [missing[missing.size - 1]] + List.filled_by(count - 1, at => missing[at * missing.size / count])
+}
 
 pub fn WaitingRoom.add(
   edit self,
   state: State,
   id: RequestId,
   question: Question,
-  blocker: CompanyMonth,
+  blockers: [CompanyMonth],
 ) {
-  proved require is_waiting_for(state, question, blocker)
+  proved require is_waiting_for(state, question, blockers)
 
   claim fails == (old @waiters.size >= max_waiting)
   claim if fails { identical(self, old self) }
@@ -46,7 +51,7 @@ pub fn WaitingRoom.add(
     fail Refusal { error: :too_many_waiting, message }
   }
 
-  @waiters.push(Waiter { id, question, tree: newest_tree(state, question), blocker })
+  @waiters.push(Waiter { id, question, tree: newest_tree(state, question), blockers })
 }
 
 pub fn WaitingRoom.has_news(self, state: State) -> Bool {
@@ -120,12 +125,14 @@ fn newest_trees(state: State, waiters: [Waiter]) -> Map<(YearMonth, YearMonth), 
 fn Waiter.is_blocked(self, state: State, trees: Map<(YearMonth, YearMonth), Stamp>) -> Bool {
   claim if has_newest_tree(trees, state, @question) { result == @stays_blocked(state) }
 
-  state.figures_of(@blocker.month, @blocker.company) is none and trees[@question.ends()] == @tree
+  @blockers.any(blocker => state.figures_of(blocker.month, blocker.company) is none)
+    and trees[@question.ends()] == @tree
 }
 
 spec fn Waiter.stays_blocked(self, state: State) -> Bool {
-  state.latest_figures(@blocker.month, @blocker.company, none) is none
-    and is_newest_tree(state, @question, @tree)
+  (any blocker in @blockers {
+    state.latest_figures(blocker.month, blocker.company, none) is none
+  }) and is_newest_tree(state, @question, @tree)
 }
 
 // Whether `stamp` is that of the latest tree for any of the months, or is empty if they have none.
@@ -148,13 +155,15 @@ spec fn has_newest_tree(
   trees.get(question.ends()) is some(stamp) and is_newest_tree(state, question, stamp)
 }
 
-spec fn is_waiting_for(state: State, question: Question, blocker: CompanyMonth) -> Bool {
-  question.has_groups(state, none) and question.lacks(state, blocker, none)
+spec fn is_waiting_for(state: State, question: Question, blockers: [CompanyMonth]) -> Bool {
+  question.has_groups(state, none)
+    and blockers.size > 0
+    and every blocker in blockers { question.lacks(state, blocker, none) }
 }
 
-// Whether the blocker is one of the report's companies, in the latest trees.
+// Whether each blocker is one of the report's companies, in the latest trees.
 spec fn Waiter.has_reason(self, state: State) -> Bool {
-  is_newest_tree(state, @question, @tree) and is_waiting_for(state, @question, @blocker)
+  is_newest_tree(state, @question, @tree) and is_waiting_for(state, @question, @blockers)
 }
 
 // **Waiting.** A report that's left blocked couldn't have been answered, or even refused.
@@ -164,10 +173,11 @@ pub proof fn a_blocked_report_must_wait(waiter: Waiter, asked: State, now: State
 
   claim if waiter.question.through is none {
     books.gather(now, waiter.question.about(waiter.question.month)) is :missing(missing)
-      and missing.has(waiter.blocker.company)
+      and any blocker in waiter.blockers { missing.has(blocker.company) }
   }
 
-  claim periods.gather(now, waiter.question) is :missing(missing) and missing.has(waiter.blocker)
+  claim periods.gather(now, waiter.question) is :missing(missing)
+    and any blocker in waiter.blockers { missing.has(blocker) }
 
   prove every month: YearMonth {
     if waiter.question.covers(month) {
@@ -176,5 +186,5 @@ pub proof fn a_blocked_report_must_wait(waiter: Waiter, asked: State, now: State
   }
 
   prove waiter.question.has_groups(now, none)
-  prove waiter.question.lacks(now, waiter.blocker, none)
+  prove any blocker in waiter.blockers { waiter.question.lacks(now, blocker, none) }
 }
