@@ -78,6 +78,11 @@ pub fn State.load_count(self) -> Int {
   @figures.size() + @trees.size() + @rates.size() + @tolerances.size()
 }
 
+// This goes up with each new revision of the month's tree, or of any company's figures for it.
+pub fn State.count_trees_and_figures(self, month: YearMonth) -> Int {
+  @figures.count_under(month) + @trees.count_under(month)
+}
+
 // ## Reads
 // Each returns the latest revision that was loaded at or before `as_of`, or the latest of all. It
 // steps back over the later corrections, since a proof can't follow `through` on a key with a

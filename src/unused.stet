@@ -79,18 +79,17 @@ pub fn tree_lacks(state: State, month: YearMonth, company: Name) -> Bool {
   not tree.content.members.any(member => member.name == company)
 }
 
-// What one connection has found since the last load. Finding it takes far longer than a small
-// report does, and a caller may ask for thousands of those.
-pub type Cache { load_count: Int = 0, by_month: Map<YearMonth, Unused> = Map() }
+// What one connection has found for each month, and how many trees and figures the month had then.
+// Finding it takes far longer than a small report does, and a caller may ask for thousands.
+pub type Cache { by_month: Map<YearMonth, (Int, Unused)> = Map() }
 
 pub fn Cache.new() -> Cache { Cache {} }
 
 pub fn Cache.get(self, state: State, month: YearMonth) -> Unused? {
-  if state.load_count() == @load_count { @by_month.get(month) } else { none }
+  (count, found) = try @by_month.get(month)
+  if count == state.count_trees_and_figures(month) { found } else { none }
 }
 
 pub fn Cache.put(edit self, state: State, month: YearMonth, found: Unused) {
-  if state.load_count() != @load_count { @by_month.clear() }
-  @load_count = state.load_count()
-  @by_month[month] = found
+  @by_month[month] = (state.count_trees_and_figures(month), found)
 }

@@ -26,3 +26,19 @@ test "a period lists its first 1,000 entries, and counts them all" {
   expect (found.count, found.companies.size) == (1_800, 1_000)
   expect found.companies[999] == CompanyMonth { month: helpers.nth_month(1), company: "399" }
 }
+
+test "what was found for a month is kept until that month gets a tree or figures" {
+  var office = Office(), cache = Cache()
+  office.own([])
+  found = Unused { count: 0, companies: [] }
+  cache.put(office.state, helpers.month, found)
+
+  office.turn_to(1)
+  office.own([])
+  office.file("us", "EUR", [])
+  expect cache.get(office.state, helpers.month) == found
+
+  office.turn_to(0)
+  if each(true, false) { office.own([("us", "hq", 80)]) } else { office.file("us", "EUR", []) }
+  expect cache.get(office.state, helpers.month) is none
+}
