@@ -139,7 +139,7 @@ test "without a valid token, nothing is done and the connection is closed" {
 
 test "a correction is a new revision, and a repeat isn't" {
   with_server(() => {
-    expect send("a", sales("de", "10")) == `{"type":"loaded","id":"1","revision":1}`
+    expect send("a", sales("de", "10")) == first_without_tree
     expect field(send("a", sales("de", "10.00")), "revision") == "1"
     expect field(send("a", sales("de", "11")), "revision") == "2"
     expect field(send("a", sales("de", "10")), "revision") == "3"
@@ -509,6 +509,36 @@ test "a report that races with corrections has handles that explain just what it
 fn load_hq_and_us() { load([usual_tree()]) }
 
 const first_revision = `{"type":"loaded","id":"1","revision":1}`
+const first_without_tree = `{"type":"loaded","id":"1","revision":1,"warning":"no_tree"}`
+
+test "a correction under a month that has no tree gets a warning, until the month has one" {
+  with_server(() => {
+    load_hq_and_us()
+    expect send("a", figures("hq", "EUR", [])) == first_revision
+    expect send("a", sales("us", "500")) == first_revision
+    correction = in_month("2027-12", sales("us", "450"))
+    for _ in 0..2 { expect send("a", correction) == first_without_tree }
+
+    reply = send("a", report("hq"))
+    expect field(reply, "total.amount") == "500.00"
+    expect field(reply, "unused") == `{"count":0,"companies":[]}`
+
+    load_in("2027-12", [usual_tree()])
+    expect send("a", correction) == first_revision
+    expect field(send("a", in_month("2027-12", sales("US", "450"))), "warning") == "not_in_tree"
+    expect field(send("a", in_month("2027-12", report("us"))), "total.amount") == "450.00"
+  })
+}
+
+test "rates and empty figures get that warning too, but a tolerance and the tree don't" {
+  with_server(() => {
+    expect send("a", rates(`"EUR":1`)) == first_without_tree
+    expect send("a", figures("hq", "EUR", [])) == first_without_tree
+    expect send("a", tolerance("1")) == first_revision
+    expect send("a", usual_tree()) == first_revision
+    expect send("a", rates(`"EUR":1`)) == first_revision
+  })
+}
 
 test "a correction under a misspelled name gets a warning, and shows as unused until it's emptied" {
   with_server(() => {
@@ -532,10 +562,10 @@ test "a correction under a misspelled name gets a warning, and shows as unused u
   })
 }
 
-test "figures that come before the tree get no warning, and are unused until a tree has them" {
+test "figures that come before the tree are accepted, and are unused until a tree has them" {
   with_server(() => {
-    expect send("a", sales("asia", "7")) == first_revision
-    expect send("a", sales("US", "450")) == first_revision
+    expect send("a", sales("asia", "7")) == first_without_tree
+    expect send("a", sales("US", "450")) == first_without_tree
     load_hq_and_us()
     load([sales("hq", "100")])
     expect field(send("a", report("hq")), "missing") == `["us"]`
