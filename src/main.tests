@@ -1508,9 +1508,15 @@ fn Ledger.load(edit self, name: Str, is_new: Bool, aim: Aim, request: Str) -> Bo
   if is_new { @revisions.increment(name) }
   expect outcome(reply) == "loaded {@revisions[name]}"
 
-  is_outside_tree = name is not "tree" | "rates" and @shape is some(shape) and not shape.has(name)
-  expect field(reply, "warning") == if is_outside_tree { "not_in_tree" } else { "null" }
+  expect field(reply, "warning") == @warning_for(name)
   true
+}
+
+// A sender is told whenever no report could use what it sent.
+fn Ledger.warning_for(self, name: Str) -> Str {
+  if name == "tree" { return "null" }
+  shape = @shape else return "no_tree"
+  if name == "rates" or shape.has(name) { "null" } else { "not_in_tree" }
 }
 
 // Takes any step but a question, on the server and in the model.
