@@ -9,7 +9,7 @@ None.
 3. An internal trade whose two sides disagree is always flagged, and one whose sides agree never is. Sides in one currency agree only if they cancel exactly, whatever the tolerance.
 4. A handle keeps explaining the figures that it was made from, whatever is loaded later, and after a restart.
 5. The group's owners and the outside owners together get the whole result, and no more.
-6. A report waits for every subsidiary that it needs, and for nothing else.
+6. A report waits for every subsidiary that it needs, and for nothing else. However many connections are waiting, it comes once, as soon as those figures are in.
 7. A load that was confirmed is never lost, and all that was confirmed still fits in the same memory after a restart.
 8. A company's latest figures for a month, if they have any lines, are either in the report on the top of that month's tree or counted as unused in it.
 9. A load that names the revision it replaces never replaces any other, even when callers send at the same moment.
@@ -17,6 +17,7 @@ None.
 11. A period's handle keeps explaining the figures that it was made from, whatever is loaded later for any month, and after a restart.
 12. A tolerance never changes the amount of any total.
 13. On the same figures, a larger tolerance never flags a trade that a smaller one accepts.
+14. A warning never changes what's saved, or any revision, amount, flag or handle.
 
 ## Other rules
 - Figures are a month's results, with no balance sheet. So a month has one rate for each currency, and there's no goodwill or unrealized profit in stock.
@@ -38,7 +39,7 @@ None.
 - Each total is rounded once from its exact value, with ties going away from zero.
 - A currency has the places that ISO 4217 gives it, or two if it isn't listed. An amount with more is refused.
 - Names and references are case-sensitive.
-- The `not_in_tree` warning is also given for a repeated load, and for figures with no lines.
+- A warning is also given for a repeated load, and for figures with no lines. A refusal never has one.
 - A load that repeats the latest one keeps its revision number.
 - A `percent` or a `replaces` is read like a load's other numbers, so `"1"` and `1.0` are 1. A null is `invalid`, and so is a number of 2⁶³ or more.
 - An expansion by company or account leaves out those that have no lines in the total.

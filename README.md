@@ -50,7 +50,7 @@ Any load may have `replaces`: the revision that you mean to replace, or 0 for no
 
 **After a restore from a backup,** the revision numbers of the loads that were lost are given out again, and `replaces` names whichever revision has that number now. So a sender that remembers a lost revision 2 can replace someone else's revision 2 with no `conflict`. Tell senders of a restore, so that they check what's there before they replace it.
 
-Figures are accepted for any name, since their tree may come later. But if the month has a tree that lacks the company, `loaded` has `"warning":"not_in_tree"`.
+Figures are accepted for any name, since their tree may come later. But if the month has a tree that lacks the company, `loaded` has `"warning":"not_in_tree"`. Figures or rates for a month that has no tree are accepted too, with `"warning":"no_tree"`, in case the month is a slip. **A wrong month that has a tree gets no such warning,** and the load replaces that month's.
 
 **A report** covers a company and all that's under it. If some of those have no figures, `waiting` lists them as `missing`, and the report follows under the same id when they've arrived. Closing the connection, or just its sending side, cancels that. A report has its `total`, the same split `by_account` and `by_owner`, and the first page of its flags as `flagged`.
 

@@ -8,13 +8,13 @@ import ./refusal { Refusal }
 import ./replies { Loaded }
 import ./requests { LoadFigures, LoadRates, LoadTolerance, LoadTree }
 import ./state { database, Stamp, State }
-import ./unused
+import ./warnings
 
 pub fn load_figures(load: LoadFigures) -> Loaded {
   checked = CheckedFigures(load.company, load.currency, load.lines)
   save((state, stamp) => Loaded {
     revision: state.load_figures(load.month, stamp, checked, load.replaces?.units),
-    warning: if unused.tree_lacks(state, load.month, load.company) { :not_in_tree } else { none },
+    warning: warnings.for_figures(state, load.month, load.company),
   })
 }
 
@@ -29,6 +29,7 @@ pub fn load_rates(load: LoadRates) -> Loaded {
   content = Frozen.of(Rates { by_currency: load.rates })
   save((state, stamp) => Loaded {
     revision: state.load_rates(load.month, stamp, content, load.replaces?.units),
+    warning: warnings.for_month(state, load.month),
   })
 }
 

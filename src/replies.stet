@@ -11,8 +11,7 @@ import ./refusal { Refusal }
 import ./requests { RequestId }
 import ./stakes { Owners }
 import ./trades { Reason }
-
-pub type Warning = not_in_tree
+import ./warnings { Warning }
 
 pub data Loaded { revision: Int, warning: Warning? = none }
 
