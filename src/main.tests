@@ -621,6 +621,40 @@ test "figures that race with a new tree are in each report's total or in its unu
   })
 }
 
+// ## Small shares
+
+// How a tree's revision is confirmed, when these companies have small shares.
+fn tree_loaded(revision: Int, small: [Str]) -> Text {
+  warning =
+    ",\"warning\":\"small_share\",\"companies\":{json.encode(small.map(name => Text(name)))}"
+  "\{\"type\":\"loaded\",\"id\":\"1\",\"revision\":{revision}{if small.is_empty() { "" } else { warning }}}"
+}
+
+test "a share that's written as a fraction gets a warning, and counts as it was written" {
+  with_server(() => {
+    for _ in 0..2 {
+      expect send("a", ownership("hq", [("us", "hq", "0.8")]))
+        == `{"type":"loaded","id":"1","revision":1,"warning":"small_share","companies":["us"]}`
+    }
+
+    load([figures("hq", "EUR", []), sales("us", "500")])
+    expect field(send("a", report("hq")), "by_owner.parts.1.amount") == "496.00"
+    expect send("a", usual_tree()) == tree_loaded(2, [])
+    expect field(send("a", report("hq")), "by_owner.parts.1.amount") == "100.00"
+  })
+}
+
+test "a company's own share is small if it's 50 or less, and a conflict has no warning" {
+  with_server(() => {
+    first = ownership("hq", [("us", "hq", "50"), ("uk", "hq", "50.0001"), ("Za", "hq", "1")])
+    expect send("a", first) == tree_loaded(1, ["Za", "us"])
+    expect send("a", ownership("hq", [("us", "hq", "80"), ("ca", "us", "60")]))
+      == tree_loaded(2, [])
+    expect send("a", replacing("0", first))
+      == `{"type":"error","id":"1","error":"conflict","message":"that isn't the latest revision","revision":2}`
+  })
+}
+
 // ## Flags
 
 test "a trade whose sides disagree is flagged and still removed, until it's corrected" {
