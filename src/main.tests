@@ -655,6 +655,27 @@ test "a company's own share is small if it's 50 or less, and a conflict has no w
   })
 }
 
+test "in any tree, the sender is told of each company whose parent has no majority in it" (
+  seed: u64,
+) {
+  with_server(() => {
+    var rng = random.new(seed), names: List<Str> = ["-", "0", "B", "Za", "_", "a", "a.", "us"]
+    rng.shuffle(edit names)
+    shares: List<Str> = ["0.0001", "0.8", "1", "49.9999", "50", "50.0001", "80", "100"]
+    var links = List.filled_by(
+      rng.below(8),
+      at => (names[at + 1], names[rng.below(at + 1)], shares[rng.below(8)]),
+    )
+    rng.shuffle(edit links)
+
+    small = links.filter(link => link.2 is not "50.0001" | "80" | "100").map(link => link.0)
+    for _ in 0..2 {
+      expect send("a", ownership(names[0], links))
+        == tree_loaded(1, small.sorted_by(name => copy name.bytes))
+    }
+  })
+}
+
 // ## Flags
 
 test "a trade whose sides disagree is flagged and still removed, until it's corrected" {
