@@ -52,6 +52,8 @@ Any load may have `replaces`: the revision that you mean to replace, or 0 for no
 
 Figures are accepted for any name, since their tree may come later. But if the month has a tree that lacks the company, `loaded` has `"warning":"not_in_tree"`. Figures or rates for a month that has no tree are accepted too, with `"warning":"no_tree"`, in case the month is a slip. **A wrong month that has a tree gets no such warning,** and the load replaces that month's.
 
+A `share` is a percentage, so `"0.8"` is less than 1%, and counts as that. If any company's own `share` is 50 or less, the tree's `loaded` has `"warning":"small_share"`, and `companies` with all of their names in byte order. The group's stake through several parents doesn't matter for this.
+
 **A report** covers a company and all that's under it. If some of those have no figures, `waiting` lists them as `missing`, and the report follows under the same id when they've arrived. Closing the connection, or just its sending side, cancels that. A report has its `total`, the same split `by_account` and `by_owner`, and the first page of its flags as `flagged`.
 
 Every report also has `unused`: the companies that aren't anywhere in the month's tree, and whose latest figures for the month have at least one line, as the report is answered. `companies` has the first 1,000 names in byte order, and `count` is for them all. To take a name off the list, send figures with no lines for it. `unused` changes no amount, flag or handle.

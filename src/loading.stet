@@ -20,9 +20,16 @@ pub fn load_figures(load: LoadFigures) -> Loaded {
 
 pub fn load_tree(load: LoadTree) -> Loaded {
   checked = CheckedTree(load.companies)
-  save((state, stamp) => Loaded {
+  small = warnings.small_shares(load.companies)
+  loaded = save((state, stamp) => Loaded {
     revision: state.load_tree(load.month, stamp, checked, load.replaces?.units),
   })
+
+  if small.is_empty() {
+    loaded
+  } else {
+    Loaded { ..loaded, warning: :small_share, companies: small }
+  }
 }
 
 pub fn load_rates(load: LoadRates) -> Loaded {

@@ -13,7 +13,8 @@ import ./stakes { Owners }
 import ./trades { Reason }
 import ./warnings { Warning }
 
-pub data Loaded { revision: Int, warning: Warning? = none }
+// Only a `small_share` warning has `companies`.
+pub data Loaded { revision: Int, warning: Warning? = none, companies: List<Name>? = none }
 
 // A company whose figures are missing or unused. A period says which month they're for.
 pub type Listed = in_month(Name) | in_period(CompanyMonth)

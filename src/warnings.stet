@@ -2,10 +2,11 @@
 // can't change what's saved.
 import time { YearMonth }
 import ./names { Name }
+import ./ownership { Holding }
 import ./state { State }
 import ./unused
 
-pub type Warning = no_tree | not_in_tree
+pub type Warning = no_tree | not_in_tree | small_share
 
 // The month may be a slip, or its tree may just come later.
 pub fn for_month(state: State, month: YearMonth) -> Warning? {
@@ -23,4 +24,18 @@ pub fn for_figures(state: State, month: YearMonth, company: Name) -> Warning? {
   claim result is none | some(:no_tree | :not_in_tree)
 
   if unused.tree_lacks(state, month, company) { :not_in_tree } else { for_month(state, month) }
+}
+
+// A share may have been written as a fraction, like 0.8 for 80%. The names are in byte order.
+pub fn small_shares(holdings: [Holding]) -> List<Name> {
+  claim every company: Name {
+    result.has(company) == any holding in holdings {
+      holding.company == company and holding.share is some(share) and share <= 50
+    }
+  }
+
+  holdings
+    .filter(holding => holding.share is some(share) and share <= 50)
+    .map(holding => holding.company)
+    .sorted()
 }
