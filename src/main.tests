@@ -168,6 +168,21 @@ test "figures that make no sense are refused, with the reason" {
   })
 }
 
+test "too many lines are refused with advice, and can be sent once they're added together" {
+  with_server(() => {
+    load([usual_tree(), sales("us", "500")])
+    reply = send("a", figures("us", "EUR", List.filled(12_000, line("sales", "1"))))
+    expect field(reply, "error") == "invalid"
+    expect field(reply, "message")
+      == "there are more than 10000 lines, and figures can't be sent in parts, since each load "
+        + "replaces the last. Lines with the same account and trade can be added together first"
+    expect field(send("a", report("us")), "total.amount") == "500.00"
+
+    expect outcome(send("a", sales("us", "12000"))) == "loaded 2"
+    expect field(send("a", report("us")), "total.amount") == "12000.00"
+  })
+}
+
 test "an ownership tree has revisions too, and a share is over 0 and at most 100" {
   with_server(() => {
     for (share, revision) in [("100", "1"), ("100", "1"), ("0.0001", "2")] {
