@@ -183,6 +183,19 @@ test "too many lines are refused with advice, and can be sent once they're added
   })
 }
 
+test "whichever limit on their size figures pass, the sender is told not to split them" {
+  set_time_limit(120s)
+  (count, padding) = each((10_001, 0), (10_001, 500), (10_000, 500), (1, 4 << 20))
+  with_server(() => {
+    load([usual_tree(), sales("us", "500")])
+    lines = List.filled(count, line("sales", "1") + " ".repeat(padding))
+    reply = send("a", figures("us", "EUR", lines))
+    expect field(reply, "error") == "invalid"
+    expect field(reply, "message").contains("can't be sent in parts, since each load replaces")
+    expect field(send("b", report("us")), "total.amount") == "500.00"
+  })
+}
+
 test "an ownership tree has revisions too, and a share is over 0 and at most 100" {
   with_server(() => {
     for (share, revision) in [("100", "1"), ("100", "1"), ("0.0001", "2")] {
