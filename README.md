@@ -88,6 +88,8 @@ There's one for the whole server, which is 0 until it's loaded. Once it's confir
 
 **Limits.** A tree has up to 2,000 companies on 50 levels, a company 10,000 lines a month, and a connection 5,000 waiting reports. A request takes up to 4 MiB. A name is up to 40 letters, digits, `.`, `-` or `_`. A line's amount is at most 10¹⁴ either way, a rate is at most 10⁶ with 12 places, and a share has 4 places.
 
+**A load can't be sent in parts,** since each one replaces the last. Two halves would both be confirmed, and only the second would count. If figures are over 10,000 lines or 4 MiB, first add together the lines that have the same account and trade.
+
 Every revision is kept for good, in memory as well as on disk, and loads get `not_saved` once either is nearly full. A request that doesn't fit in the memory that's left resets its connection. A report on a million lines took 0.4 s. On 20 million it took 6 s and the server used 3 GB, or 18 s and 9 GB with ten million different accounts. A connection's first report on a month after any load also looks at each name that has sent figures for it, which took 1.5 s for a million names.
 
 A period takes about a quarter longer than its months' reports together, and needs the memory for all of them at once. On 24 months with 19 million lines in all it took 7 s and the server used 5 GB, while other callers waited 5 ms at most. If every line has an account of its own, it takes half as long again as the months do.

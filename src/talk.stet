@@ -234,7 +234,8 @@ pub fn send_goodbye(socket: net.Conn, reason: listener.EndReason) {
   match reason {
     :too_long => {
       problem = refusal.invalid(
-        "a request may take {max_line_size} bytes, and the first {max_sign_in_size}"
+        "a request may take {max_line_size} bytes, and the first {max_sign_in_size}. "
+          + "A load can't be sent in parts, since each load replaces the last"
       )
       _ = Net.write(socket, replies.encode(none, :error(problem)))
     }
