@@ -1,6 +1,7 @@
 #!/usr/bin/env python3
 """Makes and restores backups by the commands in README.md, just as they're shown there."""
 import re
+import shutil
 import signal
 import subprocess
 from contextlib import contextmanager
@@ -19,8 +20,8 @@ def follow(step):
 
 
 @contextmanager
-def serving(stopped_by=signal.SIGTERM):
-    server = start_server()
+def serving(stopped_by=signal.SIGTERM, data="data"):
+    server = start_server(data)
     try:
         yield Caller()
         server.send_signal(stopped_by)
@@ -64,4 +65,31 @@ def check_a_restore():
         assert caller.ask(op="expand", handle=second["handle"])["error"] == "unknown_handle"
 
 
+def check_no_step_loses_a_load(stopped_by):
+    """However the server was stopped, and even if a step is taken too soon or twice."""
+    shutil.rmtree("data")
+    shutil.rmtree("backups")
+    with serving(stopped_by) as caller:
+        load_tree(caller)
+        send_sales(caller, 1)
+    assert not follow("To restore one"), "there's no backup yet"
+    assert follow("To make a backup")
+
+    with serving(stopped_by) as caller:
+        assert send_sales(caller, 2) == 2
+    assert not follow("To make a backup"), "that name is taken"
+    assert follow("To restore one")
+
+    [replaced] = Path("backups").glob("replaced.*")
+    with serving(stopped_by, replaced) as caller:
+        assert total(caller)["amount"] == "2.00"
+
+    shutil.rmtree("data")
+    assert follow("To restore one")
+    with serving(stopped_by) as caller:
+        assert total(caller)["amount"] == "1.00"
+
+
 check_a_restore()
+for how in [signal.SIGTERM, signal.SIGINT, signal.SIGKILL]:
+    check_no_step_loses_a_load(how)
