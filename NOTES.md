@@ -10,7 +10,7 @@ None.
 4. A handle keeps explaining the figures that it was made from, whatever is loaded later, and after a restart.
 5. The group's owners and the outside owners together get the whole result, and no more.
 6. A report waits for every subsidiary that it needs, and for nothing else. However many connections are waiting, it comes once, as soon as those figures are in.
-7. A load that was confirmed is never lost, and all that was confirmed still fits in the same memory after a restart.
+7. A load that was confirmed is never lost, so long as the data folder isn't replaced while the server runs, which it doesn't check. A restore drops only the loads that came after its backup. All that was confirmed still fits in the same memory after a restart.
 8. A company's latest figures for a month, if they have any lines, are either in the report on the top of that month's tree or counted as unused in it.
 9. A load that names the revision it replaces never replaces any other, even when callers send at the same moment.
 10. Before rounding, a period's result is exactly the sum of its months' results as they all stood at one moment, for each account and each kind of owner. However the tree changes, no line counts twice or goes missing, in the report or in opening it.

@@ -28,6 +28,34 @@ read -r reply <&3; echo "$reply"
 
 Request 5 is told that it's waiting for `us`, and gets its report after request 6. The result is 450.00 euros, of which outside owners have 72.00. Request 7 opens it into hq's 90.00, us's 360.00 and eliminations of 0.00.
 
+## Backups
+**Never replace, move or copy the data folder while the server runs.** The server doesn't check for that. If the folder is replaced, it can confirm a load that's gone after the next restart, and a copy may be incomplete.
+
+So for either job, first stop the server with Ctrl-C or SIGTERM, and **wait until it has exited**. Waiting reports are canceled, so their callers have to ask again. Then run the commands in bash on Linux, in the folder that holds `data`, and start the server again as usual. They print `done` only if every step worked.
+
+**To make a backup,** give it a new name in the first line. One that's already there is never overwritten.
+
+```bash
+backup=backups/first
+mkdir -p backups && copy=$(mktemp -d backups/unfinished.XXXXXX) &&
+  cp -a data/. "$copy" && sync &&
+  mv -T "$copy" "$backup" && sync && echo done
+```
+
+Keep a copy of the backup's whole folder on another machine too.
+
+**To restore one,** name it in the first line. The backup stays as it is, and the data that it replaces is kept in a folder that starts with `backups/replaced.`.
+
+```bash
+backup=backups/first
+mkdir -p backups && copy=$(mktemp -d backups/unfinished.XXXXXX) &&
+  cp -a "$backup/." "$copy" && sync &&
+  { test ! -e data || mv -T data "$(mktemp -d backups/replaced.XXXXXX)"; } &&
+  mv -T "$copy" data && sync && echo done
+```
+
+Don't start the server until a restore has printed `done`. It then has none of the loads that came after the backup, and handles that depend on those get `unknown_handle`. Tell senders, so that they send them again. A failed try may leave a folder that starts with `backups/unfinished.`, which you can delete.
+
 ## The protocol
 Each request and each reply is one line of JSON over TCP. A request has an `op`, and an `id` of your choice (text of up to 64 bytes), which its replies repeat. You can send many without waiting, but keep reading: once unread replies fill the socket, the server takes only 8 MiB more of requests, and a minute later it resets the connection. Requests are answered in order, except for reports that have to wait.
 
