@@ -118,7 +118,9 @@ There's one for the whole server, which is 0 until it's loaded. Once it's confir
 
 **A load can't be sent in parts,** since each one replaces the last. Two halves would both be confirmed, and only the second would count. If figures are over 10,000 lines or 4 MiB, first add together the lines that have the same account and trade.
 
-Every revision is kept for good, in memory as well as on disk, and loads get `not_saved` once either is nearly full. A request that doesn't fit in the memory that's left resets its connection. A report on a million lines took 0.4 s. On 20 million it took 6 s and the server used 3 GB, or 18 s and 9 GB with ten million different accounts. A connection's first report on a month after any load also looks at each name that has sent figures for it, which took 1.5 s for a million names.
+Every revision is kept for good, in memory as well as on disk, and loads get `not_saved` once either is nearly full. A request that doesn't fit in the memory that's left resets its connection. A report on a million lines took 0.4 s. On 20 million it took 6 s and the server used 3 GB, or 18 s and 9 GB with ten million different accounts. A connection's first report on a month after that month gets a tree or figures also looks at each name that has sent figures for it, which took 1.5 s for a million names.
+
+A load doesn't slow down for connections that are waiting for something else. With 2,000 companies each waiting for its year on a connection of its own, the 24,000 loads and the reports took 13 s, against 15 s if they asked afterwards. Asking early can take about three times as long if one connection has a hundred or more reports waiting, since they're answered one by one between loads. For 2,000 reports on 20 connections, that was 1.0 s against 0.3 s.
 
 A period takes about a quarter longer than its months' reports together, and needs the memory for all of them at once. On 24 months with 19 million lines in all it took 7 s and the server used 5 GB, while other callers waited 5 ms at most. If every line has an account of its own, it takes half as long again as the months do.
 
@@ -157,7 +159,12 @@ These gaps apply to all of the rules below:
 
 **Unused figures** (unused.stet)
 - If a company's latest figures have any lines, the report on the top of the tree uses them, unless the tree lacks the company. A name is only found to be unused if the tree lacks it and its latest figures have lines.
-- That every such name is found and counted once, that the list is brought up to date after each load, and that `loaded` has its `not_in_tree` warning are only tested.
+- That every such name is found and counted once, and that the list is brought up to date after each load, are only tested.
+
+**Warnings** (warnings.stet)
+- Figures get `no_tree` just when their month has no tree, and `not_in_tree` just when its tree lacks the company. Rates get `no_tree` just when their month has no tree.
+- The companies found for `small_share` are exactly those that were listed with a share of 50 or less.
+- Their order, that `loaded` carries each warning, and that a load with one is saved like any other are only tested.
 
 **Replacing a revision** (state.stet)
 - A load whose `replaces` isn't the latest revision's number changes nothing. It's refused unless it repeats the latest, and no other good load is refused as a conflict.
@@ -172,7 +179,7 @@ These gaps apply to all of the rules below:
 **Waiting** (ownership.stet, books.stet, waiting.stet)
 - A report covers just its company and all that's under it, with their parents and shares. It waits for exactly those that have no figures. With none missing it's ready, unless the month lacks a rate that it needs.
 - When a connection checks its waiting reports after a load, it loses none and takes none up twice. A report that it leaves waiting, for a month or a period, couldn't have been answered or refused.
-- That the connection wakes up, makes that check and sends the answers is only tested.
+- That the connection is woken by each load that it needs and isn't slowed by others, and that it makes that check and sends the answers, are only tested.
 
 **Periods** (periods.stet, scales.stet, period_totals.stet)
 - A period has each of its months once, as they all stood at one moment. Each has the tree, figures and rates that a report on it alone would have.
@@ -185,7 +192,8 @@ These gaps apply to all of the rules below:
 - **Orders of requests.** Random runs of loads, corrections, reports, hang-ups and power failures are compared with a model of who should hear what, and when, including conflicts, warnings and unused figures, for months and for periods. Other tests have callers act at the same moment.
 - **That a confirmed load is never lost,** and that handles survive crashes and power failures. These run on a simulated network and disk, as do signing in and the wire format.
 - **Each currency's number of places,** which comes from the library.
-- **Sizes, memory and time,** by the scripts in test/, which run the built server. They send the largest tree, figures and number of waiting reports, and restart it with its memory full. They also check that waiting reports don't hold up other callers, that a list's later pages are quick, and that reports still come when unused figures fill the memory. One runs 24 months of the largest tree, and checks that the period takes less than twice as long as its months and that others are answered meanwhile.
+- **Sizes, memory and time,** by the scripts in test/, which run the built server. They send the largest tree, figures and number of waiting reports, and restart it with its memory full. They also check that waiting reports don't hold up other callers, that a list's later pages are quick, and that reports still come when unused figures fill the memory. One runs 24 months of the largest tree, and checks that the period takes less than twice as long as its months and that others are answered meanwhile. Another times asking early against asking afterwards, on up to 2,000 connections, and slow/asking_early.sh runs it on the largest tree's year.
+- **Backups,** by a script that runs the commands above as they're shown.
 
 ## The code
-main.stet starts the server, and talk.stet runs each connection, with requests.stet, replies.stet, waiting.stet and bookmark.stet. loading.stet saves figures, rates, trees and tolerances in state.stet. books.stet gathers what a report needs, unused.stet finds the figures that it leaves out, totals.stet adds it up, trades.stet finds its flags, and reports.stet shows it, with handles from handles.stet. For a period, periods.stet gathers each month's books, period_totals.stet adds them up with scales.stet and named_places.stet, period_flags.stet finds what clears, and period_reports.stet shows it, with handles from period_handles.stet. src/proofs/ has the steps behind the proof of the sums, and proofs/found/ has the proofs that took a long search.
+main.stet starts the server, and talk.stet runs each connection, with requests.stet, replies.stet, waiting.stet and bookmark.stet. loading.stet saves figures, rates, trees and tolerances in state.stet, with warnings from warnings.stet. books.stet gathers what a report needs, unused.stet finds the figures that it leaves out, totals.stet adds it up, trades.stet finds its flags, and reports.stet shows it, with handles from handles.stet. For a period, periods.stet gathers each month's books, period_totals.stet adds them up with scales.stet and named_places.stet, period_flags.stet finds what clears, and period_reports.stet shows it, with handles from period_handles.stet. src/proofs/ has the steps behind the proof of the sums, and proofs/found/ has the proofs that took a long search.
