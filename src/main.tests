@@ -2,123 +2,16 @@
 import json
 import random
 import tasks
-import server/scenarios {
-  checkpoint, close, move_clock, power_loss, send_sigterm, set_disk_fault, start, wait, write_bytes,
+import server/scenarios { checkpoint, close, send_sigterm, set_disk_fault, wait, write_bytes }
+import ./scenes/harness {
+  by_month, connect, disputes, dollar_sales, exchange, expand, february, field, figures,
+  first_revision, first_without_tree, flags_of, in_month, january, line, load, load_group,
+  load_hq_and_us, load_in, load_tree_only, march, outcome, outline, ownership, period, rates,
+  replacing, report, restart, sales, send, sign_in, tolerance, trade, tree_loaded, usual_callers,
+  usual_tree, with_id, with_server, without_handles,
 }
 
 with scenarios
-
-const token = "0123456789abcdef0123456789abcdef"
-const usual_callers = ["a", "b", "loader", "reader"]
-
-fn with_server(scenario: fn()) {
-  scenarios.run(main, settings: ["TOKENS=finance:{token}", "--listen", "127.0.0.1:8090"], () => {
-    for connection in usual_callers { connect(connection) }
-    scenario()
-  })
-}
-
-// Cuts the power, moves the clock, and starts the server again.
-fn restart(clock_change: Duration = 0s) {
-  power_loss()
-  move_clock(clock_change)
-  start([])
-  for connection in usual_callers {
-    close(connection)
-    connect(connection)
-  }
-}
-
-fn connect(connection: Str) {
-  expect send(connection, sign_in(token)) == `{"type":"signed_in","id":"1"}`
-}
-
-fn sign_in(secret: Str) -> Text { "\"op\":\"sign_in\",\"token\":\"{secret}\"" }
-
-// Sends a request, given as its fields other than the id, on a connection that stays open. Returns
-// the reply, which is empty if there wasn't one.
-fn send(connection: Str, fields: Str) -> Text { exchange(connection, with_id("1", fields)) }
-
-fn with_id(id: Str, fields: Str) -> Text { "\{\"id\":\"{id}\",{fields}}\n" }
-
-fn exchange(connection: Str, text: Str) -> Text {
-  write_bytes(connection, text, 10s).bytes().utf8_lossy().trim_end()
-}
-
-// Returns the value at a path such as "parts.0.amount" in a reply, as text.
-fn field(reply: Str, path: Str) -> Text {
-  document = json.parse(reply) catch _ { return "not JSON: {reply}" }
-  var node = document.root()
-  for step in path.split('.') {
-    node = if step.to_int() is some(index) { node.item(index) } else { node.at(step) }
-  }
-
-  node.json().trim_chars("\"")
-}
-
-fn figures(company: Str, currency: Str, lines: [Str]) -> Text {
-  `"op":"figures","month":"2026-12",`
-    + "\"company\":\"{company}\",\"currency\":\"{currency}\",\"lines\":[{lines.join(",")}]"
-}
-
-fn line(account: Str, amount: Str) -> Text {
-  "\{\"account\":\"{account}\",\"amount\":\"{amount}\"}"
-}
-
-fn trade(account: Str, amount: Str, partner: Str, reference: Str) -> Text {
-  line(account, amount).trim_suffix("}")
-    + ",\"trade\":\{\"partner\":\"{partner}\",\"reference\":\"{reference}\"}}"
-}
-
-fn sales(company: Str, amount: Str) -> Text { figures(company, "EUR", [line("sales", amount)]) }
-
-// Each subsidiary is given as its name, its parent's name and the parent's share.
-fn ownership(head: Str, subsidiaries: [(Str, Str, Str)]) -> Text {
-  listed = subsidiaries.map(((company, parent, share)) => {
-    ",\{\"company\":\"{company}\",\"parent\":\"{parent}\",\"share\":\"{share}\"}"
-  })
-
-  `"op":"ownership","month":"2026-12",`
-    + "\"companies\":[\{\"company\":\"{head}\"}{listed.join("")}]"
-}
-
-fn rates(entries: Str) -> Text { `"op":"rates","month":"2026-12","rates":{` + entries + "}" }
-
-fn tolerance(percent: Str) -> Text { `"op":"tolerance","percent":` + percent }
-
-fn report(company: Str, currency: Str = "EUR") -> Text {
-  `"op":"report","month":"2026-12",` + "\"company\":\"{company}\",\"currency\":\"{currency}\""
-}
-
-// Opens the total at `path` in a reply.
-fn expand(reply: Str, path: Str, options: Str = "") -> Text {
-  send("reader", "\"op\":\"expand\",\"handle\":\"{field(reply, "{path}.handle")}\"{options}")
-}
-
-// Leaves out the handles, whose stamps differ from run to run.
-fn without_handles(reply: Str) -> Text {
-  var pieces = List<Str>()
-  for index, piece in reply.split_text(`,"handle":"`).list() {
-    pieces.push(if index == 0 { piece } else { piece.cut('"').1 else panic("no closing quote") })
-  }
-
-  pieces.join("")
-}
-
-fn load(loads: [Text]) {
-  for request in loads { expect field(send("loader", request), "type") == "loaded" }
-}
-
-// hq owns de and 80% of us, and de has sold something to us.
-fn load_group() {
-  load([
-    figures("hq", "EUR", [line("costs", "-100")]),
-    figures("de", "EUR", [line("sales", "1000"), trade("sales", "90", "us", "inv-1")]),
-    figures("us", "USD", [line("sales", "500.05"), trade("costs", "-100", "de", "inv-1")]),
-    rates(`"EUR":"1","USD":"0.9"`),
-    ownership("hq", [("de", "hq", "100"), ("us", "hq", "80")]),
-  ])
-}
 
 // ## Signing in
 
@@ -273,14 +166,6 @@ test "a load that can't be saved is refused, and a confirmed one survives a powe
 }
 
 // ## Naming the revision that a load replaces
-
-fn replacing(revision: Str, request: Str) -> Text { "{request},\"replaces\":{revision}" }
-
-// What became of a load, such as "loaded 2" or "conflict 1".
-fn outcome(reply: Str) -> Text {
-  kind = field(reply, if field(reply, "type") == "error" { "error" } else { "type" })
-  "{kind} {field(reply, "revision")}".trim_suffix(" null")
-}
 
 test "a load that's sent again doesn't undo a correction, even after a restart" {
   with_server(() => {
@@ -534,11 +419,6 @@ test "a report that races with corrections has handles that explain just what it
 
 // ## Figures that no report uses
 
-fn load_hq_and_us() { load([usual_tree()]) }
-
-const first_revision = `{"type":"loaded","id":"1","revision":1}`
-const first_without_tree = `{"type":"loaded","id":"1","revision":1,"warning":"no_tree"}`
-
 test "a correction under a month that has no tree gets a warning, until the month has one" {
   with_server(() => {
     load_hq_and_us()
@@ -651,13 +531,6 @@ test "figures that race with a new tree are in each report's total or in its unu
 
 // ## Small shares
 
-// How a tree's revision is confirmed, when these companies have small shares.
-fn tree_loaded(revision: Int, small: [Str]) -> Text {
-  warning =
-    ",\"warning\":\"small_share\",\"companies\":{json.encode(small.map(name => Text(name)))}"
-  "\{\"type\":\"loaded\",\"id\":\"1\",\"revision\":{revision}{if small.is_empty() { "" } else { warning }}}"
-}
-
 test "a share that's written as a fraction gets a warning, and counts as it was written" {
   with_server(() => {
     for _ in 0..2 {
@@ -742,14 +615,6 @@ fn report_on_trades(hq_lines: [(Str, Str, Str)], us_lines: [(Str, Str, Str)]) ->
   send("a", report("hq"))
 }
 
-// The reason and the difference of each flag in a report.
-fn disputes(reply: Str) -> List<Text> {
-  count = field(reply, "flagged.count").to_int() else panic("not a report")
-  List.filled_by(count, at => {
-    ["reason", "difference"].map(name => field(reply, "flagged.flags.{at}.{name}")).join(" ")
-  })
-}
-
 test "a reversed invoice that the partner never booked isn't flagged, and is still eliminated" {
   with_server(() => {
     reversed = report_on_trades([("100", "us", "r"), ("-100", "us", "r")], [])
@@ -785,11 +650,6 @@ test "errors in sales both ways don't cancel, if each reference starts with its 
     expect field(reply, "total.amount") == "0.00"
     expect disputes(reply) == ["mismatch -10.00", "mismatch 10.00"]
   })
-}
-
-fn flags_of(reply: Str, offset: Int) -> Text {
-  handle = field(reply, "total.handle")
-  send("reader", "\"op\":\"flags\",\"handle\":\"{handle}\",\"offset\":{offset}")
 }
 
 test "flags come 1,000 at a time" {
@@ -853,15 +713,6 @@ test "a connection that's partway through a list still gets its waiting reports,
 }
 
 // ## Waiting
-
-// Sends text, and returns the id and the type of each reply that arrives.
-fn outline(connection: Str, text: Str = "") -> List<Text> {
-  exchange(connection, text).lines().map(reply => "{field(reply, "id")} {field(reply, "type")}")
-}
-
-fn load_tree_only() {
-  load([ownership("hq", [("eu", "hq", "100"), ("de", "eu", "100"), ("us", "hq", "100")])])
-}
 
 test "each report waits only for its own companies, and holds up no other" {
   with_server(() => {
@@ -976,26 +827,6 @@ test "a shutdown doesn't wait for a waiting report" {
 
 // ## Periods
 
-const january = "2026-01"
-const february = "2026-02"
-const march = "2026-03"
-
-fn in_month(month: Str, request: Str) -> Text {
-  request.replace(`"month":"2026-12"`, "\"month\":\"{month}\"")
-}
-
-fn load_in(month: Str, loads: [Text]) { load(loads.map(request => in_month(month, request))) }
-
-fn period(first: Str, last: Str, company: Str = "hq") -> Text {
-  "{in_month(first, report(company))},\"through\":\"{last}\""
-}
-
-fn usual_tree() -> Text { ownership("hq", [("us", "hq", "80")]) }
-
-fn dollar_sales(company: Str, amount: Str) -> Text {
-  figures(company, "USD", [line("sales", amount)])
-}
-
 // How `missing` and `unused` list some months' companies.
 fn entries(listed: [(Str, Str)]) -> Text {
   texts = listed.map(((month, company)) => "\{\"month\":\"{month}\",\"company\":\"{company}\"}")
@@ -1016,8 +847,6 @@ fn summary(listing: Str) -> List<Text> {
     parts.push("{field(part, "kind")} {name} {months} {field(part, "amount")}")
   }
 }
-
-const by_month = `,"by":"month"`
 
 test "a quarter counts each month at its own rates, and its handle outlasts a correction" {
   with_server(() => {
