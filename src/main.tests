@@ -4,11 +4,10 @@ import random
 import tasks
 import server/scenarios { checkpoint, close, send_sigterm, set_disk_fault, wait, write_bytes }
 import ./scenes/harness {
-  by_month, connect, disputes, dollar_sales, exchange, expand, february, field, figures,
-  first_revision, first_without_tree, flags_of, in_month, january, line, load, load_group,
-  load_hq_and_us, load_in, load_tree_only, march, outcome, outline, ownership, period, rates,
-  replacing, report, restart, sales, send, sign_in, tolerance, trade, tree_loaded, usual_callers,
-  usual_tree, with_id, with_server, without_handles,
+  by_month, connect, disputes, dollar_sales, exchange, expand, february, field, figures, loaded,
+  flags_of, in_month, january, line, load, load_group, load_in, load_tree_only, march, outcome,
+  outline, ownership, period, rates, replacing, report, restart, sales, send, sign_in, tolerance,
+  trade, usual_callers, usual_tree, with_id, with_server, without_handles,
 }
 
 with scenarios
@@ -32,7 +31,7 @@ test "without a valid token, nothing is done and the connection is closed" {
 
 test "a correction is a new revision, and a repeat isn't" {
   with_server(() => {
-    expect send("a", sales("de", "10")) == first_without_tree
+    expect send("a", sales("de", "10")) == loaded(1, "no_tree")
     expect field(send("a", sales("de", "10.00")), "revision") == "1"
     expect field(send("a", sales("de", "11")), "revision") == "2"
     expect field(send("a", sales("de", "10")), "revision") == "3"
@@ -50,7 +49,7 @@ test "figures that make no sense are refused, with the reason" {
       (sales("d:e", "1"), "must be 1 to 40 letters"),
       (figures("de", "eur", []), "must be three capital letters"),
       (figures("de", "EUR", [`{"account":"sales","amount":1,"trdae":{}}`]), "isn't allowed here"),
-      (sales("de", "1").replace("2026-12", "2026-13"), "month"),
+      (in_month("2026-13", sales("de", "1")), "month"),
     ] {
       reply = send("a", request)
       expect field(reply, "error") == "invalid"
@@ -124,7 +123,7 @@ test "a tolerance has revisions too, and is just a percent from 0 to 10 with up 
       expect outcome(send("a", "{tolerance("1")},\"month\":{month}")) == "invalid"
     }
 
-    expect send("a", replacing("0", tolerance(`"1"`))) == first_revision
+    expect send("a", replacing("0", tolerance(`"1"`))) == loaded(1)
     expect outcome(send("a", tolerance("1.0"))) == "loaded 1"
     expect outcome(send("a", replacing("0", tolerance("2")))) == "conflict 1"
     expect outcome(send("a", replacing("1", tolerance("2")))) == "loaded 2"
@@ -169,7 +168,7 @@ test "a load that can't be saved is refused, and a confirmed one survives a powe
 
 test "a load that's sent again doesn't undo a correction, even after a restart" {
   with_server(() => {
-    load_hq_and_us()
+    load([usual_tree()])
     (first, correction) = (replacing("0", sales("us", "500")), replacing("1", sales("us", "450")))
     expect outcome(send("a", first)) == "loaded 1"
     expect outcome(send("b", correction)) == "loaded 2"
@@ -227,8 +226,7 @@ test "`replaces` may be text, only a conflict has a revision, and other fields m
 
 test "of two trees that replace the same revision at the same moment, one is refused" {
   with_server(() => {
-    load_hq_and_us()
-    load([figures("hq", "EUR", []), sales("us", "500")])
+    load([usual_tree(), figures("hq", "EUR", []), sales("us", "500")])
     sent = ["60", "70"].map(share => replacing("1", ownership("hq", [("us", "hq", share)])))
     heard = simulate(only: [], () => tasks.map_index(2, i => outcome(send(["a", "b"][i], sent[i]))))
 
@@ -377,7 +375,7 @@ test "whatever fails, a correction is saved whole or not at all, and a confirmed
 test "the same goes for a new tree and for new rates, and an earlier handle still opens" {
   (correction, corrected) = each((ownership("hq", []), "1.00"), (rates(`"EUR":1,"USD":3`), "31.00"))
   with_server(() => {
-    load([ownership("hq", [("us", "hq", "80")]), rates(`"EUR":1,"USD":2`)])
+    load([usual_tree(), rates(`"EUR":1,"USD":2`)])
     load([sales("hq", "1"), figures("us", "USD", [line("sales", "10")])])
     first = send("a", report("hq"))
     parts = expand(first, "total")
@@ -392,7 +390,7 @@ test "the same goes for a new tree and for new rates, and an earlier handle stil
 
 test "a report that races with corrections has handles that explain just what it showed" {
   with_server(() => {
-    load([ownership("hq", [("us", "hq", "80")]), rates(`"EUR":1,"USD":2`)])
+    load([usual_tree(), rates(`"EUR":1,"USD":2`)])
     load([sales("hq", "100"), figures("us", "USD", [line("sales", "10")])])
     for i in 0..5 { connect("caller-{i}") }
     sent = [
@@ -421,18 +419,18 @@ test "a report that races with corrections has handles that explain just what it
 
 test "a correction under a month that has no tree gets a warning, until the month has one" {
   with_server(() => {
-    load_hq_and_us()
-    expect send("a", figures("hq", "EUR", [])) == first_revision
-    expect send("a", sales("us", "500")) == first_revision
+    load([usual_tree()])
+    expect send("a", figures("hq", "EUR", [])) == loaded(1)
+    expect send("a", sales("us", "500")) == loaded(1)
     correction = in_month("2027-12", sales("us", "450"))
-    for _ in 0..2 { expect send("a", correction) == first_without_tree }
+    for _ in 0..2 { expect send("a", correction) == loaded(1, "no_tree") }
 
     reply = send("a", report("hq"))
     expect field(reply, "total.amount") == "500.00"
     expect field(reply, "unused") == `{"count":0,"companies":[]}`
 
     load_in("2027-12", [usual_tree()])
-    expect send("a", correction) == first_revision
+    expect send("a", correction) == loaded(1)
     expect field(send("a", in_month("2027-12", sales("US", "450"))), "warning") == "not_in_tree"
     expect field(send("a", in_month("2027-12", report("us"))), "total.amount") == "450.00"
   })
@@ -440,21 +438,20 @@ test "a correction under a month that has no tree gets a warning, until the mont
 
 test "rates and empty figures get that warning too, but a tolerance and the tree don't" {
   with_server(() => {
-    expect send("a", rates(`"EUR":1`)) == first_without_tree
-    expect send("a", figures("hq", "EUR", [])) == first_without_tree
-    expect send("a", tolerance("1")) == first_revision
-    expect send("a", usual_tree()) == first_revision
-    expect send("a", rates(`"EUR":1`)) == first_revision
+    expect send("a", rates(`"EUR":1`)) == loaded(1, "no_tree")
+    expect send("a", figures("hq", "EUR", [])) == loaded(1, "no_tree")
+    expect send("a", tolerance("1")) == loaded(1)
+    expect send("a", usual_tree()) == loaded(1)
+    expect send("a", rates(`"EUR":1`)) == loaded(1)
   })
 }
 
 test "a correction under a misspelled name gets a warning, and shows as unused until it's emptied" {
   with_server(() => {
-    load_hq_and_us()
-    expect send("a", sales("hq", "100")) == first_revision
-    expect send("a", sales("us", "500")) == first_revision
-    expect send("a", sales("US", "450"))
-      == `{"type":"loaded","id":"1","revision":1,"warning":"not_in_tree"}`
+    load([usual_tree()])
+    expect send("a", sales("hq", "100")) == loaded(1)
+    expect send("a", sales("us", "500")) == loaded(1)
+    expect send("a", sales("US", "450")) == loaded(1, "not_in_tree")
 
     (first, on_us) = (send("a", report("hq")), send("a", report("us")))
     expect field(first, "total.amount") == "600.00" and field(on_us, "total.amount") == "500.00"
@@ -472,10 +469,9 @@ test "a correction under a misspelled name gets a warning, and shows as unused u
 
 test "figures that come before the tree are accepted, and are unused until a tree has them" {
   with_server(() => {
-    expect send("a", sales("asia", "7")) == first_without_tree
-    expect send("a", sales("US", "450")) == first_without_tree
-    load_hq_and_us()
-    load([sales("hq", "100")])
+    expect send("a", sales("asia", "7")) == loaded(1, "no_tree")
+    expect send("a", sales("US", "450")) == loaded(1, "no_tree")
+    load([usual_tree(), sales("hq", "100")])
     expect field(send("a", report("hq")), "missing") == `["us"]`
 
     load([sales("us", "500")])
@@ -494,18 +490,16 @@ test "each month has its own unused figures, and a connection sees each change t
   with_server(() => {
     months: List<Str> = ["2026-12", "2027-01"]
     for month in months {
-      for request in [ownership("hq", []), sales("hq", "1"), sales("in-{month}", "1")] {
-        load([request.replace("\"2026-12", "\"{month}")])
-      }
+      load_in(month, [ownership("hq", []), sales("hq", "1"), sales("in-{month}", "1")])
     }
 
     for month in months + months {
-      reply = send("a", report("hq").replace("2026-12", month))
+      reply = send("a", in_month(month, report("hq")))
       expect field(reply, "unused.companies") == "[\"in-{month}\"]"
     }
 
     load([figures("in-2026-12", "EUR", [])])
-    expect field(send("a", report("hq").replace("2026-12", "2027-01")), "unused.count") == "1"
+    expect field(send("a", in_month("2027-01", report("hq"))), "unused.count") == "1"
     expect field(send("a", report("hq")), "unused.count") == "0"
   })
 }
@@ -514,7 +508,7 @@ test "figures that race with a new tree are in each report's total or in its unu
   with_server(() => {
     load([ownership("hq", []), sales("hq", "100"), sales("us", "500")])
     for i in 0..4 { connect("caller-{i}") }
-    sent = [report("hq"), ownership("hq", [("us", "hq", "80")]), report("hq"), sales("us", "450")]
+    sent = [report("hq"), usual_tree(), report("hq"), sales("us", "450")]
     heard = simulate(only: [], () => tasks.map_index(4, i => send("caller-{i}", sent[i])))
 
     for reply in [heard[0], heard[2], send("caller-0", report("hq"))] {
@@ -534,13 +528,12 @@ test "figures that race with a new tree are in each report's total or in its unu
 test "a share that's written as a fraction gets a warning, and counts as it was written" {
   with_server(() => {
     for _ in 0..2 {
-      expect send("a", ownership("hq", [("us", "hq", "0.8")]))
-        == `{"type":"loaded","id":"1","revision":1,"warning":"small_share","companies":["us"]}`
+      expect send("a", ownership("hq", [("us", "hq", "0.8")])) == loaded(1, "small_share", ["us"])
     }
 
     load([figures("hq", "EUR", []), sales("us", "500")])
     expect field(send("a", report("hq")), "by_owner.parts.1.amount") == "496.00"
-    expect send("a", usual_tree()) == tree_loaded(2, [])
+    expect send("a", usual_tree()) == loaded(2)
     expect field(send("a", report("hq")), "by_owner.parts.1.amount") == "100.00"
   })
 }
@@ -548,9 +541,8 @@ test "a share that's written as a fraction gets a warning, and counts as it was 
 test "a company's own share is small if it's 50 or less, and a conflict has no warning" {
   with_server(() => {
     first = ownership("hq", [("us", "hq", "50"), ("uk", "hq", "50.0001"), ("Za", "hq", "1")])
-    expect send("a", first) == tree_loaded(1, ["Za", "us"])
-    expect send("a", ownership("hq", [("us", "hq", "80"), ("ca", "us", "60")]))
-      == tree_loaded(2, [])
+    expect send("a", first) == loaded(1, "small_share", ["Za", "us"])
+    expect send("a", ownership("hq", [("us", "hq", "80"), ("ca", "us", "60")])) == loaded(2)
     expect send("a", replacing("0", first))
       == `{"type":"error","id":"1","error":"conflict","message":"that isn't the latest revision","revision":2}`
   })
@@ -570,9 +562,10 @@ test "in any tree, the sender is told of each company whose parent has no majori
     rng.shuffle(edit links)
 
     small = links.filter(link => link.2 is not "50.0001" | "80" | "100").map(link => link.0)
+    warning = if small.is_empty() { "" } else { "small_share" }
     for _ in 0..2 {
       expect send("a", ownership(names[0], links))
-        == tree_loaded(1, small.sorted_by(name => copy name.bytes))
+        == loaded(1, warning, small.sorted_by(name => copy name.bytes))
     }
   })
 }
@@ -606,7 +599,7 @@ test "a trade whose sides disagree is flagged and still removed, until it's corr
 
 // The report on hq, when each company's lines are given as an amount, a partner and a reference.
 fn report_on_trades(hq_lines: [(Str, Str, Str)], us_lines: [(Str, Str, Str)]) -> Text {
-  load_hq_and_us()
+  load([usual_tree()])
   for (company, booked) in [("hq", hq_lines), ("us", us_lines)] {
     lines = booked.map(((amount, partner, reference)) => trade("sales", amount, partner, reference))
     load([figures(company, "EUR", lines.map(text => text[..]))])
@@ -724,7 +717,7 @@ test "each report waits only for its own companies, and holds up no other" {
 
     load([sales("us", "2")])
     expect outline("a") == ["us report"]
-    load([sales("us", "3").replace("2026-12", "2027-01"), sales("eu", "4").replace("-12", "-11")])
+    load([in_month("2027-01", sales("us", "3")), in_month("2026-11", sales("eu", "4"))])
     expect outline("a") == []
     load([sales("eu", "4")])
     expect outline("a") == ["eu report"]
@@ -1134,7 +1127,7 @@ test "a tolerance accepts an exchange difference, changes no amount and outlasts
     expect field(first, "by_owner.parts.1.amount") == "-198.40"
     expect disputes(first) == ["mismatch 8.00"] and not first.contains("tolerance")
 
-    expect send("b", tolerance("1")) == first_revision
+    expect send("b", tolerance("1")) == loaded(1)
     for _ in 0..2 {
       reply = without_handles(send("a", report("hq")))
       expect field(reply, "flagged") == `{"count":0,"tolerance":"1.0000","flags":[]}`
@@ -1454,7 +1447,7 @@ fn Ledger.take_step(edit self, step: Step, aim: Aim) {
         @filed_by_strays[name] = amounts
       }
     }
-    :file_next_month(firm) => load([sales(firm.name, "7").replace("2026-12", "2027-01")])
+    :file_next_month(firm) => load_in("2027-01", [sales(firm.name, "7")])
     :ask(_, _) => {}
     :hang_up(caller) => {
       close(caller.name)

@@ -164,14 +164,12 @@ pub fn disputes(reply: Str) -> List<Text> {
   })
 }
 
-pub const first_revision = `{"type":"loaded","id":"1","revision":1}`
-pub const first_without_tree = `{"type":"loaded","id":"1","revision":1,"warning":"no_tree"}`
-
-// How a tree's revision is confirmed, when these companies have small shares.
-pub fn tree_loaded(revision: Int, small: [Str]) -> Text {
-  warning =
-    ",\"warning\":\"small_share\",\"companies\":{json.encode(small.map(name => Text(name)))}"
-  "\{\"type\":\"loaded\",\"id\":\"1\",\"revision\":{revision}{if small.is_empty() { "" } else { warning }}}"
+// The whole of the reply that confirms a load.
+pub fn loaded(revision: Int, warning: Str = "", companies: [Str] = []) -> Text {
+  var reply = `{"type":"loaded","id":"1","revision":` + "{revision}"
+  if warning != "" { reply.add(",\"warning\":\"{warning}\"") }
+  if not companies.is_empty() { reply.add(`,"companies":["` + companies.join(`","`) + `"]`) }
+  reply + "}"
 }
 
 // ## Groups that several scenes begin with
@@ -186,8 +184,6 @@ pub fn load_group() {
     ownership("hq", [("de", "hq", "100"), ("us", "hq", "80")]),
   ])
 }
-
-pub fn load_hq_and_us() { load([usual_tree()]) }
 
 pub fn load_tree_only() {
   load([ownership("hq", [("eu", "hq", "100"), ("de", "eu", "100"), ("us", "hq", "100")])])
