@@ -1,7 +1,7 @@
 // Random runs of requests. A plain model says what each connection should hear after each step. It
 // tries every waiting report again after every load, and keeps a copy of what each handle first
 // opened to.
-import json
+import json { Json }
 import random
 import server/scenarios { close, write_bytes }
 import ./harness {
@@ -74,45 +74,62 @@ data Ledger {
   waiting: List<Question> = [],
 }
 
-// What a report would be told now, in the form of `gist`.
-fn Ledger.answer(self, head: Firm) -> Text {
-  shape = @shape else return "error no_ownership"
-  if not shape.has(head.name) { return "error unknown_company" }
+type Code = no_ownership | unknown_company | missing_rate
+
+// What a report is told. An `Entry` names a company, and for a period its month too.
+type Answer<Entry> =
+  | refused(code: Code, month: Text?)
+  | waiting(missing: List<Entry>)
+  | report(euros: Int, unused: List<Entry>)
+
+// The parts of a reply that the model knows.
+fn gist(reply: Str) -> Text {
+  kind = field(reply, "type")
+  details: List<Str> = match kind {
+    "report" => ["total.amount", "unused.count", "unused.companies"]
+    "waiting" => ["missing"]
+    else => ["error", "month"]
+  }
+
+  "{field(reply, "id")} {kind} {details.map(path => field(reply, path)).join(" ")}"
+}
+
+// The gist of the reply that gives this answer to request `id`.
+fn gist_for<Entry: Json>(id: Int, answer: Answer<Entry>) -> Text {
+  match answer {
+    :refused(code, month) => "{id} error {code.name} {month else "null"}"
+    :waiting(missing) => "{id} waiting {json.encode(missing)}"
+    :report(euros, unused) => "{id} report {euros}.00 {unused.size} {json.encode(unused)}"
+  }
+}
+
+// What a report would be told now.
+fn Ledger.answer(self, head: Firm) -> Answer<Text> {
+  shape = @shape else return :refused(:no_ownership, none)
+  if not shape.has(head.name) { return :refused(:unknown_company, none) }
   var group: List<Firm> = [head]
   for (company, parent) in shape.links {
     if group.has(parent) { group.push(company) }
   }
 
-  missing = group.filter(firm => not @filed.has(firm)).map(firm => "\"{firm.name}\"")
-  if not missing.is_empty() { return "waiting [{missing.join(",")}]" }
+  missing = group.filter(firm => not @filed.has(firm)).map(firm => Text(firm.name))
+  if not missing.is_empty() { return :waiting(missing) }
 
   var euros = 0
   for firm in group {
     rate = (if @filed[firm].is_in_dollars { @market?.dollar } else { 1 })
-      else return "error missing_rate"
+      else return :refused(:missing_rate, none)
     euros += @filed[firm].amount * weight(firm) * rate
   }
 
   // Whoever has sent lines is either somewhere in the tree, or is named.
   senders = @filed.map((firm, _) => Text(firm.name))
     + @filed_by_strays.keys().filter(name => not @filed_by_strays[name].is_empty())
-  unused = senders.filter(name => not shape.has(name)).sorted()
-  "report {euros}.00 {unused.size} {json.encode(unused)}"
+  :report(euros, senders.filter(name => not shape.has(name)).sorted())
 }
 
 // Each company's sales show in a digit of their own.
 fn weight(firm: Firm) -> Int { 10.pow(Int(firm)) }
-
-fn gist(reply: Str) -> Text {
-  kind = field(reply, "type")
-  details: List<Str> = match kind {
-    "report" => ["total.amount", "unused.count", "unused.companies"]
-    "waiting" => ["missing"]
-    else => ["error"]
-  }
-
-  "{field(reply, "id")} {kind} {details.map(path => field(reply, path)).join(" ")}"
-}
 
 // Which revision a load says that it replaces.
 type Aim = unsaid | latest | previous | next | first_load
@@ -192,10 +209,10 @@ fn Ledger.take_step(edit self, step: Step, aim: Aim) {
 // Returns what the model says that a caller should hear now, in any order.
 fn Ledger.take_answers(edit self, caller: Caller) -> List<Text> {
   answered = @waiting.filter(
-    question => question.caller == caller and not @answer(question.firm).starts_with("waiting")
+    question => question.caller == caller and @answer(question.firm) is not :waiting(_)
   )
   @waiting.retain(question => not answered.has(question))
-  answered.map(question => "{question.id} {@answer(question.firm)}")
+  answered.map(question => gist_for(question.id, @answer(question.firm)))
 }
 
 // A report's parts by company, and the source of the first line under them.
@@ -220,8 +237,8 @@ test "in any order of loads, corrections and reports, each is answered once, as 
         var request = "", expected = ledger.take_answers(caller)
         if step is :ask(asker, firm) and asker == caller {
           request = with_id("{id}", report(firm.name))
-          expected.push("{id} {ledger.answer(firm)}")
-          if ledger.answer(firm).starts_with("waiting") {
+          expected.push(gist_for(id, ledger.answer(firm)))
+          if ledger.answer(firm) is :waiting(_) {
             ledger.waiting.push(Question { id, caller, firm })
           }
         }
@@ -242,41 +259,31 @@ test "in any order of loads, corrections and reports, each is answered once, as 
   })
 }
 
-// What a period would be told now, in the form of `period_gist`, given what each month would be.
-fn period_answer(ledgers: [Ledger], head: Firm) -> Text {
-  answers = ledgers.map(
-    ledger => (copy ledger.month, ledger.answer(head).split(' ').map(word => Text(word)))
-  )
-  for (month, words) in answers {
-    if words[1] is "no_ownership" | "unknown_company" { return "error {words[1]} {month}" }
+data MonthEntry is Json { month: Text, company: Text }
+
+// What a period would be told now, given what each of its months would be.
+fn period_answer(ledgers: [Ledger], head: Firm) -> Answer<MonthEntry> {
+  var missing = List<MonthEntry>(), unused = List<MonthEntry>(), euros = 0
+  var first_without_rate: Text? = none
+  for ledger in ledgers {
+    match ledger.answer(head) {
+      :refused(:missing_rate, _) => first_without_rate = first_without_rate else ledger.month
+      :refused(code, _) => return :refused(code, ledger.month)
+      :waiting(names) => missing.append(ledger.entries(names))
+      :report(result, names) => {
+        euros += result
+        unused.append(ledger.entries(names))
+      }
+    }
   }
 
-  missing = entries_in(answers, "waiting", 1)
-  if not missing.is_empty() { return "waiting {json.encode(missing)}" }
-  for (month, words) in answers {
-    if words[0] == "error" { return "error {words[1]} {month}" }
-  }
-
-  euros = answers.sum(((_, words)) => words[1].trim_suffix(".00").to_int() else panic("not whole"))
-  unused = entries_in(answers, "report", 3)
-  "report {euros}.00 {unused.size} {json.encode(unused)}"
+  if not missing.is_empty() { return :waiting(missing) }
+  if first_without_rate is not none { return :refused(:missing_rate, first_without_rate) }
+  :report(euros, unused)
 }
 
-data MonthEntry is json.Json { month: Text, company: Text }
-
-// The names that the months' answers of one kind list in their word number `at`.
-fn entries_in(answers: [(Text, List<Text>)], kind: Str, at: Size) -> List<MonthEntry> {
-  answers.filter(((_, words)) => words[0] == kind).flat_map(((month, words)) => {
-    json.decode<List<Text>>(words[at]).sorted().map(company => MonthEntry { month, company })
-  })
-}
-
-fn period_gist(reply: Str) -> Text {
-  if field(reply, "type") == "error" {
-    "{gist(reply)} {field(reply, "month")}"
-  } else {
-    gist(reply)
-  }
+fn Ledger.entries(self, names: [Text]) -> List<MonthEntry> {
+  names.sorted().map(company => MonthEntry { month: @month, company })
 }
 
 test "in any order of loads for any of its months, a period is answered once, as soon as it can be" (
@@ -302,12 +309,12 @@ test "in any order of loads for any of its months, a period is answered once, as
 
       for (asked, firm, first, last) in waiting.split_off(0) {
         answer = period_answer(ledgers[first..=last], firm)
-        if asked == id or not answer.starts_with("waiting") { expected.push("{asked} {answer}") }
-        if answer.starts_with("waiting") { waiting.push((asked, firm, first, last)) }
+        if asked == id or answer is not :waiting(_) { expected.push(gist_for(asked, answer)) }
+        if answer is :waiting(_) { waiting.push((asked, firm, first, last)) }
       }
 
       heard = write_bytes("a", request, 1s).bytes().utf8_lossy().lines().map(reply => Text(reply))
-      expect heard.map(reply => period_gist(reply)).sorted() == expected.sorted()
+      expect heard.map(reply => gist(reply)).sorted() == expected.sorted()
       for reply in heard {
         if field(reply, "type") == "report" { opened.push((reply, drill_down(reply))) }
       }
