@@ -41,6 +41,20 @@ test "figures that make no sense are refused, with the reason" {
   })
 }
 
+test "a reference has 1 to 64 bytes, and a name up to 40" {
+  with_server(() => {
+    load([usual_tree()])
+    longest = "é".repeat(32)
+    for (reference, told) in [(longest, "loaded 1"), (longest + "x", "invalid"), ("", "invalid")] {
+      expect outcome(send("a", figures("us", "EUR", [trade("sales", "1", "hq", reference)])))
+        == told
+    }
+
+    expect send("a", sales("x".repeat(40), "1")) == loaded(1, "not_in_tree")
+    expect outcome(send("a", sales("x".repeat(41), "1"))) == "invalid"
+  })
+}
+
 test "too many lines are refused with advice, and can be sent once they're added together" {
   with_server(() => {
     load([usual_tree(), sales("us", "500")])
