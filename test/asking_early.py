@@ -7,11 +7,10 @@ import os
 import random
 import resource
 import tempfile
-import threading
 import time
 from contextlib import contextmanager
 
-from harness import Caller, running_server
+from harness import Caller, Server, check_ratio, expand, figures, line, load_all, numbered_tree, report, sales
 
 YEAR = [f"2025-{month:02}" for month in range(1, 13)]
 
@@ -20,19 +19,17 @@ def parent_of(company):
     return (company - 1) // 10
 
 
-def tree(month, companies):
-    subsidiaries = [{"company": f"c{c}", "parent": f"c{parent_of(c)}", "share": "80.5"} for c in range(1, companies)]
-    return {"op": "ownership", "month": month, "companies": [{"company": "c0"}] + subsidiaries}
+def group_tree(month, companies):
+    return numbered_tree(companies, parent_of, "80.5", month)
 
 
-def figures(months, companies):
-    load = {"op": "figures", "currency": "EUR", "lines": [{"account": "sales", "amount": 1}]}
-    return [{**load, "month": month, "company": f"c{c}"} for month in months for c in range(companies)]
+def all_sales(months, companies):
+    return [sales(f"c{c}", 1, month) for month in months for c in range(companies)]
 
 
 def report_of(company, months):
     through = {"through": months[-1]} if len(months) > 1 else {}
-    return {"op": "report", "id": f"c{company}", "company": f"c{company}", "currency": "EUR", "month": months[0], **through}
+    return report(f"c{company}", months[0], id=f"c{company}", **through)
 
 
 def results(months, companies):
@@ -46,29 +43,21 @@ def results(months, companies):
 @contextmanager
 def new_group(months, companies):
     """Starts an empty server, gives it the trees, and yields a connection to load figures on."""
-    with tempfile.TemporaryDirectory(dir=".") as folder, running_server(folder):
+    with tempfile.TemporaryDirectory(dir=".") as folder, Server(folder):
         loader = Caller()
-        load_all(loader, [tree(month, companies) for month in months])
+        load_all([loader], [group_tree(month, companies) for month in months])
         yield loader
-
-
-def load_all(loader, loads):
-    """Doesn't wait for the replies, and reads them as they come."""
-    sender = threading.Thread(target=loader.send, args=loads)
-    sender.start()
-    assert all(loader.receive()["type"] == "loaded" for _ in loads)
-    sender.join()
 
 
 def ask_early(asked):
     for caller, request in asked:
-        assert caller.ask(**request)["type"] == "waiting"
+        assert caller.ask(request)["type"] == "waiting"
 
 
 def check_nothing_more_came(callers):
     """Replies come in order, so any that's unread would come before this refusal."""
     for caller in callers:
-        assert caller.ask(op="flags", handle="")["error"] == "unknown_handle"
+        assert caller.ask({"op": "flags", "handle": ""})["error"] == "unknown_handle"
 
 
 def seconds_to_close(is_early, months, companies, loads, heads, connections):
@@ -79,7 +68,7 @@ def seconds_to_close(is_early, months, companies, loads, heads, connections):
         started = time.monotonic()
         if is_early:
             ask_early(asked)
-        load_all(loader, loads)
+        load_all([loader], loads)
         if not is_early:
             for caller, request in asked:
                 caller.send(request)
@@ -95,17 +84,12 @@ def seconds_to_close(is_early, months, companies, loads, heads, connections):
 
 
 def check_time(name, factor, seconds):
-    """Compares `seconds(True)` with `seconds(False)`. The machine may be busy, so this has three tries."""
-    for _ in range(3):
-        early, late = seconds(True), seconds(False)
-        print(f"{name}: {early:.2f} s, against {late:.2f} s", flush=True)
-        if early < factor * late:
-            return
-    raise AssertionError(f"{name}: waiting made it much slower")
+    """Compares `seconds(True)` with `seconds(False)`."""
+    check_ratio(name, factor, lambda: (seconds(True), seconds(False)))
 
 
 def check_each_company_asks_for_its_year(companies):
-    loads = figures(YEAR, companies)
+    loads = all_sales(YEAR, companies)
     check_time(
         f"{companies} companies' years",
         2,
@@ -124,7 +108,7 @@ def check_any_way_of_waiting():
         ("the group's quarter", YEAR[:3], 500, [0] * 200, 200),
         ("ten years on each connection", YEAR, 500, range(500), 50),
     ]:
-        loads = figures(months, companies)
+        loads = all_sales(months, companies)
         orders = {"in order": loads, "in reverse": loads[::-1], "shuffled": random.Random(1).sample(loads, len(loads))}
         for order, sent in orders.items():
             check_time(
@@ -139,19 +123,19 @@ def check_bystanders_cost_nothing():
 
     def seconds_to_load(has_bystanders):
         with new_group(YEAR, 500) as loader:
-            lines = [{"account": f"a{at}", "amount": 1} for at in range(1_001)]
-            load_all(loader, [{**figures(YEAR[:1], 500)[-1], "lines": lines}])
-            handle = loader.ask(**report_of(499, YEAR[:1]))["total"]["handle"]
+            lines = [line(f"a{at}", 1) for at in range(1_001)]
+            loader.load(figures("c499", lines, YEAR[0]))
+            total = loader.ask(report_of(499, YEAR[:1]))["total"]
 
             # They're idle, or partway through a list, or waiting for c498, which sends nothing.
             callers = [Caller() for _ in range(2_000 if has_bystanders else 0)]
             ask_early((caller, report_of(498, YEAR[:1])) for caller in callers[0::4])
             ask_early((caller, report_of(498, YEAR)) for caller in callers[1::4])
             for caller in callers[2::4]:
-                assert "next" in caller.ask(op="expand", handle=handle, by="account")
+                assert "next" in caller.ask(expand(total, by="account"))
 
             started = time.monotonic()
-            load_all(loader, figures(YEAR, 498))
+            load_all([loader], all_sales(YEAR, 498))
             return time.monotonic() - started
 
     check_time("loads among bystanders", 2, seconds_to_load)
@@ -161,16 +145,15 @@ def check_one_company_is_late():
     with new_group(YEAR, 500) as loader:
         callers = {f"c{company}": Caller() for company in range(500)}
         ask_early((caller, report_of(company, YEAR)) for company, caller in enumerate(callers.values()))
-        load_all(loader, figures(YEAR, 500)[:-1])
+        load_all([loader], all_sales(YEAR, 500)[:-1])
         held_up = {name: callers.pop(name) for name in ["c499", "c49", "c4", "c0"]}
         expected = results(YEAR, 500)
         assert all(caller.receive()["total"]["amount"] == expected[name] for name, caller in callers.items())
 
         leaver = held_up.pop("c49")
         check_nothing_more_came([leaver, *held_up.values()])
-        leaver.replies.close()
-        leaver.socket.close()
-        load_all(loader, [tree(YEAR[-1], 499)])
+        leaver.close()
+        loader.load(group_tree(YEAR[-1], 499))
         assert held_up["c499"].receive()["error"] == "unknown_company"
         assert held_up["c4"].receive()["total"]["amount"] == "1199.00"
         assert held_up["c0"].receive()["total"]["amount"] == "5999.00"

@@ -4,10 +4,9 @@ import re
 import shutil
 import signal
 import subprocess
-from contextlib import contextmanager
 from pathlib import Path
 
-from harness import MONTH, Caller, start_server
+from harness import Caller, Server, expand, report, sales, tree
 
 README = (Path(__file__).resolve().parent.parent / "README.md").read_text()
 
@@ -19,74 +18,66 @@ def follow(step):
     return subprocess.run(["bash", "-c", shown[1]]).returncode == 0
 
 
-@contextmanager
-def serving(stopped_by=signal.SIGTERM, data="data"):
-    server = start_server(data)
-    try:
-        yield Caller()
-        server.send_signal(stopped_by)
-        server.wait(timeout=30)
-    finally:
-        server.kill()
-
-
 def load_tree(caller):
-    caller.load(op="ownership", companies=[{"company": "hq"}, {"company": "us", "parent": "hq", "share": 80}])
-
-
-def send_sales(caller, amount):
-    lines = [{"account": "sales", "amount": amount}]
-    return caller.ask(op="figures", month=MONTH, company="us", currency="EUR", lines=lines)["revision"]
+    caller.load(tree("hq", [("us", "hq", 80)]))
 
 
 def total(caller):
-    return caller.ask(op="report", month=MONTH, company="us", currency="EUR")["total"]
+    return caller.ask(report("us"))["total"]
 
 
 def check_a_restore():
-    with serving() as caller:
+    with Server(stopped_by=signal.SIGTERM):
+        caller = Caller()
         load_tree(caller)
-        send_sales(caller, 500)
+        caller.load(sales("us", 500))
         first = total(caller)
     assert follow("To make a backup")
 
-    with serving() as caller:
-        assert send_sales(caller, 450) == 2
+    with Server(stopped_by=signal.SIGTERM):
+        caller = Caller()
+        assert caller.load(sales("us", 450)) == 2
         second = total(caller)
     assert follow("To restore one")
 
-    with serving() as caller:
+    with Server(stopped_by=signal.SIGTERM):
+        caller = Caller()
         assert total(caller)["amount"] == "500.00"
-        assert caller.ask(op="expand", handle=first["handle"])["total"] == first
-        assert caller.ask(op="expand", handle=second["handle"])["error"] == "unknown_handle"
-        assert send_sales(caller, 475) == 2
-    with serving() as caller:
+        assert caller.ask(expand(first))["total"] == first
+        assert caller.ask(expand(second))["error"] == "unknown_handle"
+        assert caller.load(sales("us", 475)) == 2
+    with Server(stopped_by=signal.SIGTERM):
+        caller = Caller()
         assert total(caller)["amount"] == "475.00"
-        assert caller.ask(op="expand", handle=second["handle"])["error"] == "unknown_handle"
+        assert caller.ask(expand(second))["error"] == "unknown_handle"
 
 
 def check_no_step_loses_a_load(stopped_by):
     """However the server was stopped, and even if a step is taken too soon or twice."""
     shutil.rmtree("data")
     shutil.rmtree("backups")
-    with serving(stopped_by) as caller:
+    with Server(stopped_by=stopped_by):
+        caller = Caller()
         load_tree(caller)
-        send_sales(caller, 1)
+        caller.load(sales("us", 1))
     assert not follow("To restore one"), "there's no backup yet"
     assert follow("To make a backup")
 
-    with serving(stopped_by) as caller:
-        assert send_sales(caller, 2) == 2
+    with Server(stopped_by=stopped_by):
+        caller = Caller()
+        assert caller.load(sales("us", 2)) == 2
     assert not follow("To make a backup"), "that name is taken"
     assert follow("To restore one")
 
     [replaced] = Path("backups").glob("replaced.*")
-    with serving(stopped_by, replaced) as caller:
+    with Server(replaced, stopped_by):
+        caller = Caller()
         assert total(caller)["amount"] == "2.00"
 
     shutil.rmtree("data")
     assert follow("To restore one")
-    with serving(stopped_by) as caller:
+    with Server(stopped_by=stopped_by):
+        caller = Caller()
         assert total(caller)["amount"] == "1.00"
 
 

@@ -8,38 +8,33 @@ a collection that grows by doubling has the most room to spare.
 from itertools import product
 from string import ascii_uppercase
 
-from harness import MONTH, Caller, running_server
+from harness import Caller, Server, expand, figures, line, rates, report, sales, trade, tree
 
 MEMORY = "128M"
 CURRENCIES = ["".join(letters) for letters in product(ascii_uppercase, repeat=3)]
+OTHER_MONTH = "2027-01"
 
 
-def figures(size, revision):
-    lines = [{"account": "sales", "amount": revision}] * size
-    return {"op": "figures", "company": "other", "currency": "EUR", "lines": lines}
+def many_lines(size, revision):
+    return figures("other", [line("sales", revision)] * size, OTHER_MONTH)
 
 
-def trades(size, revision):
-    lines = [
-        {"account": "sales", "amount": revision, "trade": {"partner": "hq", "reference": f"{at:033}"}}
-        for at in range(size)
-    ]
-    return {"op": "figures", "company": "other", "currency": "EUR", "lines": lines}
+def many_trades(size, revision):
+    return figures("other", [trade("sales", revision, "hq", f"{at:033}") for at in range(size)], OTHER_MONTH)
 
 
-def tree(size, revision):
+def many_companies(size, revision):
     head = f"hq{revision}"
-    subsidiaries = [{"company": f"c{at}", "parent": head, "share": 80} for at in range(1, size)]
-    return {"op": "ownership", "companies": [{"company": head}] + subsidiaries}
+    return tree(head, [(f"c{at}", head, 80) for at in range(1, size)], OTHER_MONTH)
 
 
-def rates(size, revision):
-    return {"op": "rates", "rates": dict.fromkeys(CURRENCIES[:size], revision)}
+def many_rates(size, revision):
+    return rates(dict.fromkeys(CURRENCIES[:size], revision), OTHER_MONTH)
 
 
 def fill(caller, load):
     for revision in range(1, 100_000):
-        reply = caller.ask(month="2027-01", **load(revision))
+        reply = caller.ask(load(revision))
         if reply["type"] != "loaded":
             assert reply["error"] == "not_saved" and revision > 1, reply
             return
@@ -48,22 +43,22 @@ def fill(caller, load):
 
 def check_restart(name, load):
     print(name, flush=True)
-    with running_server(name, STET_MEMORY=MEMORY):
+    with Server(name, STET_MEMORY=MEMORY):
         caller = Caller()
-        caller.load(op="ownership", companies=[{"company": "hq"}])
-        caller.load(op="figures", company="hq", currency="EUR", lines=[{"account": "sales", "amount": 7}])
-        total = caller.ask(op="report", month=MONTH, company="hq", currency="EUR")["total"]
+        caller.load(tree("hq"))
+        caller.load(sales("hq", 7))
+        total = caller.ask(report("hq"))["total"]
         fill(caller, load)
 
-    with running_server(name, STET_MEMORY=MEMORY):
-        assert Caller(timeout=30).ask(op="expand", handle=total["handle"])["total"] == total
+    with Server(name, STET_MEMORY=MEMORY):
+        assert Caller(timeout=30).ask(expand(total))["total"] == total
 
 
 for kind, sizes in [
-    (figures, [129, 1_025, 8_193, 10_000]),
-    (trades, [1_025, 10_000]),
-    (tree, [1_025, 2_000]),
-    (rates, [1_025, len(CURRENCIES)]),
+    (many_lines, [129, 1_025, 8_193, 10_000]),
+    (many_trades, [1_025, 10_000]),
+    (many_companies, [1_025, 2_000]),
+    (many_rates, [1_025, len(CURRENCIES)]),
 ]:
     for size in sizes:
         check_restart(f"{kind.__name__}-{size}", lambda revision: kind(size, revision))

@@ -1,58 +1,47 @@
 #!/usr/bin/env python3
 """Reading a long list page by page mustn't work the whole list out again for each page."""
-import time
 from statistics import mean
 
-from harness import MONTH, Caller, running_server
+from harness import Caller, Server, check_ratio, expand, figures, flags, numbered_tree, report, timed, trade
 
 COMPANIES, LINES = 2_000, 500
 
 
 def load_group(caller):
     """Every line is a trade whose sides disagree, as when they're booked at each day's rate."""
-    subsidiaries = [{"company": f"c{c}", "parent": "c0", "share": 80} for c in range(1, COMPANIES)]
-    caller.load(op="ownership", companies=[{"company": "c0"}] + subsidiaries)
+    caller.load(numbered_tree(COMPANIES, lambda _: 0, 80))
     for company in range(COMPANIES):
-        lines = [
-            {
-                "account": f"account-{company % 10}-{at}",
-                "amount": 100 if company % 2 == 0 else -101,
-                "trade": {"partner": f"c{company ^ 1}", "reference": f"invoice {at}"},
-            }
-            for at in range(LINES)
-        ]
-        caller.load(op="figures", company=f"c{company}", currency="EUR", lines=lines)
+        amount, partner = 100 if company % 2 == 0 else -101, f"c{company ^ 1}"
+        lines = [trade(f"account-{company % 10}-{at}", amount, partner, f"invoice {at}") for at in range(LINES)]
+        caller.load(figures(f"c{company}", lines))
 
 
 def page_times(request):
     """How long each of the first ten pages takes, on a new connection."""
     caller, offset, times = Caller(), 0, []
     while offset is not None and len(times) < 10:
-        started = time.monotonic()
-        reply = caller.ask(**request, offset=offset)
-        times.append(time.monotonic() - started)
+        reply, seconds = timed(caller.ask, {**request, "offset": offset})
+        times.append(seconds)
         offset = reply.get("next")
     return times
 
 
-def check_later_pages_are_cheap(**request):
-    """The machine may be busy with something else, so this has three tries."""
-    for _ in range(3):
+def check_later_pages_are_cheap(request):
+    def later_and_first():
         first, *later = page_times(request)
-        print(f"{request}: {first:.3f} s, and then {mean(later):.3f} s a page", flush=True)
-        if mean(later) < first / 3:
-            return
-    raise AssertionError("later pages cost about as much as the first")
+        return mean(later), first
+
+    check_ratio(f"a later page of {request}", 1 / 3, later_and_first)
 
 
-with running_server():
+with Server():
     caller = Caller()
     load_group(caller)
-    group = caller.ask(op="report", month=MONTH, company="c0", currency="EUR")["total"]["handle"]
-    check_later_pages_are_cheap(op="flags", handle=group)
-    check_later_pages_are_cheap(op="expand", handle=group, by="account")
-    check_later_pages_are_cheap(op="expand", handle=group, by="company")
+    group = caller.ask(report("c0"))["total"]
+    check_later_pages_are_cheap(flags(group))
+    check_later_pages_are_cheap(expand(group, by="account"))
+    check_later_pages_are_cheap(expand(group, by="company"))
 
-    eliminations = caller.ask(op="expand", handle=group, offset=COMPANIES)["parts"][0]
+    eliminations = caller.ask(expand(group, offset=COMPANIES))["parts"][0]
     assert eliminations["kind"] == "eliminations", eliminations
-    check_later_pages_are_cheap(op="expand", handle=eliminations["handle"], by="company")
+    check_later_pages_are_cheap(expand(eliminations, by="company"))

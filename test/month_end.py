@@ -5,10 +5,10 @@ The tree has as many companies and levels as it may, a connection has as many wa
 may, and one company has as many lines as it may. The others have LINES_EACH, or 20 by default.
 """
 import os
-import time
+import signal
 from fractions import Fraction
 
-from harness import MONTH, Caller, start_server
+from harness import Caller, Server, expand, figures, flags, line, numbered_tree, rates, report, show_time, trade
 
 COMPANIES, LEVELS, MAX_LINES, MAX_WAITING = 2_000, 50, 10_000, 5_000
 LINES = int(os.environ.get("LINES_EACH", 20))
@@ -29,26 +29,22 @@ def lines_of(company):
     count = MAX_LINES if company == 0 else LINES
     sign = 1 if company % 2 == 0 else -1
     lines = [
-        {
-            "account": "internal",
-            "amount": sign * (100 + at) + (1 if at == 0 else 0),
-            "trade": {"partner": f"c{company ^ 1}", "reference": f"invoice {at}"},
-        }
+        trade("internal", sign * (100 + at) + (1 if at == 0 else 0), f"c{company ^ 1}", f"invoice {at}")
         for at in range(LINES // 4)
     ]
     for at in range(len(lines), count):
-        lines.append({"account": f"account-{at}", "amount": (company * 7919 + at * 104729) % 999983})
+        lines.append(line(f"account-{at}", (company * 7919 + at * 104729) % 999983))
     return lines
 
 
 def report_of(company):
-    return {"op": "report", "month": MONTH, "company": f"c{company}", "currency": "USD"}
+    return report(f"c{company}", currency="USD")
 
 
 def check_expansion(caller, total, by):
     parts, offset = [], 0
     while offset is not None:
-        reply = caller.ask(op="expand", handle=total["handle"], by=by, offset=offset)
+        reply = caller.ask(expand(total, by=by, offset=offset))
         assert reply["total"] == total, reply
         parts += reply["parts"]
         offset = reply.get("next")
@@ -56,30 +52,20 @@ def check_expansion(caller, total, by):
     return parts
 
 
-def timed(name, work):
-    started = time.monotonic()
-    result = work()
-    print(f"{name}: {time.monotonic() - started:.2f} s", flush=True)
-    return result
-
-
 def load_figures(caller):
     """Returns the group's result in euros, which is just the lines that aren't internal."""
     result = 0
     for company in range(COMPANIES):
         lines, currency = lines_of(company), currency_of(company)
-        caller.load(op="figures", company=f"c{company}", currency=currency, lines=lines)
-        result += sum(line["amount"] for line in lines if "trade" not in line) * Fraction(RATES[currency])
+        caller.load(figures(f"c{company}", lines, currency=currency))
+        result += sum(each["amount"] for each in lines if "trade" not in each) * Fraction(RATES[currency])
     return result
 
 
 def close_month():
     loader, reader = Caller(), Caller()
-    subsidiaries = [
-        {"company": f"c{c}", "parent": f"c{parent_of(c)}", "share": "99.9999"} for c in range(1, COMPANIES)
-    ]
-    loader.load(op="ownership", companies=[{"company": "c0"}] + subsidiaries)
-    loader.load(op="rates", rates=RATES)
+    loader.load(numbered_tree(COMPANIES, parent_of, "99.9999"))
+    loader.load(rates(RATES))
 
     # Every request is sent before any reply is read, and the last is one too many.
     small_reports = [report_of(COMPANIES - 1 - at % 1_000) for at in range(MAX_WAITING)]
@@ -87,39 +73,32 @@ def close_month():
     assert all(reader.receive()["type"] == "waiting" for _ in range(MAX_WAITING))
     assert reader.receive()["error"] == "too_many_waiting"
 
-    expected = timed("loading", lambda: load_figures(loader)) / Fraction(RATES["USD"])
-    answers = timed("waiting reports", lambda: [reader.receive() for _ in range(MAX_WAITING)])
+    expected = show_time("loading", load_figures, loader) / Fraction(RATES["USD"])
+    answers = show_time("waiting reports", lambda: [reader.receive() for _ in range(MAX_WAITING)])
     assert all(answer["type"] == "report" for answer in answers)
 
-    report = timed("the group's report", lambda: reader.ask(**report_of(0)))
-    assert [report] == [{**answer, "id": "1"} for answer in answers if answer["id"] == "group"]
-    assert abs(Fraction(report["total"]["amount"]) - expected) <= Fraction(1, 200)
-    assert report["flagged"]["count"] == COMPANIES // 2
-    flags = timed("flags", lambda: reader.ask(op="flags", handle=report["total"]["handle"]))
-    assert flags["flags"] == report["flagged"]["flags"]
+    group = show_time("the group's report", reader.ask, report_of(0))
+    assert [group] == [{**answer, "id": "1"} for answer in answers if answer["id"] == "group"]
+    assert abs(Fraction(group["total"]["amount"]) - expected) <= Fraction(1, 200)
+    assert group["flagged"]["count"] == COMPANIES // 2
+    assert show_time("flags", reader.ask, flags(group["total"]))["flags"] == group["flagged"]["flags"]
 
-    loader.load(op="figures", company="c0", currency="EUR", lines=[])
+    loader.load(figures("c0", []))
     loader.socket.sendall(b" " * (4 << 20) + b"{}\n")
     assert loader.receive()["error"] == "invalid"
-    return report["total"]
+    return group["total"]
 
 
 def drill_down(total):
     caller = Caller()
-    timed("expanding by owner", lambda: check_expansion(caller, total, "owner"))
-    timed("expanding by account", lambda: check_expansion(caller, total, "account"))
-    parts = timed("expanding by company", lambda: check_expansion(caller, total, "company"))
-    assert len(timed("expanding a company", lambda: check_expansion(caller, parts[0], "company"))) == MAX_LINES
+    show_time("expanding by owner", check_expansion, caller, total, "owner")
+    show_time("expanding by account", check_expansion, caller, total, "account")
+    parts = show_time("expanding by company", check_expansion, caller, total, "company")
+    assert len(show_time("expanding a company", check_expansion, caller, parts[0], "company")) == MAX_LINES
 
 
-server = start_server()
-try:
+with Server():
     group_total = close_month()
-    server.kill()
-    server.wait()
-    server = timed("restarting", start_server)
+with show_time("restarting", lambda: Server(stopped_by=signal.SIGTERM)) as server:
     drill_down(group_total)
-    server.terminate()
-    assert server.wait(timeout=30) == 0
-finally:
-    server.kill()
+assert server.exit_code == 0

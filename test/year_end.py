@@ -8,14 +8,16 @@ import select
 import time
 from fractions import Fraction
 
-from harness import Caller, running_server
+from harness import (
+    Caller, Server, check_ratio, expand, figures, flags, line, load_all, numbered_tree, rates, report, show_time,
+    timed, trade, tree,
+)
 
 COMPANIES, LEVELS, LOADERS = 2_000, 50, 20
 LINES = int(os.environ.get("LINES_EACH", 20))
 MONTHS = [f"{year}-{month:02}" for year in (2025, 2026) for month in range(1, 13)]
-REPORT = {"op": "report", "company": "c0", "currency": "EUR"}
-PERIOD = {**REPORT, "month": MONTHS[0], "through": MONTHS[-1]}
-SMALL_REPORT = {**REPORT, "month": "2030-01"}
+PERIOD = report("c0", MONTHS[0], through=MONTHS[-1])
+SMALL_MONTH = "2030-01"
 
 
 def parent_of(company, at):
@@ -34,120 +36,97 @@ def euro_in_dollars(at):
 def lines_of(company, at):
     """A quarter of the lines are trades, which the buyer books in the following month."""
     is_seller = company % 2 == 0
-    trades = [
-        {
-            "account": "internal",
-            "amount": 100 if is_seller else -100,
-            "trade": {"partner": f"c{company ^ 1}", "reference": f"{at if is_seller else at - 1}/{line}"},
-        }
-        for line in range(LINES // 4)
-    ]
+    amount, sold_in = (100, at) if is_seller else (-100, at - 1)
+    trades = [trade("internal", amount, f"c{company ^ 1}", f"{sold_in}/{number}") for number in range(LINES // 4)]
     return trades + [
-        {"account": f"account-{line}", "amount": (company * 7919 + line * 104729 + at) % 999983}
-        for line in range(len(trades), LINES)
+        line(f"account-{number}", (company * 7919 + number * 104729 + at) % 999983)
+        for number in range(len(trades), LINES)
     ]
-
-
-def load_all(loaders, loads):
-    for at, loader in enumerate(loaders):
-        loader.send(*loads[at::LOADERS])
-    for at, loader in enumerate(loaders):
-        assert all(loader.receive()["type"] == "loaded" for _ in loads[at::LOADERS])
 
 
 def tree_and_rates(at):
-    subsidiaries = [
-        {"company": f"c{c}", "parent": f"c{parent_of(c, at)}", "share": share_of(at)} for c in range(1, COMPANIES)
-    ]
     return [
-        {"op": "ownership", "month": MONTHS[at], "companies": [{"company": "c0"}] + subsidiaries},
-        {"op": "rates", "month": MONTHS[at], "rates": {"USD": 1, "EUR": euro_in_dollars(at)}},
+        numbered_tree(COMPANIES, lambda company: parent_of(company, at), share_of(at), MONTHS[at]),
+        rates({"USD": 1, "EUR": euro_in_dollars(at)}, MONTHS[at]),
     ]
 
 
 def load_figures(loaders, at):
     """Returns the month's result in euros, which is just the lines that aren't internal."""
-    loads = [
-        {"op": "figures", "month": MONTHS[at], "company": f"c{c}", "currency": "USD", "lines": lines_of(c, at)}
-        for c in range(COMPANIES)
-    ]
+    loads = [figures(f"c{c}", lines_of(c, at), MONTHS[at], "USD") for c in range(COMPANIES)]
     load_all(loaders, loads)
-    dollars = sum(line["amount"] for load in loads for line in load["lines"] if "trade" not in line)
+    dollars = sum(each["amount"] for load in loads for each in load["lines"] if "trade" not in each)
     return dollars / Fraction(euro_in_dollars(at))
 
 
 def close_period():
     loaders, reader = [Caller() for _ in range(LOADERS)], Caller()
     load_all(loaders, [load for at in range(len(MONTHS)) for load in tree_and_rates(at)])
-    assert len(reader.ask(**PERIOD)["missing"]) == len(MONTHS) * COMPANIES
+    assert len(reader.ask(PERIOD)["missing"]) == len(MONTHS) * COMPANIES
 
     results = [load_figures(loaders, at) for at in range(len(MONTHS))]
-    report = reader.receive()
-    for total, exact in zip([report["total"], *report["by_month"]["parts"]], [sum(results), *results], strict=True):
+    period = reader.receive()
+    for total, exact in zip([period["total"], *period["by_month"]["parts"]], [sum(results), *results], strict=True):
         assert abs(Fraction(total["amount"]) - exact) <= Fraction(1, 200), total
 
     # The first month's costs have no sale in the period, and the last month's sales have no cost.
-    assert report["flagged"]["count"] == len(MONTHS) * COMPANIES * (LINES // 4)
-    for flag in report["flagged"]["flags"]:
+    assert period["flagged"]["count"] == len(MONTHS) * COMPANIES * (LINES // 4)
+    for flag in period["flagged"]["flags"]:
         assert flag["clears"] == (flag["sides"][0]["booked"] == "100.00"), flag
-    return report["total"]
+    return period["total"]
 
 
 def seconds_for(caller, request):
-    started = time.monotonic()
-    assert caller.ask(**request)["type"] != "error"
-    return time.monotonic() - started
+    reply, seconds = timed(caller.ask, request)
+    assert reply["type"] != "error"
+    return seconds
 
 
 def check_time_against_the_months():
-    """The machine may be busy with something else, so this has three tries."""
-    for _ in range(3):
+    def period_and_months():
         caller = Caller()
-        months = sum(seconds_for(caller, {**REPORT, "month": month}) for month in MONTHS)
-        period = seconds_for(Caller(), PERIOD)
-        print(f"the months: {months:.2f} s, and the period: {period:.2f} s", flush=True)
-        if period < 2 * months:
-            return
-    raise AssertionError("the period takes much longer than its months together")
+        months = sum(seconds_for(caller, report("c0", month)) for month in MONTHS)
+        return seconds_for(Caller(), PERIOD), months
+
+    check_ratio("the period against its months", 2, period_and_months)
 
 
 def check_others_are_answered(request):
     other = Caller()
-    for _ in range(3):
+
+    def longest_wait_and_whole():
         caller, waits, started = Caller(), [], time.monotonic()
         caller.send(request)
         while not select.select([caller.socket], [], [], 0.001)[0]:
-            waits.append(seconds_for(other, SMALL_REPORT))
+            waits.append(seconds_for(other, report("c0", SMALL_MONTH)))
         taken = time.monotonic() - started
         assert caller.receive()["type"] != "error"
-        print(f"{request['op']}: {taken:.2f} s, and others waited {max(waits):.3f} s at most", flush=True)
-        if max(waits) < taken / 3:
-            return
-    raise AssertionError("another caller was held up")
+        return max(waits), taken
+
+    check_ratio(f"another caller's longest wait during {request['op']}", 1 / 3, longest_wait_and_whole)
 
 
 def drill_down(total):
     """Follows each total's last subsidiary, or its last part, down to a line."""
-    caller, started = Caller(), time.monotonic()
-    while (reply := caller.ask(op="expand", handle=total["handle"]))["type"] == "parts":
+    caller = Caller()
+    while (reply := caller.ask(expand(total)))["type"] == "parts":
         assert reply["total"] == total, reply
         if "next" not in reply:
             parts = sum(Fraction(part["amount"]) for part in reply["parts"])
             assert parts + Fraction(reply["rounding"]) == Fraction(total["amount"])
         total = [part for part in reply["parts"] if part["kind"] != "eliminations"][-1]
     assert reply["type"] == "source" and reply["total"] == total, reply
-    print(f"down to a line: {time.monotonic() - started:.2f} s", flush=True)
 
 
-with running_server():
+with Server():
     small = Caller()
-    small.ask(op="ownership", month=SMALL_REPORT["month"], companies=[{"company": "c0"}])
-    small.ask(op="figures", month=SMALL_REPORT["month"], company="c0", currency="EUR", lines=[])
+    small.load(tree("c0", month=SMALL_MONTH))
+    small.load(figures("c0", [], SMALL_MONTH))
     period_total = close_period()
     check_time_against_the_months()
     check_others_are_answered(PERIOD)
-    check_others_are_answered({"op": "expand", "handle": period_total["handle"]})
-    check_others_are_answered({"op": "flags", "handle": period_total["handle"]})
+    check_others_are_answered(expand(period_total))
+    check_others_are_answered(flags(period_total))
 
-with running_server():
-    drill_down(period_total)
+with Server():
+    show_time("down to a line", drill_down, period_total)
