@@ -5,10 +5,11 @@ import ./figures { CheckedFigures, Line, Trade }
 import ./money { Amount, Currency }
 import ./names { Name, Reference }
 import ./ownership { CheckedTree, Holding, Share }
-import ./periods { Period, Question }
+import ./periods { Period }
 import ./rates { Rate, Rates }
 import ./state { Stamp, State }
 import ./tolerance { Tolerance }
+import ./questions { Question }
 
 pub const month = YearMonth { year: 2026, month: 12 }
 

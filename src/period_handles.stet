@@ -8,10 +8,11 @@ import ./money { Currency }
 import ./named_places { NamedEntry, NamedPlace }
 import ./names { Name }
 import ./period_totals { PeriodTotal }
-import ./periods { max_months, Period, Question }
+import ./periods { Period }
 import ./refusal { Refusal }
 import ./stakes { Owners }
 import ./state { Stamp, State }
+import ./questions { max_months, Question }
 
 pub fn write(period: Period, total: PeriodTotal) -> Text {
   Question { month, company, currency, .. } = period.question

@@ -7,13 +7,14 @@ import ./books { Books }
 import ./figures { Trade }
 import ./named_places { NamedPlace }
 import ./names { Name }
-import ./periods { max_months, Period }
+import ./periods { Period }
 import ./places { Entry }
 import ./rounding { Breakdown }
 import ./scales { Scales }
 import ./stakes { Owners }
 import ./state { State }
 import ./totals { Split, sum_at, Total }
+import ./questions { max_months }
 
 // Says which of a period's months a total covers, by their positions.
 pub type Months = [Bool; max_months]

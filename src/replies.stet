@@ -6,12 +6,12 @@ import time { YearMonth }
 import ./figures { Trade }
 import ./money { Currency }
 import ./names { Name }
-import ./periods { CompanyMonth }
 import ./refusal { Refusal }
 import ./requests { RequestId }
 import ./stakes { Owners }
 import ./trades { Reason }
 import ./warnings { Warning }
+import ./questions { CompanyMonth }
 
 // Only a `small_share` warning has `companies`.
 pub data Loaded { revision: Int, warning: Warning? = none, companies: List<Name>? = none }

@@ -7,10 +7,10 @@ import ./money { Currency }
 import ./names { Name }
 import ./ownership { Holding }
 import ./period_totals { PeriodSplit }
-import ./periods { Question }
 import ./rates { Rate }
 import ./refusal
 import ./tolerance { Tolerance }
+import ./questions { Question }
 
 pub type RequestId = Text where 1 <= it.size <= 64
 

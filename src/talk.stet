@@ -13,7 +13,7 @@ import ./handles
 import ./loading
 import ./period_handles
 import ./period_reports
-import ./periods { CompanyMonth, Question }
+import ./periods
 import ./refusal { Refusal }
 import ./replies { Reply, Waiting }
 import ./reports
@@ -21,6 +21,7 @@ import ./requests { RequestId }
 import ./state { database, State }
 import ./unused
 import ./waiting { WaitingRoom }
+import ./questions { CompanyMonth, Question }
 
 const max_sign_in_size = 1 << 10
 const max_line_size = 4 << 20

@@ -3,8 +3,8 @@ import time { YearMonth }
 import ./books { Books, Query }
 import ./names { Name }
 import ./ownership
-import ./periods { CompanyMonth }
 import ./state { State }
+import ./questions { CompanyMonth }
 
 const max_listed = 1_000
 

@@ -1,10 +1,11 @@
 // The reports that one connection has asked for, and whose figures haven't all arrived.
 import time { YearMonth }
 import ./books
-import ./periods { CompanyMonth, Question }
+import ./periods
 import ./refusal { Refusal }
 import ./requests { RequestId }
 import ./state { Stamp, State }
+import ./questions { CompanyMonth, Question }
 
 pub const max_waiting = 5_000
 const max_blockers = 8
