@@ -1,13 +1,13 @@
 // The long list that a connection is partway through, so that each page needn't work it out again.
 // A handle's figures never change, so a list that's kept can't go stale.
-import ./period_totals { PeriodSplit }
+import ./explanations { Split }
 import ./reports { Listing }
 
 // A list may take gigabytes, so it isn't kept for a caller that has stopped turning its pages.
 const kept_for = 10s
 
 // Names a list: a total's parts, or the flags of its report.
-pub type Subject = parts(handle: Text, by: PeriodSplit) | flags(handle: Text)
+pub type Subject = parts(handle: Text, by: Split) | flags(handle: Text)
 
 data Kept { subject: Subject, listing: Frozen<Listing>, until: MonotonicTime }
 

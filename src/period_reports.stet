@@ -2,11 +2,12 @@
 import big { Integer }
 import format
 import time { YearMonth }
+import ./explanations { Explanation, Split }
 import ./money
 import ./names { Name }
 import ./period_flags { MonthFlag, PeriodFlags }
 import ./period_handles
-import ./period_totals { Explanation, PeriodSplit, PeriodTotal }
+import ./period_totals { PeriodTotal }
 import ./periods { Period }
 import ./places { Entry }
 import ./replies { Flags, Kind, Parts, Reply, Report, ShownFlag, ShownTotal }
@@ -33,10 +34,10 @@ pub fn report(period: Period, unused: UnusedInPeriod) -> Reply {
 
 // The whole of a list that's sent a page at a time.
 pub type Listing =
-  | parts(Frozen<Period>, PeriodTotal, PeriodSplit, Explanation)
+  | parts(Frozen<Period>, PeriodTotal, Split, Explanation<PeriodTotal>)
   | flags(Frozen<Period>, PeriodFlags)
 
-pub fn list_parts(period: Frozen<Period>, total: PeriodTotal, split: PeriodSplit) -> Listing {
+pub fn list_parts(period: Frozen<Period>, total: PeriodTotal, split: Split) -> Listing {
   :parts(period, total, split, period_totals.explain(period, total, split))
 }
 
@@ -53,8 +54,8 @@ pub fn Listing.page_at(self, offset: Size) -> Reply {
 fn expansion(
   period: Period,
   total: PeriodTotal,
-  split: PeriodSplit,
-  explanation: Explanation,
+  split: Split,
+  explanation: Explanation<PeriodTotal>,
   offset: Size,
 ) -> Reply {
   currency = period.question.currency
@@ -68,7 +69,7 @@ fn expansion(
   :parts(replies.Expanded { currency, total: shown, page: format.Flat(parts) })
 }
 
-fn page_of_parts(period: Period, explanation: Explanation, offset: Size) -> Parts {
+fn page_of_parts(period: Period, explanation: Explanation<PeriodTotal>, offset: Size) -> Parts {
   // Each part is sent with its own amount and its own handle.
   claim every at, shown in result.parts {
     offset + at < explanation.parts.size

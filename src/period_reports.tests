@@ -158,7 +158,7 @@ fn Trial.parts_of_group(self, total: ShownTotal, top: Name, names: [Name]) -> Li
 }
 
 // The parts that README.md describes, in order, with no amounts or handles of their own.
-fn Trial.parts_of(self, total: ShownTotal, split: PeriodSplit) -> List<ShownTotal> {
+fn Trial.parts_of(self, total: ShownTotal, split: Split) -> List<ShownTotal> {
   names = Set.of(@models.flat_map(model => model.firms.keys().map(name => Name(name))))
     .keys()
     .sorted_by(name => copy name.bytes)
@@ -181,12 +181,7 @@ fn Trial.parts_of(self, total: ShownTotal, split: PeriodSplit) -> List<ShownTota
   candidates.filter(part => @has_lines(part))
 }
 
-fn Trial.check_parts(
-  self,
-  total: ShownTotal,
-  split: PeriodSplit,
-  listing: Parts,
-) -> List<ShownTotal> {
+fn Trial.check_parts(self, total: ShownTotal, split: Split, listing: Parts) -> List<ShownTotal> {
   expect listing.parts.map(part => ShownTotal {
     ..part,
     amount: total.amount,
@@ -246,7 +241,7 @@ fn Trial.check_report(self) -> List<ShownTotal> {
 }
 
 // Checks one way to open a total, and returns its parts.
-fn Trial.check_expansion(self, total: ShownTotal, split: PeriodSplit) -> List<ShownTotal> {
+fn Trial.check_expansion(self, total: ShownTotal, split: Split) -> List<ShownTotal> {
   (period, selection) = period_handles.open(@office.state, total.handle)
   match list_parts(period, selection, split).page_at(0) {
     :parts(opened) => {
@@ -274,7 +269,7 @@ test "every total in reach of a period matches the model, after all of its data 
   while unopened.pop() is some(total) {
     trial.check_amount(total)
     if not seen.add(total.handle) { continue }
-    for split in PeriodSplit.all { unopened.append(trial.check_expansion(total, split)) }
+    for split in Split.all { unopened.append(trial.check_expansion(total, split)) }
   }
 }
 
@@ -291,7 +286,7 @@ test "in a long period or a large group, so does each total on a random way down
   var parts = trial.check_report().filter(total => total.trade is none)
   while rng.choice(parts) is some(total) {
     trial.check_amount(total)
-    split: PeriodSplit = if rng.below(5) == 0 { PeriodSplit.all[rng.below(4)] } else { :company }
+    split: Split = if rng.below(5) == 0 { Split.all[rng.below(4)] } else { :company }
     parts = trial.check_expansion(copy total, split)
   }
 }

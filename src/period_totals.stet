@@ -4,16 +4,17 @@ part proofs/period_totals
 
 import big { Integer }
 import ./books { Books }
+import ./explanations { Explanation, Part, Split }
 import ./figures { Trade }
 import ./named_places { NamedPlace }
 import ./names { Name }
 import ./periods { Period }
 import ./places { Entry }
-import ./rounding { Breakdown }
+import ./rounding
 import ./scales { Scales }
 import ./stakes { Owners }
 import ./state { State }
-import ./totals { Split, sum_at, Total }
+import ./totals { sum_at, Total }
 import ./questions { max_months }
 
 // Says which of a period's months a total covers, by their positions.
@@ -54,25 +55,8 @@ pub fn PeriodTotal.in_month(self, period: Period, at: Size) -> Total? {
   Total { place, account: @account, trade: @trade, owners: @owners }
 }
 
-// The ways to open a period's total.
-pub type PeriodSplit = company | account | owner | month
-
-// The same way of opening a total from a report on one month, if there is one.
-pub fn PeriodSplit.for_a_month(self) -> Split? {
-  match self {
-    :company => :company
-    :account => :account
-    :owner => :owner
-    :month => none
-  }
-}
-
-// `amounts.parts` has the amount of each of `parts`.
-pub data Explanation { parts: List<PeriodTotal>, amounts: Breakdown }
-  where parts.size == amounts.parts.size
-
-pub fn explain(period: Period, total: PeriodTotal, split: PeriodSplit) -> Explanation {
-  claim if Scales(period) returns scaled { result.explains(period, scaled, total) }
+pub fn explain(period: Period, total: PeriodTotal, split: Split) -> Explanation<PeriodTotal> {
+  claim if Scales(period) returns scaled { explains(result, period, scaled, total) }
 
   common = Scales(period)
   parts = match split {
@@ -98,9 +82,7 @@ pub fn explain(period: Period, total: PeriodTotal, split: PeriodSplit) -> Explan
   Explanation { parts: part_totals, amounts: rounding.break_down(exact_parts, common.divisor) }
 }
 
-data Part { total: PeriodTotal, exact: Integer }
-
-fn parts_by_company(period: Period, common: Scales, total: PeriodTotal) -> List<Part> {
+fn parts_by_company(period: Period, common: Scales, total: PeriodTotal) -> List<Part<PeriodTotal>> {
   proved require common.fit(period)
   claim are_parts_of(result, period, common, total)
 
@@ -177,7 +159,7 @@ fn listing_order(period: Period, whole: NamedPlace, part: NamedPlace) -> (Int, S
   }
 }
 
-fn parts_by_account(period: Period, common: Scales, total: PeriodTotal) -> List<Part> {
+fn parts_by_account(period: Period, common: Scales, total: PeriodTotal) -> List<Part<PeriodTotal>> {
   proved require common.fit(period)
   claim are_parts_of(result, period, common, total)
 
@@ -198,7 +180,7 @@ fn parts_by_account(period: Period, common: Scales, total: PeriodTotal) -> List<
     sum.value() == exact_sum(period, common, PeriodTotal { ..total, account })
   }
 
-  var parts = List<Part>()
+  var parts = List<Part<PeriodTotal>>()
   for done, (account, exact) in take sorted {
     invariant parts.sum(part => part.exact.value()) == all_sums[..done].sum(sum => sum.1.value())
     invariant every part in parts { part.exact.value() == exact_sum(period, common, part.total) }
@@ -209,7 +191,7 @@ fn parts_by_account(period: Period, common: Scales, total: PeriodTotal) -> List<
   parts
 }
 
-fn parts_by_owner(period: Period, common: Scales, total: PeriodTotal) -> List<Part> {
+fn parts_by_owner(period: Period, common: Scales, total: PeriodTotal) -> List<Part<PeriodTotal>> {
   proved require common.fit(period)
   claim are_parts_of(result, period, common, total)
 
@@ -218,11 +200,11 @@ fn parts_by_owner(period: Period, common: Scales, total: PeriodTotal) -> List<Pa
   kinds.map(owners => whole_part(period, common, PeriodTotal { ..total, owners }))
 }
 
-fn parts_by_month(period: Period, common: Scales, total: PeriodTotal) -> List<Part> {
+fn parts_by_month(period: Period, common: Scales, total: PeriodTotal) -> List<Part<PeriodTotal>> {
   proved require common.fit(period)
   claim are_parts_of(result, period, common, total)
 
-  var parts = List<Part>()
+  var parts = List<Part<PeriodTotal>>()
   for at in 0..period.books.size {
     invariant parts.sum(part => part.exact.value()) == sum_before(period, common, total, at)
     invariant every part in parts { part.exact.value() == exact_sum(period, common, part.total) }
@@ -235,7 +217,7 @@ fn parts_by_month(period: Period, common: Scales, total: PeriodTotal) -> List<Pa
   parts
 }
 
-fn whole_part(period: Period, common: Scales, total: PeriodTotal) -> Part {
+fn whole_part(period: Period, common: Scales, total: PeriodTotal) -> Part<PeriodTotal> {
   proved require common.fit(period)
   claim result.total == total and result.exact.value() == exact_sum(period, common, total)
 
@@ -346,9 +328,9 @@ pub proof fn a_period_is_the_sum_of_its_months(
 pub proof fn a_part_opens_to_its_amount(
   period: Period,
   total: PeriodTotal,
-  split: PeriodSplit,
+  split: Split,
   at: Size,
-  next_split: PeriodSplit,
+  next_split: Split,
 ) {
   require period.is_valid() and Scales(period) returns _
 
@@ -374,12 +356,17 @@ pub proof fn owners_share_each_total(period: Period, common: Scales, total: Peri
 
 // **Sums.** The total and each part are rounded once from their own exact sums, and before
 // rounding, the parts make up the whole total.
-pub spec fn Explanation.explains(self, period: Period, common: Scales, total: PeriodTotal) -> Bool {
-  @amounts.total.value() == amount_of(period, common, total)
+pub spec fn explains(
+  found: Explanation<PeriodTotal>,
+  period: Period,
+  common: Scales,
+  total: PeriodTotal,
+) -> Bool {
+  found.amounts.total.value() == amount_of(period, common, total)
     and if period.is_valid() {
-      @parts.sum(part => exact_sum(period, common, part)) == exact_sum(period, common, total)
-        and every at, part in @parts {
-          @amounts.parts[at].value() == amount_of(period, common, part)
+      found.parts.sum(part => exact_sum(period, common, part)) == exact_sum(period, common, total)
+        and every at, part in found.parts {
+          found.amounts.parts[at].value() == amount_of(period, common, part)
         }
     }
 }

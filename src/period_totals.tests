@@ -1,7 +1,7 @@
 import ./helpers { line, Office, trade }
 
 // Writes an explanation as a sum, in the currency's smallest unit, with the rounding last.
-fn sum_of(period: Period, split: PeriodSplit) -> Text {
+fn sum_of(period: Period, split: Split) -> Text {
   amounts = explain(period, result_of_group(period), split).amounts
   "{amounts.total} = {amounts.parts.map(part => part.decimal()).join(" ")} ~{amounts.rounding}"
 }

@@ -2,6 +2,7 @@
 import big { Integer }
 import format
 import ./books { Books }
+import ./explanations { Explanation, Split }
 import ./handles
 import ./money
 import ./names { Name }
@@ -10,7 +11,7 @@ import ./places { Entry }
 import ./replies { Flags, Kind, Parts, Reply, Report, ShownFlag, ShownSide, ShownTotal, Source }
 import ./rounding
 import ./stakes { Stakes }
-import ./totals { Explanation, result_of_group, Split, Total }
+import ./totals { result_of_group, SplitInMonth, Total }
 import ./trades { Flag, Side }
 import ./unused { Unused }
 
@@ -33,11 +34,11 @@ pub fn report(books: Books, unused: Unused) -> Reply {
 
 // The whole of a list that's sent a page at a time.
 pub type Listing =
-  | parts(Books, Total, Split, Explanation)
+  | parts(Books, Total, Split, Explanation<Total>)
   | flags(Books, List<Flag>)
   | of_period(period_reports.Listing)
 
-pub fn list_parts(books: Books, total: Total, split: Split) -> Listing {
+pub fn list_parts(books: Books, total: Total, split: SplitInMonth) -> Listing {
   :parts(books, total, split, totals.explain(books, total, split))
 }
 
@@ -55,7 +56,7 @@ fn expansion(
   books: Books,
   total: Total,
   split: Split,
-  explanation: Explanation,
+  explanation: Explanation<Total>,
   offset: Size,
 ) -> Reply {
   currency = books.query.currency
@@ -81,7 +82,7 @@ pub fn page<T: Owned>(count: Size, offset: Size, show_item: fn(Size) -> T) -> (L
   (shown, if end < count { end } else { none })
 }
 
-fn page_of_parts(books: Books, explanation: Explanation, offset: Size) -> Parts {
+fn page_of_parts(books: Books, explanation: Explanation<Total>, offset: Size) -> Parts {
   // Each part is sent with its own amount and its own handle.
   claim every at, shown in result.parts {
     offset + at < explanation.parts.size

@@ -5,6 +5,8 @@ import ./model as plain {
   check_flags, check_source, large, Model, random_model, Receipts, Scale, small, units_of,
 }
 
+const splits: List<SplitInMonth> = [:company, :account, :owner]
+
 // Checks one breakdown, and returns its parts.
 fn check_parts(model: Model, total: ShownTotal, listing: Parts) -> List<ShownTotal> {
   expect listing.parts.sum(part => units_of(part.amount)) + units_of(listing.rounding)
@@ -46,7 +48,7 @@ fn Trial.check_amount(self, total: ShownTotal) {
 }
 
 // Checks one way to open a total, and returns its parts.
-fn Trial.check_expansion(self, total: ShownTotal, split: Split) -> List<ShownTotal> {
+fn Trial.check_expansion(self, total: ShownTotal, split: SplitInMonth) -> List<ShownTotal> {
   (gathered, selection) = handles.open(@office.state, total.handle)
   match list_parts(gathered, selection, split).page_at(0) {
     :parts(opened) => {
@@ -71,7 +73,7 @@ test "every total in reach of a report matches the model, after all of its data 
   while unopened.pop() is some(total) {
     trial.check_amount(total)
     if not seen.add(total.handle) { continue }
-    for split in Split.all { unopened.append(trial.check_expansion(total, split)) }
+    for split in splits { unopened.append(trial.check_expansion(total, split)) }
   }
 }
 
@@ -82,7 +84,7 @@ test "in a large group, so does each total on a random way down to a line" (seed
   var parts = trial.check_report().filter(total => total.trade is none)
   while rng.choice(parts) is some(total) {
     trial.check_amount(total)
-    split: Split = if rng.below(5) == 0 { Split.all[rng.below(3)] } else { :company }
+    split: SplitInMonth = if rng.below(5) == 0 { splits[rng.below(3)] } else { :company }
     parts = trial.check_expansion(copy total, split)
   }
 }

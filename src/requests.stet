@@ -2,11 +2,11 @@
 import format
 import json { Json }
 import time { YearMonth }
+import ./explanations { Split }
 import ./figures { Line }
 import ./money { Currency }
 import ./names { Name }
 import ./ownership { Holding }
-import ./period_totals { PeriodSplit }
 import ./rates { Rate }
 import ./refusal
 import ./tolerance { Tolerance }
@@ -37,7 +37,7 @@ pub LoadTree is Json { null_is_none = false }
 pub LoadRates is Json { null_is_none = false }
 pub LoadTolerance is Json { null_is_none = false }
 
-pub data Expand { handle: Text, by: PeriodSplit = :company, offset: Size = 0 }
+pub data Expand { handle: Text, by: Split = :company, offset: Size = 0 }
 pub data ListFlags { handle: Text, offset: Size = 0 }
 
 pub type Command =

@@ -19,6 +19,7 @@ import ./replies { Reply, Waiting }
 import ./reports
 import ./requests { RequestId }
 import ./state { database, State }
+import ./totals { SplitInMonth }
 import ./unused
 import ./waiting { WaitingRoom }
 import ./questions { CompanyMonth, Question }
@@ -158,7 +159,8 @@ fn make_listing(subject: Subject) -> Frozen<reports.Listing> {
       compute(() => Frozen.of(reports.Listing.of_period(period_reports.list_flags(period))))
     }
     :parts(handle, by) => {
-      split = by.for_a_month() else fail refusal.invalid(`"by": must be company, account or owner`)
+      split =
+        SplitInMonth.of(by) else fail refusal.invalid(`"by": must be company, account or owner`)
       (gathered, total) = handles.open(saved, handle)
       compute(() => Frozen.of(reports.list_parts(gathered, total, split)))
     }

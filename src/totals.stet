@@ -3,11 +3,12 @@ part proofs/totals
 
 import big { Integer }
 import ./books { Books }
+import ./explanations { Explanation, Part, Split }
 import ./figures { Line, Trade }
 import ./money
 import ./names { Name }
 import ./places { Entry, Place }
-import ./rounding { Breakdown }
+import ./rounding
 import ./stakes { Owners, Stakes }
 
 // Says which amounts a total adds up. An `account` or a `trade` narrows it to the lines that have
@@ -20,21 +21,18 @@ pub fn Total.selects(self, line: Line) -> Bool {
 
 pub const result_of_group = Total { place: :group(0) }
 
-// The ways to open a total.
-pub type Split = company | account | owner
+// The ways to open a total from a report on one month.
+pub type SplitInMonth = Split where it is not :month
 
-// `amounts.parts` has the amount of each of `parts`.
-pub data Explanation { parts: List<Total>, amounts: Breakdown }
-  where parts.size == amounts.parts.size
-
-pub fn explain(books: Books, total: Total, split: Split) -> Explanation {
-  claim if Stakes(books.tree) returns owned { result.explains(books, owned, total) }
+pub fn explain(books: Books, total: Total, split: SplitInMonth) -> Explanation<Total> {
+  claim if Stakes(books.tree) returns owned { explains(result, books, owned, total) }
 
   group_stakes = Stakes(books.tree)
   parts = match split {
     :company => parts_by_company(books, group_stakes, total)
     :account => parts_by_account(books, group_stakes, total)
     :owner => parts_by_owner(books, group_stakes, total)
+    :month => never
   }
 
   // An exact amount is a product of a line's units, its rate and a weight.
@@ -54,9 +52,7 @@ pub fn explain(books: Books, total: Total, split: Split) -> Explanation {
   }
 }
 
-data Part { total: Total, exact: Integer }
-
-fn parts_by_company(books: Books, group_stakes: Stakes, total: Total) -> List<Part> {
+fn parts_by_company(books: Books, group_stakes: Stakes, total: Total) -> List<Part<Total>> {
   proved require group_stakes.owned.size == books.filings.size
   claim are_parts_of(result, books, group_stakes, total)
 
@@ -97,7 +93,7 @@ table listing_order(place: Place) -> (Int, Int) {
   :entry(entry)                        => (3, entry.line)
 }
 
-fn parts_by_account(books: Books, group_stakes: Stakes, total: Total) -> List<Part> {
+fn parts_by_account(books: Books, group_stakes: Stakes, total: Total) -> List<Part<Total>> {
   proved require group_stakes.owned.size == books.filings.size
   claim are_parts_of(result, books, group_stakes, total)
 
@@ -113,7 +109,7 @@ fn parts_by_account(books: Books, group_stakes: Stakes, total: Total) -> List<Pa
   parts
 }
 
-fn parts_by_owner(books: Books, group_stakes: Stakes, total: Total) -> List<Part> {
+fn parts_by_owner(books: Books, group_stakes: Stakes, total: Total) -> List<Part<Total>> {
   proved require group_stakes.owned.size == books.filings.size
   claim are_parts_of(result, books, group_stakes, total)
 
@@ -122,7 +118,7 @@ fn parts_by_owner(books: Books, group_stakes: Stakes, total: Total) -> List<Part
   kinds.map(owners => whole_part(books, group_stakes, Total { ..total, owners }))
 }
 
-fn whole_part(books: Books, group_stakes: Stakes, total: Total) -> Part {
+fn whole_part(books: Books, group_stakes: Stakes, total: Total) -> Part<Total> {
   proved require group_stakes.owned.size == books.filings.size
   claim result.total == total and result.exact.value() == exact_sum(books, group_stakes, total)
 
@@ -204,9 +200,9 @@ fn add_to<K: Key + Copy + Owned>(edit sums: Map<K, Integer>, key: K, value: i128
 pub proof fn a_part_opens_to_its_amount(
   books: Books,
   total: Total,
-  split: Split,
+  split: SplitInMonth,
   at: Size,
-  next_split: Split,
+  next_split: SplitInMonth,
 ) {
   require books.is_valid() and Stakes(books.tree) returns _
 
@@ -274,13 +270,18 @@ pub proof fn a_tolerance_changes_no_amount(
 
 // **Sums.** The total and each part are the rounded sums of their own entries, and before rounding,
 // the parts make up the whole total.
-pub spec fn Explanation.explains(self, books: Books, group_stakes: Stakes, total: Total) -> Bool {
-  @amounts.total.value() == amount_of(books, group_stakes, total)
+pub spec fn explains(
+  found: Explanation<Total>,
+  books: Books,
+  group_stakes: Stakes,
+  total: Total,
+) -> Bool {
+  found.amounts.total.value() == amount_of(books, group_stakes, total)
     and if books.is_valid() {
-      @parts.sum(part => exact_sum(books, group_stakes, part))
+      found.parts.sum(part => exact_sum(books, group_stakes, part))
           == exact_sum(books, group_stakes, total)
-        and every at, part in @parts {
-          @amounts.parts[at].value() == amount_of(books, group_stakes, part)
+        and every at, part in found.parts {
+          found.amounts.parts[at].value() == amount_of(books, group_stakes, part)
         }
     }
 }

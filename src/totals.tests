@@ -1,7 +1,7 @@
 import ./helpers { line, Office, trade }
 
 // Writes an explanation as a sum, in the currency's smallest unit, with the rounding last.
-fn sum_of(books: Books, split: Split, total: Total = result_of_group) -> Text {
+fn sum_of(books: Books, split: SplitInMonth, total: Total = result_of_group) -> Text {
   amounts = explain(books, total, split).amounts
   "{amounts.total} = {amounts.parts.map(part => part.decimal()).join(" ")} ~{amounts.rounding}"
 }

@@ -2,7 +2,12 @@
 part of period_totals
 
 // Whether each part has the sum that opening it would give, and together they have the total's.
-spec fn are_parts_of(parts: [Part], period: Period, common: Scales, total: PeriodTotal) -> Bool {
+spec fn are_parts_of(
+  parts: [Part<PeriodTotal>],
+  period: Period,
+  common: Scales,
+  total: PeriodTotal,
+) -> Bool {
   parts.sum(part => part.exact.value()) == exact_sum(period, common, total)
     and if period.is_valid() {
       every part in parts { part.exact.value() == exact_sum(period, common, part.total) }

@@ -30,7 +30,12 @@ spec fn has_key<K: Key>(
 }
 
 // Whether each part has the sum that opening it would give, and together they have the total's.
-spec fn are_parts_of(parts: [Part], books: Books, group_stakes: Stakes, total: Total) -> Bool {
+spec fn are_parts_of(
+  parts: [Part<Total>],
+  books: Books,
+  group_stakes: Stakes,
+  total: Total,
+) -> Bool {
   parts.sum(part => part.exact.value()) == exact_sum(books, group_stakes, total)
     and if books.is_valid() {
       every part in parts {
