@@ -69,25 +69,44 @@ fn books_at(state: State, query: Query, stamp: Stamp) -> Books? {
 }
 
 fn read(handle: Str) -> (Query, Stamp, Total)? {
-  fields = handle.split(':').list()
-  [month, stamp, company, currency, owners, account, place, ..] = fields else return none
-  query = Query {
-    month: try YearMonth.parse(month),
-    company: try Name.of(company),
-    currency: try Currency.of(currency),
-  }
-
-  total = Total {
-    place: try read_place(place),
-    account: if account == "" { none } else { try Name.of(account) },
-    trade: if fields.size == 7 { none } else { try read_trade(fields[7..]) },
-    owners: try Owners.from_name(owners),
-  }
-
-  (query, stamp, total)
+  Fields { months, stamp, company, currency, owners, account, place, trade } =
+    try read_fields(handle, place_size: 1)
+  query = Query { month: try YearMonth.parse(months), company, currency }
+  (query, stamp, Total { place: try read_place(place[0]), account, trade, owners })
 }
 
-pub fn read_trade(fields: [Str]) -> Trade? {
+// What a month's handle and a period's both have. Each has its own way to write `months` and
+// `place`, so those are still text.
+pub data Fields {
+  months: Str,
+  stamp: Stamp,
+  company: Name,
+  currency: Currency,
+  owners: Owners,
+  account: Name?,
+  place: List<Str>,
+  trade: Trade?,
+}
+
+// `place_size` is how many fields come between the account and any trade.
+pub fn read_fields(handle: Str, place_size: Size) -> Fields? {
+  fields = handle.split(':').list()
+  [months, stamp, company, currency, owners, account, ..] = fields else return none
+  rest = fields[6..]
+  if rest.size < place_size { return none }
+  Fields {
+    months,
+    stamp,
+    company: try Name.of(company),
+    currency: try Currency.of(currency),
+    owners: try Owners.from_name(owners),
+    account: if account == "" { none } else { try Name.of(account) },
+    place: copy rest[..place_size],
+    trade: if rest.size == place_size { none } else { try read_trade(rest[place_size..]) },
+  }
+}
+
+fn read_trade(fields: [Str]) -> Trade? {
   [partner, encoded] = fields else return none
   Trade { partner: try Name.of(partner), reference: try Reference.of(try encoded.percent_decode()) }
 }

@@ -3,14 +3,12 @@
 //
 // Callers keep handles indefinitely, so this format can't change.
 import time { YearMonth }
-import ./handles
-import ./money { Currency }
+import ./handles { Fields }
 import ./named_places { NamedEntry, NamedPlace }
 import ./names { Name }
 import ./period_totals { PeriodTotal }
 import ./periods { Period }
 import ./refusal { Refusal }
-import ./stakes { Owners }
 import ./state { Stamp, State }
 import ./questions { max_months, Question }
 
@@ -74,27 +72,22 @@ fn period_at(state: State, question: Question, stamp: Stamp) -> Frozen<Period>? 
 }
 
 fn read(handle: Str) -> (Question, Stamp, PeriodTotal)? {
-  fields = handle.split(':').list()
-  [ends, stamp, company, currency, owners, account, place, digits, ..] = fields else return none
-  (first, last) = ends.cut_text("..")
+  Fields { months, stamp, company, currency, owners, account, place, trade } =
+    try handles.read_fields(handle, place_size: 2)
+  (first, last) = months.cut_text("..")
   (month, through) = (try YearMonth.parse(first), try YearMonth.parse(try last))
+  digits = place[1]
   if digits.size != month.months_until(through) + 1 or not 1 <= digits.size <= max_months {
     return none
   }
 
-  question = Question {
-    month,
-    through,
-    company: try Name.of(company),
-    currency: try Currency.of(currency),
-  }
-
+  question = Question { month, through, company, currency }
   total = PeriodTotal {
-    place: try read_place(place),
+    place: try read_place(place[0]),
     months: try read_months(digits),
-    account: if account == "" { none } else { try Name.of(account) },
-    trade: if fields.size == 8 { none } else { try handles.read_trade(fields[8..]) },
-    owners: try Owners.from_name(owners),
+    account,
+    trade,
+    owners,
   }
 
   (question, stamp, total)
