@@ -37,15 +37,15 @@ fn write_place(place: Place) -> Text {
 }
 
 // Returns the books that a handle was made from, and the total that it names.
-pub fn open(state: State, handle: Str) -> (Books, Total) {
+pub fn open(state: State, handle: Str) -> (Frozen<Books>, Total) {
   find(state, handle) else fail refusal.unknown_handle()
 }
 
-fn find(state: State, handle: Str) -> (Books, Total)? {
+fn find(state: State, handle: Str) -> (Frozen<Books>, Total)? {
   (query, stamp, total) = try read(handle)
   found = try books_at(state, query, stamp)
   if not exists(found, total) { return none }
-  (found, total)
+  (Frozen.of(found), total)
 }
 
 // **Handles.** The query and the stamp in a report's handles lead back to just the books that it

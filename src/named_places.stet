@@ -38,8 +38,8 @@ pub fn NamedPlace.place_in(self, books: Books) -> Place? {
   }
 }
 
-fn name_of(books: Books, place: Place) -> NamedPlace {
-  proved require is_in_range(place, books)
+pub fn name_of(books: Books, place: Place) -> NamedPlace {
+  require is_in_range(place, books)
   claim never panics
 
   match place {
@@ -53,6 +53,15 @@ fn name_of(books: Books, place: Place) -> NamedPlace {
       line: entry.line,
       eliminated_at: entry.eliminated_at.map(parent => books.name(parent)),
     })
+  }
+}
+
+fn is_in_range(place: Place, books: Books) -> Bool {
+  count = books.filings.size
+  match place {
+    :group(at) | :company(at) | :eliminations(at) => at < count
+    :eliminations_of(parent, company) => parent < count and company < count
+    :entry(entry) => entry.company < count and entry.bearer() < count
   }
 }
 
@@ -114,14 +123,5 @@ pub spec fn NamedPlace.could_be_part_of(self, whole: NamedPlace) -> Bool {
       entry.company == company and entry.eliminated_at == parent
     (:entry(only), :entry(entry)) => entry == only
     else => false
-  }
-}
-
-spec fn is_in_range(place: Place, books: Books) -> Bool {
-  count = books.filings.size
-  match place {
-    :group(at) | :company(at) | :eliminations(at) => at < count
-    :eliminations_of(parent, company) => parent < count and company < count
-    :entry(entry) => entry.company < count and entry.bearer() < count
   }
 }

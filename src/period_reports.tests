@@ -1,12 +1,21 @@
 // Compares every total that can be reached from a period's report with a plain model, which adds up
 // the plain models of its months. Companies are bought, sold and moved at random between them.
+import big { Integer }
 import random
+import time { YearMonth }
+import ./explanations { Split }
 import ./figures { Line, Trade }
 import ./helpers { nth_month, Office }
 import ./model as plain { large, Model, Receipts, Scale, small, units_of }
 import ./money { Money }
+import ./names { Name }
 import ./ownership { Percent }
+import ./period_handles
+import ./replies { Flags, Kind, Parts, Reply, Report, ShownFlag, ShownTotal, ShownUnused }
+import ./reports
 import ./stakes { Owners }
+
+const none_unused = ShownUnused { count: 0, companies: [] }
 
 // The names don't sort as any tree has them.
 fn random_names(scale: Scale, edit rng: random.Rng) -> List<Text> {
@@ -63,7 +72,7 @@ fn random_trial(scale: Scale, count: Size, edit rng: random.Rng) -> Trial {
   }
 
   period = office.period(count, models[0].head, models[0].coin.code)
-  :report(first) = report(period, UnusedInPeriod {}) else panic("not a report")
+  :report(first) = reports.report(period.value, none_unused) else panic("not a report")
   for at in order {
     office.turn_to(at)
     _ = plain.random_model(small, edit rng).load_into(edit office, edit rng)
@@ -243,7 +252,7 @@ fn Trial.check_report(self) -> List<ShownTotal> {
 // Checks one way to open a total, and returns its parts.
 fn Trial.check_expansion(self, total: ShownTotal, split: Split) -> List<ShownTotal> {
   (period, selection) = period_handles.open(@office.state, total.handle)
-  match list_parts(period, selection, split).page_at(0) {
+  match reports.list(period, selection, :parts(split)).page_at(0) {
     :parts(opened) => {
       expect opened.total == total
       @check_parts(total, split, opened.page.value)
@@ -315,9 +324,9 @@ test "a larger tolerance changes no amount and adds no flag, in a period or in a
     period = office.period(3, models[0].head, models[0].coin.code)
     amounts_and_flags(
       if is_for_a_period {
-        report(period, UnusedInPeriod {})
+        reports.report(period.value, none_unused)
       } else {
-        reports.report(period.books[0], unused.find(office.state, period.books[0]))
+        reports.report(period.books[0], none_unused)
       }
     )
   })

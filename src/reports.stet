@@ -1,76 +1,82 @@
-// Turns a group's books into the replies that callers see.
+// Turns a month's books or a period's into the replies that callers see.
 import big { Integer }
 import format
 import ./books { Books }
 import ./explanations { Explanation, Split }
-import ./handles
-import ./money
+import ./money { Currency }
 import ./names { Name }
-import ./period_reports
 import ./places { Entry }
-import ./replies { Flags, Kind, Parts, Reply, Report, ShownFlag, ShownSide, ShownTotal, Source }
+import ./replies {
+  Flags, Kind, Parts, Reply, Report, ShownFlag, ShownSide, ShownTotal, ShownUnused, Source,
+}
 import ./rounding
+import ./scopes { Label, PlacedFlag, Scope }
 import ./stakes { Stakes }
-import ./totals { result_of_group, SplitInMonth, Total }
-import ./trades { Flag, Side }
-import ./unused { Unused }
+import ./trades { Side }
 
-pub const page_size = 1_000
+const page_size = 1_000
 
-pub fn report(books: Books, unused: Unused) -> Reply {
-  by_account = totals.explain(books, result_of_group, :account)
+pub fn report<S: Scope>(scope: S, take unused: ShownUnused) -> Reply {
+  group = scope.result_of_group()
+  by_owner = scope.explain(group, :owner)
   :report(Report {
-    currency: books.query.currency,
-    total: show(books, result_of_group, by_account.amounts.total),
-    by_account: page_of_parts(books, by_account, 0),
-    by_owner: page_of_parts(books, totals.explain(books, result_of_group, :owner), 0),
-    flagged: page_of_flags(books, trades.flags(books), 0),
-    unused: replies.ShownUnused {
-      count: unused.count,
-      companies: unused.companies.map(company => :in_month(company)),
+    currency: currency_of(scope),
+    total: show(scope, group, by_owner.amounts.total),
+    by_account: page_of_parts(scope, scope.explain(group, :account), 0),
+    by_owner: page_of_parts(scope, by_owner, 0),
+    by_month: if S.shows_months {
+      page_of_parts(scope, scope.explain(group, :month), 0)
+    } else {
+      none
     },
+    flagged: page_of_flags(scope, scope.find_flags(page_size), 0),
+    unused,
   })
 }
 
+// What a list has: a total's parts, or the flags of its report.
+pub type Topic = parts(Split) | flags
+
 // The whole of a list that's sent a page at a time.
-pub type Listing =
-  | parts(Books, Total, Split, Explanation<Total>)
-  | flags(Books, List<Flag>)
-  | of_period(period_reports.Listing)
+pub type Listing<S: Scope> =
+  | parts(Frozen<S>, S.Total, Split, Explanation<S.Total>)
+  | flags(Frozen<S>, (S.Flags, Size))
 
-pub fn list_parts(books: Books, total: Total, split: SplitInMonth) -> Listing {
-  :parts(books, total, split, totals.explain(books, total, split))
+pub fn list<S: Scope>(scope: Frozen<S>, total: S.Total, topic: Topic) -> Listing<S> {
+  match topic {
+    :parts(split) => :parts(scope, total, split, scope.value.explain(total, split))
+    :flags => :flags(scope, scope.value.find_flags(none))
+  }
 }
-
-pub fn list_flags(books: Books) -> Listing { :flags(books, trades.flags(books)) }
 
 pub fn Listing.page_at(self, offset: Size) -> Reply {
   match self {
-    :parts(books, total, split, explanation) => expansion(books, total, split, explanation, offset)
-    :flags(books, flags) => :flags(page_of_flags(books, flags, offset))
-    :of_period(listing) => listing.page_at(offset)
+    :parts(scope, total, split, explanation) =>
+      expansion(scope.value, total, split, explanation, offset)
+    :flags(scope, found) => :flags(page_of_flags(scope.value, found, offset))
   }
 }
 
-fn expansion(
-  books: Books,
-  total: Total,
+fn expansion<S: Scope>(
+  scope: S,
+  total: S.Total,
   split: Split,
-  explanation: Explanation<Total>,
+  explanation: Explanation<S.Total>,
   offset: Size,
 ) -> Reply {
-  currency = books.query.currency
-  shown = show(books, total, explanation.amounts.total)
-  if total.place is :entry(entry) and split is :company {
-    return :source(replies.Sourced { currency, total: shown, source: source_of(books, entry) })
+  currency = currency_of(scope)
+  shown = show(scope, total, explanation.amounts.total)
+  if split is :company and scope.entry_of(total) is some((at, entry)) {
+    source = source_of(scope.books_at(at), entry)
+    return :source(replies.Sourced { currency, total: shown, source })
   }
 
-  parts = page_of_parts(books, explanation, offset)
+  parts = page_of_parts(scope, explanation, offset)
   :parts(replies.Expanded { currency, total: shown, page: format.Flat(parts) })
 }
 
 // Shows one page of `count` items, and returns the next page's offset if there is one.
-pub fn page<T: Owned>(count: Size, offset: Size, show_item: fn(Size) -> T) -> (List<T>, Size?) {
+fn page<T: Owned>(count: Size, offset: Size, show_item: fn(Size) -> T) -> (List<T>, Size?) {
   // **Pages.** Following `next` skips no item, repeats none, and stops at the last.
   claim result.0.size == max(min(count - offset, 1_000), 0)
   claim result.1 == if offset + 1_000 < count { some(offset + result.0.size) } else { none }
@@ -82,58 +88,55 @@ pub fn page<T: Owned>(count: Size, offset: Size, show_item: fn(Size) -> T) -> (L
   (shown, if end < count { end } else { none })
 }
 
-fn page_of_parts(books: Books, explanation: Explanation<Total>, offset: Size) -> Parts {
+fn page_of_parts<S: Scope>(scope: S, explanation: Explanation<S.Total>, offset: Size) -> Parts {
   // Each part is sent with its own amount and its own handle.
   claim every at, shown in result.parts {
     offset + at < explanation.parts.size
-      and shown.amount == amount_text(books, explanation.amounts.parts[offset + at])
-      and shown.handle == handles.write(books, explanation.parts[offset + at])
+      and shown.amount == amount_text(scope, explanation.amounts.parts[offset + at])
+      and shown.handle == scope.handle(explanation.parts[offset + at])
   }
 
   claim result.parts.size == max(min(explanation.parts.size - offset, 1_000), 0)
   claim result.next
     == if offset + 1_000 < explanation.parts.size { some(offset + 1_000) } else { none }
-  claim result.rounding == amount_text(books, explanation.amounts.rounding)
+  claim result.rounding == amount_text(scope, explanation.amounts.rounding)
 
   Explanation { parts, amounts } = explanation
-  (shown, next) = page(parts.size, offset, at => show(books, parts[at], amounts.parts[at]))
-  Parts { parts: shown, rounding: amount_text(books, amounts.rounding), next }
+  (shown, next) = page(parts.size, offset, at => show(scope, parts[at], amounts.parts[at]))
+  Parts { parts: shown, rounding: amount_text(scope, amounts.rounding), next }
 }
 
-fn page_of_flags(books: Books, flags: [Flag], offset: Size) -> Flags {
-  (shown, next) = page(flags.size, offset, at => {
-    show_flag(books, flags[at], (side, amount) => {
-      show(books, Total { place: :company(side.company), trade: side.trade }, amount)
-    })
-  })
-
-  Flags { count: flags.size, tolerance: show_tolerance(books), flags: shown, next }
+fn page_of_flags<S: Scope>(scope: S, found: (S.Flags, Size), offset: Size) -> Flags {
+  (flags, count) = found
+  (shown, next) = page(count, offset, index => show_flag(scope, scope.flag_at(flags, index)))
+  tolerance = scope.books_at(0).tolerance  // Every month has the same one.
+  Flags {
+    count,
+    tolerance: if tolerance == 0 { none } else { tolerance.text() },
+    flags: shown,
+    next,
+  }
 }
 
-pub fn show_tolerance(books: Books) -> Text? {
-  if books.tolerance == 0 { none } else { books.tolerance.text() }
-}
-
-pub fn show_flag(
-  books: Books,
-  flag: Flag,
-  show_total: fn(Side, Integer) -> ShownTotal,
-) -> ShownFlag {
-  (reason, sides): (trades.Reason, List<Side>) = match flag {
+fn show_flag<S: Scope>(scope: S, placed: PlacedFlag) -> ShownFlag {
+  (reason, sides): (trades.Reason, List<Side>) = match placed.flag {
     :mismatch(one, other) => (:mismatch, [one, other])
     :one_sided(side) => (:one_sided, [side])
     :unknown_partner(side) => (:unknown_partner, [side])
   }
 
+  books = scope.books_at(placed.at)
   amounts = rounding.break_down(sides.map(side => side.value()), books.unit_value())
   ShownFlag {
+    month: if S.shows_months { books.query.month } else { none },
     reason,
-    difference: amount_text(books, amounts.total),
-    sides: List.filled_by(
-      sides.size,
-      at => show_side(books, sides[at], show_total(sides[at], amounts.parts[at])),
-    ),
-    rounding: amount_text(books, amounts.rounding),
+    difference: amount_text(scope, amounts.total),
+    sides: List.filled_by(sides.size, index => {
+      total = scope.total_of_side(placed.at, sides[index])
+      show_side(books, sides[index], show(scope, total, amounts.parts[index]))
+    }),
+    rounding: amount_text(scope, amounts.rounding),
+    clears: placed.clears,
   }
 }
 
@@ -146,12 +149,13 @@ fn show_side(books: Books, side: Side, take total: ShownTotal) -> ShownSide {
   }
 }
 
-fn show(books: Books, total: Total, amount: Integer) -> ShownTotal {
-  (kind, parent, company, line): (Kind, Size?, Size?, Size?) = match total.place {
+fn show<S: Scope>(scope: S, total: S.Total, amount: Integer) -> ShownTotal {
+  Label { place, account, trade, owners, months } = scope.label(total)
+  (kind, at, company, line): (Kind, Name?, Name?, Size?) = match take place {
     :group(top) => (:group, none, top, none)
     :company(only) => (:company, none, only, none)
-    :eliminations(at) => (:eliminations, at, none, none)
-    :eliminations_of(at, only) => (:eliminations, at, only, none)
+    :eliminations(parent) => (:eliminations, parent, none, none)
+    :eliminations_of(parent, only) => (:eliminations, parent, only, none)
     :entry(entry) => {
       entry_kind: Kind = if entry.eliminated_at is none { :line } else { :elimination }
       (entry_kind, entry.eliminated_at, entry.company, entry.line)
@@ -160,27 +164,31 @@ fn show(books: Books, total: Total, amount: Integer) -> ShownTotal {
 
   ShownTotal {
     kind,
-    at: parent.map(at => books.name(at)),
-    company: company.map(at => books.name(at)),
+    at,
+    company,
     line,
-    account: account_of(books, total),
-    trade: total.trade,
-    owners: if total.owners is :all { none } else { total.owners },
-    amount: amount_text(books, amount),
-    handle: handles.write(books, total),
+    account: account_of_entry(scope, total) else account,
+    trade,
+    owners: if owners is :all { none } else { owners },
+    months,
+    amount: amount_text(scope, amount),
+    handle: scope.handle(total),
   }
 }
 
-fn account_of(books: Books, total: Total) -> Name? {
-  :entry(entry) = total.place else return total.account
-  books.lines(entry.company)[entry.line].account
+// A line or an elimination shows its account, even if its total wasn't narrowed to that.
+fn account_of_entry<S: Scope>(scope: S, total: S.Total) -> Name? {
+  (at, entry) = try scope.entry_of(total)
+  scope.books_at(at).lines(entry.company)[entry.line].account
 }
 
-fn amount_text(books: Books, amount: Integer) -> Text {
-  rounding.decimal_text(amount, money.places(books.query.currency))
+fn currency_of(scope: any Scope) -> read Currency { scope.books_at(0).query.currency }
+
+fn amount_text(scope: any Scope, amount: Integer) -> Text {
+  rounding.decimal_text(amount, money.places(currency_of(scope)))
 }
 
-pub fn source_of(books: Books, entry: Entry) -> Source {
+fn source_of(books: Books, entry: Entry) -> Source {
   filing = books.filings[entry.company]
   line = filing.figures.lines[entry.line]
   currency = filing.figures.currency

@@ -1,9 +1,12 @@
 // Compares every total that can be reached from a report with the plain model, on random groups.
 import random
+import ./handles
 import ./helpers { Office }
 import ./model as plain {
   check_flags, check_source, large, Model, random_model, Receipts, Scale, small, units_of,
 }
+import ./totals { SplitInMonth }
+import ./unused
 
 const splits: List<SplitInMonth> = [:company, :account, :owner]
 
@@ -29,7 +32,8 @@ fn random_trial(scale: Scale, edit rng: random.Rng) -> Trial {
   model = random_model(scale, edit rng)
   receipts = model.load_into(edit office, edit rng)
   gathered = office.books(model.head, model.coin.code)
-  :report(first) = report(gathered, unused.find(office.state, gathered)) else panic("not a report")
+  :report(first) =
+    report(gathered, unused.find(office.state, gathered).shown()) else panic("not a report")
   _ = random_model(scale, edit rng).load_into(edit office, edit rng)
   Trial { office, model, receipts, report: first }
 }
@@ -50,7 +54,7 @@ fn Trial.check_amount(self, total: ShownTotal) {
 // Checks one way to open a total, and returns its parts.
 fn Trial.check_expansion(self, total: ShownTotal, split: SplitInMonth) -> List<ShownTotal> {
   (gathered, selection) = handles.open(@office.state, total.handle)
-  match list_parts(gathered, selection, split).page_at(0) {
+  match list(gathered, selection, :parts(split)).page_at(0) {
     :parts(opened) => {
       expect opened.total == total
       check_parts(@model, total, opened.page.value)

@@ -1,25 +1,22 @@
 // Handles one connection: it reads each request, carries it out, and sends the reply. A report
 // whose figures are missing is put aside, so that it holds up nothing else.
-import cores
 import net
 import tasks
 import server/auth_throttle
 import server/config
 import server/listener
 import server/saved_state { Watch }
-import ./bookmark { Bookmark, Subject }
+import ./bookmark { Bookmark }
 import ./books { Books }
-import ./handles
+import ./listings { Subject }
 import ./loading
-import ./period_handles
-import ./period_reports
 import ./periods
 import ./refusal { Refusal }
 import ./replies { Reply, Waiting }
-import ./reports
+import ./reports { Topic }
 import ./requests { RequestId }
 import ./state { database, State }
-import ./totals { SplitInMonth }
+import ./threads { compute }
 import ./unused
 import ./waiting { WaitingRoom }
 import ./questions { CompanyMonth, Question }
@@ -133,42 +130,17 @@ fn respond(
     :rates(load) => :loaded(loading.load_rates(load))
     :tolerance(load) => :loaded(loading.load_tolerance(load))
     :report(question) => try_report(edit room, edit cache, id, question)
-    :expand(request) => show_page(edit bookmark, :parts(request.handle, request.by), request.offset)
-    :flags(request) => show_page(edit bookmark, :flags(request.handle), request.offset)
+    :expand(request) => show_page(edit bookmark, request.handle, :parts(request.by), request.offset)
+    :flags(request) => show_page(edit bookmark, request.handle, :flags, request.offset)
   }
 }
 
-fn show_page(edit bookmark: Bookmark, subject: Subject, offset: Size) -> Reply {
-  listing = bookmark.find(subject) else make_listing(subject)
+fn show_page(edit bookmark: Bookmark, handle: Text, topic: Topic, offset: Size) -> Reply {
+  subject = Subject { handle, topic }
+  listing = bookmark.find(subject) else listings.open(database.state(), subject)
   reply = compute(() => listing.page_at(offset))
   bookmark.mark(subject, listing, reply.has_next_page())
   reply
-}
-
-fn make_listing(subject: Subject) -> Frozen<reports.Listing> {
-  saved = database.state()
-  match subject {
-    :parts(handle, by) if period_handles.is_for_a_period(handle) => {
-      (period, total) = compute(() => period_handles.open(saved, handle))
-      compute(
-        () => Frozen.of(reports.Listing.of_period(period_reports.list_parts(period, total, by)))
-      )
-    }
-    :flags(handle) if period_handles.is_for_a_period(handle) => {
-      (period, _) = compute(() => period_handles.open(saved, handle))
-      compute(() => Frozen.of(reports.Listing.of_period(period_reports.list_flags(period))))
-    }
-    :parts(handle, by) => {
-      split =
-        SplitInMonth.of(by) else fail refusal.invalid(`"by": must be company, account or owner`)
-      (gathered, total) = handles.open(saved, handle)
-      compute(() => Frozen.of(reports.list_parts(gathered, total, split)))
-    }
-    :flags(handle) => {
-      (gathered, _) = handles.open(saved, handle)
-      compute(() => Frozen.of(reports.list_flags(gathered)))
-    }
-  }
 }
 
 fn try_report(
@@ -185,7 +157,7 @@ fn try_report(
   match books.gather(saved, question.about(question.month)) {
     :ready(gathered) => {
       left_out = find_unused(edit cache, saved, gathered)
-      compute(() => reports.report(gathered, left_out))
+      compute(() => reports.report(gathered, left_out.shown()))
     }
     :missing(missing) => {
       blockers = waiting.blockers_among(missing)
@@ -211,7 +183,7 @@ fn try_period(
         left_out.add(gathered.query.month, find_unused(edit cache, saved, gathered))
       }
 
-      compute(() => period_reports.report(period, left_out))
+      compute(() => reports.report(period.value, left_out.shown()))
     }
     :missing(missing) => {
       room.add(saved, id, question, waiting.blockers_among(missing))
@@ -225,12 +197,6 @@ fn find_unused(edit cache: unused.Cache, saved: State, gathered: Books) -> unuse
   found = cache.get(saved, month) else compute(() => unused.find(saved, gathered))
   cache.put(saved, month, found)
   found
-}
-
-// Does the work on another thread, so that a large group doesn't hold up other connections. Work
-// that reads saved rows stays on this one, and is paused to let them in.
-fn compute<T: Copy + Owned, E: Copy>(work: pure fn() -> T fails E uses nothing) -> T {
-  cores.compute(work) else fail listener.EndReason.aborted
 }
 
 pub fn send_goodbye(socket: net.Conn, reason: listener.EndReason) {

@@ -3,6 +3,7 @@ import time { YearMonth }
 import ./books { Books, Query }
 import ./names { Name }
 import ./ownership
+import ./replies { ShownUnused }
 import ./state { State }
 import ./questions { CompanyMonth }
 
@@ -10,6 +11,10 @@ const max_listed = 1_000
 
 // `companies` has the first of them in byte order, and `count` is for them all.
 pub data Unused { count: Size, companies: List<Name> }
+
+pub fn Unused.shown(self) -> ShownUnused {
+  ShownUnused { count: @count, companies: @companies.map(company => :in_month(company)) }
+}
 
 // The same for a period, in order of month.
 pub data UnusedInPeriod { count: Size = 0, companies: List<CompanyMonth> = [] }
@@ -19,6 +24,10 @@ pub fn UnusedInPeriod.add(edit self, month: YearMonth, found: Unused) {
   listed = found.companies.first_items(max_listed - @companies.size)
   @companies.append(listed.map(company => CompanyMonth { month, company }))
   @count += found.count
+}
+
+pub fn UnusedInPeriod.shown(self) -> ShownUnused {
+  ShownUnused { count: @count, companies: @companies.map(each => :in_period(each)) }
 }
 
 // `books` have to come from this same state, or some figures could be in neither. The senders may
