@@ -1,4 +1,5 @@
 // The reports that one connection has asked for, and whose figures haven't all arrived.
+// alarm.stet says when they're looked at again, and why no load is missed.
 import time { YearMonth }
 import ./books
 import ./periods
@@ -55,7 +56,7 @@ pub fn WaitingRoom.add(
   @waiters.push(Waiter { id, question, tree: newest_tree(state, question), blockers })
 }
 
-pub fn WaitingRoom.has_news(self, state: State) -> Bool {
+pub fn WaitingRoom.has_unseen_loads(self, state: State) -> Bool {
   not @waiters.is_empty() and state.load_count() != @loads_seen
 }
 
@@ -77,9 +78,9 @@ pub fn WaitingRoom.take_unblocked(edit self, state: State) -> List<Waiter> {
     result.is_empty() and identical(self, old self)
   }
 
-  claim not @has_news(state)
+  claim not @has_unseen_loads(state)
 
-  if not @has_news(state) { return [] }
+  if not @has_unseen_loads(state) { return [] }
   @loads_seen = state.load_count()
   trees = newest_trees(state, @waiters)
   unblocked = @waiters.filter(waiter => not waiter.is_blocked(state, trees))
