@@ -12,39 +12,31 @@ import ./warnings
 
 pub fn load_figures(load: LoadFigures) -> Loaded {
   checked = CheckedFigures(load.company, load.currency, load.lines)
-  save((state, stamp) => Loaded {
-    revision: state.load_figures(load.month, stamp, checked, load.replaces?.units),
-    warning: warnings.for_figures(state, load.month, load.company),
+  save((state, stamp) => {
+    revision = state.load_figures(load.month, stamp, checked, load.replaces?.units)
+    Loaded(revision, warnings.for_figures(state, load.month, load.company))
   })
 }
 
 pub fn load_tree(load: LoadTree) -> Loaded {
   checked = CheckedTree(load.companies)
-  small = warnings.small_shares(load.companies)
-  loaded = save((state, stamp) => Loaded {
-    revision: state.load_tree(load.month, stamp, checked, load.replaces?.units),
+  save((state, stamp) => {
+    revision = state.load_tree(load.month, stamp, checked, load.replaces?.units)
+    Loaded(revision, warnings.for_tree(load.companies))
   })
-
-  if small.is_empty() {
-    loaded
-  } else {
-    Loaded { ..loaded, warning: :small_share, companies: small }
-  }
 }
 
 pub fn load_rates(load: LoadRates) -> Loaded {
   content = Frozen.of(Rates { by_currency: load.rates })
-  save((state, stamp) => Loaded {
-    revision: state.load_rates(load.month, stamp, content, load.replaces?.units),
-    warning: warnings.for_month(state, load.month),
+  save((state, stamp) => {
+    revision = state.load_rates(load.month, stamp, content, load.replaces?.units)
+    Loaded(revision, warnings.for_month(state, load.month))
   })
 }
 
 pub fn load_tolerance(load: LoadTolerance) -> Loaded {
   content = Frozen.of(load.percent)
-  save((state, stamp) => Loaded {
-    revision: state.load_tolerance(stamp, content, load.replaces?.units),
-  })
+  save((state, stamp) => Loaded(state.load_tolerance(stamp, content, load.replaces?.units)))
 }
 
 fn save(load: pure fn(edit State, Stamp) -> Loaded fails Refusal uses nothing) -> Loaded {

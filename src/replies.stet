@@ -13,8 +13,17 @@ import ./trades { Reason }
 import ./warnings { Warning }
 import ./questions { CompanyMonth }
 
-// Only a `small_share` warning has `companies`.
-pub data Loaded { revision: Int, warning: Warning? = none, companies: List<Name>? = none }
+pub type Loaded { revision: Int, warning: Text? = none, companies: List<Name>? = none }
+pub Loaded is Json
+
+pub fn Loaded.new(revision: Int, take warning: Warning? = none) -> Loaded {
+  match take warning {
+    none => Loaded { revision }
+    some(:no_tree) => Loaded { revision, warning: "no_tree" }
+    some(:not_in_tree) => Loaded { revision, warning: "not_in_tree" }
+    some(:small_share(companies)) => Loaded { revision, warning: "small_share", companies }
+  }
+}
 
 // A company whose figures are missing or unused. A period says which month they're for.
 pub type Listed = in_month(Name) | in_period(CompanyMonth)

@@ -79,15 +79,6 @@ pub proof fn figures_are_used_or_unused(state: State, query: Query, made: Books,
   ownership.the_top_leads_everyone(made.whole_tree, company)
 }
 
-// This is false while the month has no tree.
-pub fn tree_lacks(state: State, month: YearMonth, company: Name) -> Bool {
-  claim result
-    == (state.latest_tree(month, none) is some(latest) and not latest.content.has(company))
-
-  tree = state.tree_of(month) else return false
-  not tree.content.members.any(member => member.name == company)
-}
-
 // What one connection has found for each month, and how many trees and figures the month had then.
 // Finding it takes far longer than a small report does, and a caller may ask for thousands.
 pub type Cache { by_month: Map<YearMonth, (Int, Unused)> = Map() }

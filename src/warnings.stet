@@ -4,9 +4,8 @@ import time { YearMonth }
 import ./names { Name }
 import ./ownership { Holding }
 import ./state { State }
-import ./unused
 
-pub type Warning = no_tree | not_in_tree | small_share
+pub type Warning = no_tree | not_in_tree | small_share(companies: List<Name>)
 
 // The month may be a slip, or its tree may just come later.
 pub fn for_month(state: State, month: YearMonth) -> Warning? {
@@ -23,11 +22,29 @@ pub fn for_figures(state: State, month: YearMonth, company: Name) -> Warning? {
   claim (result is some(:no_tree)) == (tree is none)
   claim result is none | some(:no_tree | :not_in_tree)
 
-  if unused.tree_lacks(state, month, company) { :not_in_tree } else { for_month(state, month) }
+  if tree_lacks(state, month, company) { :not_in_tree } else { for_month(state, month) }
 }
 
-// A share may have been written as a fraction, like 0.8 for 80%. The names are in byte order.
-pub fn small_shares(holdings: [Holding]) -> List<Name> {
+// This is false while the month has no tree.
+fn tree_lacks(state: State, month: YearMonth, company: Name) -> Bool {
+  claim result
+    == (state.latest_tree(month, none) is some(latest) and not latest.content.has(company))
+
+  tree = state.tree_of(month) else return false
+  not tree.content.members.any(member => member.name == company)
+}
+
+// A share may have been written as a fraction, like 0.8 for 80%.
+pub fn for_tree(holdings: [Holding]) -> Warning? {
+  claim (result is none) == small_shares(holdings).is_empty()
+  claim result is none or result == :small_share(small_shares(holdings))
+
+  companies = small_shares(holdings)
+  if companies.is_empty() { none } else { :small_share(companies) }
+}
+
+// The names are in byte order.
+fn small_shares(holdings: [Holding]) -> List<Name> {
   claim every company: Name {
     result.has(company) == any holding in holdings {
       holding.company == company and holding.share is some(share) and share <= 50
