@@ -42,8 +42,8 @@ pub fn Figures.new(company: Name, currency: Currency, take lines: List<Line>) ->
 
   if lines.size > max_lines {
     fail refusal.invalid(
-      "there are more than {max_lines} lines, and figures can't be sent in parts, since each load "
-        + "replaces the last. Lines with the same account and trade can be added together first"
+      "there are more than {max_lines} lines, and figures {refusal.not_in_parts}. "
+        + "Lines with the same account and trade can be added together first"
     )
   }
 

@@ -19,6 +19,9 @@ pub data Refusal { error: Code, message: Text, revision: Int? = none, month: Yea
 
 pub fn invalid(message: Str) -> Refusal { Refusal { error: :invalid, message } }
 
+// A sender whose load is too large would otherwise send it in halves, and lose the first.
+pub const not_in_parts = "can't be sent in parts, since each load replaces the last"
+
 pub fn conflict(latest: Int) -> Refusal {
   Refusal { error: :conflict, message: "that isn't the latest revision", revision: latest }
 }

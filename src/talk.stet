@@ -84,7 +84,7 @@ pub fn send_goodbye(socket: net.Conn, reason: listener.EndReason) {
     :too_long => {
       problem = refusal.invalid(
         "a request may take {max_line_size} bytes, and the first {max_sign_in_size}. "
-          + "A load can't be sent in parts, since each load replaces the last"
+          + "A load {refusal.not_in_parts}"
       )
       _ = Net.write(socket, replies.encode(none, :error(problem)))
     }
