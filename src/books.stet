@@ -91,16 +91,16 @@ pub fn gather(state: State, query: Query, as_of: Stamp? = none) -> Gathered {
 
   needs_rates = found.any(revision => revision.content.currency != query.currency)
   month_rates = if needs_rates { state.rates_of(query.month, as_of) } else { none }
-  tolerance = state.tolerance(as_of)
+  loaded_tolerance = state.tolerance_of(as_of)
   var stamp = copy whole_tree.stamp, filings = List<Filing>()
   if month_rates is some(used) and used.stamp > stamp { stamp = used.stamp }
-  if tolerance is some(used) and used.stamp > stamp { stamp = used.stamp }
+  if loaded_tolerance is some(used) and used.stamp > stamp { stamp = used.stamp }
   for done, revision in found {
     invariant filings.size == done
     invariant stamp >= whole_tree.stamp and if month_rates is some(used) { stamp >= used.stamp }
     invariant stamp == whole_tree.stamp
       or month_rates?.stamp == stamp
-      or tolerance?.stamp == stamp
+      or loaded_tolerance?.stamp == stamp
       or any at in 0..done { found[at].stamp == stamp }
     invariant every at in 0..done {
       found[at].stamp <= stamp
@@ -123,7 +123,7 @@ pub fn gather(state: State, query: Query, as_of: Stamp? = none) -> Gathered {
     rate: if needs_rates { rate_of(month_rates, query.currency) } else { 1 },
     tree_revision: whole_tree.number,
     rates_revision: month_rates?.number,
-    tolerance: if tolerance is some(used) { used.content.value } else { 0 },
+    tolerance: if loaded_tolerance is some(used) { used.content.value } else { 0 },
     positions: positions_in(tree),
   })
 }

@@ -232,7 +232,7 @@ type Load = tree | rates | tolerance | figures(Text)
 // The loads come in any order, so that any of them may be the one whose stamp a handle has.
 pub fn Model.load_into(self, edit office: Office, edit rng: random.Rng) -> Receipts {
   var loads = @firms.keys().map(name => Load.figures(name)) + [:tree, :rates]
-  if @tolerance > 0 or office.state.tolerance() is not none { loads.push(:tolerance) }
+  if @tolerance > 0 or office.state.tolerance_of() is not none { loads.push(:tolerance) }
   rng.shuffle(edit loads)
 
   var receipts = Receipts {}

@@ -197,7 +197,7 @@ pub fn State.rates_of(self, month: YearMonth, as_of: Stamp? = none) -> Revision<
   none
 }
 
-pub fn State.tolerance(self, as_of: Stamp? = none) -> Revision<Tolerance>? {
+pub fn State.tolerance_of(self, as_of: Stamp? = none) -> Revision<Tolerance>? {
   claim identical(result, @latest_tolerance(as_of))
 
   for row in @tolerances.all().reversed() {
@@ -387,7 +387,7 @@ pub fn State.load_tolerance(
       and latest.number == result
   }
 
-  revision = revise(@tolerance(), stamp, content, replaces)
+  revision = revise(@tolerance_of(), stamp, content, replaces)
   if revision.stamp == stamp { @tolerances.insert(stamp, revision) }
   revision.number
 }

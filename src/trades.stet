@@ -168,7 +168,7 @@ fn flag_from(books: Books, sides: [Map<Trade, i128>], in_tree: Set<Name>, side: 
 
   if partner < side.company { return none }  // It was compared from the partner's side.
   other = side_of(books, partner, reverse_trade, partner_units)
-  proof if books.is_valid() { agreeing_sides_cancel(books, side, other) }
+  proof if books.is_valid() { sides_agree_as_their_filings_do(books, side, other) }
   prove if books.is_valid() {
     other_side(books, partner, other.trade) == (side.company, side.trade)
   }
@@ -287,25 +287,25 @@ pub proof fn a_larger_tolerance_flags_no_more(
 
   if other_side(strict, company, trade) is some((partner, reverse_trade)) {
     (one, other) = (strict.filings[company], strict.filings[partner])
-    prove if cancel(strict.tolerance, one, trade, other, reverse_trade) {
-      cancel(lenient.tolerance, one, trade, other, reverse_trade)
+    prove if filings_agree(strict.tolerance, one, trade, other, reverse_trade) {
+      filings_agree(lenient.tolerance, one, trade, other, reverse_trade)
     }
   }
 
   prove if is_disputed(lenient, company, trade) { is_disputed(strict, company, trade) }
 }
 
-proof fn agreeing_sides_cancel(books: Books, one: Side, other: Side) {
+proof fn sides_agree_as_their_filings_do(books: Books, one: Side, other: Side) {
   require one.is_in(books) and other.is_in(books)
 
-  claim sides_agree(books, one, other) == cancel(
+  claim sides_agree(books, one, other) == filings_agree(
     books.tolerance,
     books.filings[one.company],
     one.trade,
     books.filings[other.company],
     other.trade,
   )
-  claim sides_agree(books, one, other) == cancel(
+  claim sides_agree(books, one, other) == filings_agree(
     books.tolerance,
     books.filings[other.company],
     other.trade,
@@ -340,9 +340,9 @@ pub spec fn other_side(books: Books, company: Int, trade: Trade) -> (Int, Trade)
   (partner, Trade { partner: member.name, reference: trade.reference })
 }
 
-// Whether a trade's two sides cancel at the month's rates, to within half of each one's unit, or
-// to within the tolerance if they're in different currencies.
-pub spec fn cancel(
+// Whether the gap between a trade's two sides, at the month's rates, is under half of each one's
+// unit, or is within the tolerance if they're in different currencies.
+pub spec fn filings_agree(
   tolerance: Tolerance,
   one: Filing,
   trade: Trade,
@@ -381,7 +381,13 @@ pub spec fn dispute(books: Books, company: Int, trade: Trade) -> Reason? {
     return if booked(books.filings[company].figures.lines, trade) == 0 { none } else { :one_sided }
   }
 
-  if cancel(books.tolerance, books.filings[company], trade, books.filings[partner], reverse_trade) {
+  if filings_agree(
+    books.tolerance,
+    books.filings[company],
+    trade,
+    books.filings[partner],
+    reverse_trade,
+  ) {
     none
   } else {
     :mismatch
