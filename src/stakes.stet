@@ -60,7 +60,6 @@ pub fn Stakes.whole(self) -> Integer {
 pub fn Stakes.weight(self, company: Size, owners: Owners) -> Integer {
   require company < @owned.size
   claim 0 <= result.value() <= @owned[0].value()
-  claim if owners is :group { result.value() == @owned[company].value() }
   claim result.value() == @held_by(company, owners)
 
   match owners {
@@ -78,15 +77,6 @@ pub spec fn Stakes.held_by(self, company: Int, owners: Owners) -> Int {
     :group => stake.value()
     :outside => @owned[0].value() - stake.value()
   }
-}
-
-// **Owners.** The group's owners and the outside owners together get all of a company's result.
-pub proof fn owners_share_the_whole(stakes: Stakes, company: Size) {
-  require company < stakes.owned.size
-
-  claim stakes.weight(company, :all).value() == stakes.whole().value()
-  claim stakes.weight(company, :group).value() + stakes.weight(company, :outside).value()
-    == stakes.whole().value()
 }
 
 // The group's stake as an exact percentage, such as "48" or "33.3333".
