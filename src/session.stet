@@ -83,6 +83,8 @@ fn Session.try_report(edit self, id: RequestId, question: Question) -> Reply {
 }
 
 fn Session.try_month(edit self, saved: State, id: RequestId, question: Question) -> Reply {
+  require question.through is none
+
   match books.gather(saved, question.about(question.month)) {
     :ready(gathered) => {
       left_out = @find_unused(saved, gathered)
