@@ -1,21 +1,16 @@
 #!/usr/bin/env python3
 """Makes and restores backups by the commands in README.md, just as they're shown there."""
-import re
 import shutil
 import signal
 import subprocess
 from pathlib import Path
 
-from harness import Caller, Server, expand, report, sales, tree
-
-README = (Path(__file__).resolve().parent.parent / "README.md").read_text()
+from harness import Caller, Server, commands_after, expand, report, sales, tree
 
 
 def follow(step):
     """Runs the commands that come after a step's title, and returns whether they succeeded."""
-    shown = re.search(rf"\*\*{step},\*\*.*?```bash\n(.*?)```", README, re.DOTALL)
-    assert shown, f"README.md doesn't say how {step.lower()}"
-    return subprocess.run(["bash", "-c", shown[1]]).returncode == 0
+    return subprocess.run(["bash", "-c", commands_after(f"**{step},**")]).returncode == 0
 
 
 def load_tree(caller):

@@ -1,15 +1,25 @@
 """What the scripts in this folder share: the built server, its callers, requests and timing."""
 import json
 import os
+import re
 import signal
 import socket
 import subprocess
 import threading
 import time
+from pathlib import Path
 
 PORT = int(os.environ["PORT"])
 TOKEN = os.urandom(16).hex()
 MONTH = "2026-12"
+
+
+def commands_after(words):
+    """The first block of bash that follows these words in README.md."""
+    readme = (Path(__file__).resolve().parent.parent / "README.md").read_text()
+    shown = re.search(rf"{re.escape(words)}.*?```bash\n(.*?)```", readme, re.DOTALL)
+    assert shown, f"README.md has no commands after {words!r}"
+    return shown[1]
 
 
 # Requests
