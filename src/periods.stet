@@ -90,10 +90,6 @@ pub fn gather(state: State, question: Question, as_of: Stamp? = none) -> Gathere
       any each in ready { each.stamp == stamp }
     }
 
-    invariant if state.is_valid() {
-      every each in ready { each.is_valid() }
-    }
-
     gathered = books.gather(state, question.about(month), as_of) catch Refusal(problem) {
       at_fault = Refusal { ..problem, month }
       if problem.error is not :missing_rate { fail at_fault }

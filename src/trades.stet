@@ -285,6 +285,7 @@ pub proof fn a_larger_tolerance_flags_no_more(
       <= more.count(flag => flag.shows(company, trade))
   }
 
+  // The tolerance only comes into whether two sides agree, and those that did still do.
   if other_side(strict, company, trade) is some((partner, reverse_trade)) {
     (one, other) = (strict.filings[company], strict.filings[partner])
     prove if filings_agree(strict.tolerance, one, trade, other, reverse_trade) {
