@@ -20,7 +20,7 @@ pub fn report<S: Scope>(scope: S, take unused: ShownUnused) -> Reply {
   group = scope.result_of_group()
   by_owner = scope.explain(group, :owner)
   :report(Report {
-    currency: currency_of(scope),
+    currency: copy currency_of(scope),
     total: show(scope, group, by_owner.amounts.total),
     by_account: page_of_parts(scope, scope.explain(group, :account), 0),
     by_owner: page_of_parts(scope, by_owner, 0),
